@@ -1,0 +1,7 @@
+// Why a request was rejected. The client gets "ERR" and the case's name.
+pub type Rejection =
+  | unknown_command
+  | bad_arguments  // There are too many or too few.
+  | bad_name
+  | bad_number  // It's malformed or out of range.
+  | full        // A quota has been reached.
