@@ -1,16 +1,48 @@
 // These tests run the real main on a simulated network, disk and clock.
-import server/scenarios { checkpoint, send_sigterm, write_bytes }
+import server/scenarios { checkpoint, send_sigterm, wait, write_bytes }
 
 with scenarios
 
+const names: List<Text> = ["owner", "safe", "shop"]
+
+fn token_of(name: Str) -> Text { "the-secret-token-of-{name}" }
+
 fn with_server(scenario: fn()) {
-  scenarios.run(main, settings: ["--listen", "127.0.0.1:8090"], scenario)
+  tokens = names.map(name => "{name}:{token_of(name)}").join(",")
+  scenarios.run(main, settings: ["TOKENS={tokens}", "--listen", "127.0.0.1:8090"], () => {
+    for name in names { sign_in(name, name) }
+    scenario()
+  })
 }
+
+fn sign_in(connection: Str, name: Str) { expect send(connection, "HELLO {token_of(name)}") == "OK" }
 
 // Sends a request on the named connection, which stays open. Returns the reply, which is empty if
 // there wasn't one.
 fn send(connection: Str, request: Str) -> Text {
   write_bytes(connection, "{request}\n", 10s).bytes().utf8_lossy().trim_end()
+}
+
+test "a client without a token is turned away" {
+  with_server(() => {
+    greeting = each("HELLO a-guess-at-the-token", "HELLO", "SCALE safe 5", "")
+    reply = write_bytes("stranger", "{greeting}\nSCALE safe 5\n", 1s)
+    expect reply.bytes() == "ERR denied\n"
+    expect reply.is_closed()
+  })
+}
+
+test "a scale can't do what's for the owner" {
+  with_server(() => {
+    for request in ["SCALE safe 5"] { expect send("safe", request) == "ERR not_allowed" }
+  })
+}
+
+test "a connection stays open over lunch" {
+  with_server(() => {
+    wait(3h, jumps: 3)
+    expect send("owner", "SCALE safe 0.002") == "OK"
+  })
 }
 
 test "a rejected request leaves the connection open" {

@@ -2,6 +2,7 @@
 pub type Rejection =
   | unknown_command
   | bad_arguments  // There are too many or too few.
+  | not_allowed    // It's for the owner and came from a scale, or the other way around.
   | bad_name
   | bad_number  // It's malformed or out of range.
   | full        // A quota has been reached.

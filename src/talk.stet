@@ -2,8 +2,10 @@
 // only what's on disk.
 import error
 import net
+import server/config
 import server/listener
 import server/rules
+import ./clients { Client }
 import ./commands
 import ./protocol
 import ./rejection { Rejection }
@@ -11,16 +13,27 @@ import ./state { database, State }
 
 const max_line_size = 4_096
 
+// A scale that has signed in may be silent for a whole working day.
+const signed_in_idle_timeout = 12h
+
 pub const options: listener.Options = listener.Options {
   request_read_timeout: 30s,
   shutdown_timeout: 4s,
 }
 
-pub fn handle_connection(edit connection: listener.Connection) {
+pub fn handle_connection(edit connection: listener.Connection, tokens: config.Tokens) {
+  connection.mark_idle()
+  greeting = connection.read_line(max_line_size)
+  client = clients.sign_in(connection.socket, greeting, tokens) catch e {
+    return connection.send("ERR {e.name}\n")
+  }
+
+  connection.send("OK\n")
+  connection.idle_timeout = signed_in_idle_timeout
   loop {
     connection.mark_idle()  // A shutdown doesn't wait for a connection that is between requests.
     line = connection.read_line(max_line_size)
-    reply = respond(line) catch e {
+    reply = respond(client, line) catch e {
       match e {
         // The client may be speaking another protocol, so its later lines mustn't run as commands.
         Rejection(:unknown_command) => return connection.send("ERR unknown_command\n")
@@ -44,8 +57,9 @@ pub fn send_goodbye(socket: net.Conn, reason: listener.EndReason) {
   }
 }
 
-fn respond(line: [u8]) -> Text {
+fn respond(client: Client, line: [u8]) -> Text {
   command = protocol.parse(line)
+  if client is not :owner { fail Rejection.not_allowed }
   database.change(rules.no_caller(), (state, _) => commands.run(edit state, command))
   "OK"
 }

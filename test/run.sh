@@ -3,6 +3,8 @@
 set -e
 trap 'kill "$pid" 2> /dev/null || true' EXIT
 
+export TOKENS=owner:the-token-of-the-owner,shop:the-token-of-the-shop
+
 # Opens a connection as file descriptor 3.
 connect() { exec 3<> "/dev/tcp/127.0.0.1/$PORT"; }
 
@@ -22,8 +24,18 @@ expect_reply() {
   [ "$reply" = "$2" ] || { echo "$1 gave $reply"; exit 1; }
 }
 
+# Opens a connection as the owner or the scale $1.
+sign_in() {
+  connect
+  expect_reply "HELLO the-token-of-the-$1" OK
+}
+
+code=0
+TOKENS=shop:the-token-of-the-shop timeout 20 "$PROGRAM" --listen "127.0.0.1:$PORT" || code=$?
+[ $code = 2 ] || { echo "without an owner, the server exited with $code"; exit 1; }
+
 start_server
-connect
+sign_in owner
 expect_reply 'SCALE safe 0.002' OK
 
 kill "$pid"
