@@ -1,5 +1,5 @@
 // These tests run the real main on a simulated network, disk and clock.
-import server/scenarios { checkpoint, send_sigterm, wait, write_bytes }
+import server/scenarios { checkpoint, power_loss, send_sigterm, start, wait, write_bytes }
 
 with scenarios
 
@@ -23,6 +23,20 @@ fn send(connection: Str, request: Str) -> Text {
   write_bytes(connection, "{request}\n", 10s).bytes().utf8_lossy().trim_end()
 }
 
+test "confirmed weighings survive a power failure" {
+  with_server(() => {
+    expect send("owner", "SCALE safe 0.002") == "OK"
+    expect send("safe", "ISSUE J1 750 bar=10") == "OK 1"
+
+    power_loss()
+    start([])
+    sign_in("owner again", "owner")
+    expect send("owner again", "JOBS")
+      == "OK 1\nJ1 issued=7.500000 pieces=7.500000 scrap=0.000000 loss=0.000000"
+    expect send("owner again", "BALANCE J2") == "ERR unknown_job"
+  })
+}
+
 test "a client without a token is turned away" {
   with_server(() => {
     greeting = each("HELLO a-guess-at-the-token", "HELLO", "SCALE safe 5", "")
@@ -34,7 +48,9 @@ test "a client without a token is turned away" {
 
 test "a scale can't do what's for the owner" {
   with_server(() => {
-    for request in ["SCALE safe 5"] { expect send("safe", request) == "ERR not_allowed" }
+    for request in ["SCALE safe 5", "BALANCE J1", "JOBS"] {
+      expect send("safe", request) == "ERR not_allowed"
+    }
   })
 }
 

@@ -1,24 +1,59 @@
 // Parses a line into a request. README.md lists the commands.
+import ./readings { Figures, Reading, Weighed }
 import ./rejection { Rejection }
-import ./units { Name, Tolerance }
+import ./units { Alloy, Name, Tolerance, Weight }
+
+// Readings come from scales, and the rest from the owner.
+pub type Request = reading(Reading) | command(Command) | query(Query)
+
+pub type Query = balance(job: Name) | jobs(after: Name?)
 
 pub type Command = set_scale(scale: Name, tolerance: Tolerance)
 
-pub fn parse(line: [u8]) -> Command {
+pub fn parse(line: [u8]) -> Request {
   text = line.utf8() else fail Rejection.unknown_command
-  match text.words().list()[..] {
-    ["SCALE", scale, tolerance] => :set_scale(parse_name(scale), parse_tolerance(tolerance))
+  words = text.words().list()
+  match words[..] {
+    ["ISSUE", job, _, ..] =>
+      :reading(Reading { job: parse_name(job), figures: parse_figures(words[2..]) })
+    ["SCALE", scale, tolerance] =>
+      :command(:set_scale(parse_name(scale), parse_tolerance(tolerance)))
+    ["BALANCE", job] => :query(:balance(parse_name(job)))
+    ["JOBS"] => :query(:jobs(none))
+    ["JOBS", after] => :query(:jobs(parse_name(after)))
     [word, ..] if is_command(word) => fail Rejection.bad_arguments
     else => fail Rejection.unknown_command
   }
 }
 
-fn is_command(word: Str) -> Bool { word is "SCALE" }
+fn is_command(word: Str) -> Bool { word is "ISSUE" | "SCALE" | "BALANCE" | "JOBS" }
+
+// Parses an alloy, and then at least one `key=value`. No key may come twice.
+fn parse_figures(words: [Str]) -> Figures {
+  if words.size < 2 { fail Rejection.bad_arguments }
+  var figures = Figures { alloy: parse_alloy(words[0]) }, keys = Set<Text>()
+  for word in words[1..] {
+    (key, rest) = word.cut('=')
+    value = rest else fail Rejection.bad_arguments
+    if not keys.add(key) { fail Rejection.bad_arguments }
+    figures.pieces.push(Weighed { name: parse_name(key), weight: parse_weight(value) })
+  }
+
+  figures
+}
 
 fn parse_name(word: Str) -> Name { Name.of(word) else fail Rejection.bad_name }
 
 fn parse_thousandths(word: Str) -> Int {
   units.read_thousandths(word) else fail Rejection.bad_number
+}
+
+fn parse_number(word: Str) -> Int { word.parse_digits(10) else fail Rejection.bad_number }
+
+fn parse_alloy(word: Str) -> Alloy { Alloy.of(parse_number(word)) else fail Rejection.bad_number }
+
+fn parse_weight(word: Str) -> Weight {
+  Weight.of(parse_thousandths(word)) else fail Rejection.bad_number
 }
 
 fn parse_tolerance(word: Str) -> Tolerance {

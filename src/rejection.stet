@@ -5,4 +5,8 @@ pub type Rejection =
   | not_allowed    // It's for the owner and came from a scale, or the other way around.
   | bad_name
   | bad_number  // It's malformed or out of range.
-  | full        // A quota has been reached.
+  | unknown_job
+  | unknown_scale  // The owner hasn't given this scale's tolerance.
+  | piece_exists   // The job already has a piece of that name.
+  | moved_on       // A piece is no longer as that weighing left it.
+  | full           // A quota has been reached.

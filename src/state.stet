@@ -1,13 +1,24 @@
 // The stored data, and the rules that every change to it has to follow.
 import server/saved_state
 import server/store
-import ./units { Name, Tolerance }
+import ./book { Book, Entry }
+import ./readings { Reading }
+import ./rejection { Rejection }
+import ./units { Name, Tolerance, WeighingId }
 
 pub const max_scales = 1_000
 
 pub data Scale { tolerance: Tolerance }
 
-pub type State { pub scales: store.Table<Name, Scale> = store.Table(max_rows: max_scales) }
+// A reading that was accepted, and what came of it.
+pub data Weighing { scale: Name, time: Moment, reading: Reading, entry: Entry }
+
+pub type State {
+  pub scales: store.Table<Name, Scale> = store.Table(max_rows: max_scales),
+  pub jobs: store.Table<Name, Book, store.OnDisk> = store.Table(),
+  pub weighings: store.Table<WeighingId, Weighing, store.OnDisk> = store.Table(),
+  pub weighing_count: Size = 0,
+}
 
 pub State is store.Tables
 
@@ -15,5 +26,31 @@ pub const database = saved_state.Database<State>.new()
 
 pub State is saved_state.Stored {
   // This runs after every change, and nothing is saved if a rule is broken.
-  fn rules(_before: State, _after: State, edit _tx: saved_state.Tx) {}
+  fn rules(before: State, after: State, edit tx: saved_state.Tx) {
+    adds_up = job_totals_match(before, after, entry => entry.issued, job => job.issued)
+      and job_totals_match(before, after, entry => entry.scrap, job => job.scrap)
+      and job_totals_match(before, after, entry => entry.loss, job => job.loss)
+    tx.guard_rule("a job's totals are the sums of its weighings", adds_up)
+
+    is_fixed = after.weighings.all_old_rows(before.weighings, _ => false)
+    tx.guard_rule("a weighing is never changed or removed", is_fixed)
+  }
 }
+
+fn job_totals_match(
+  before: State,
+  after: State,
+  amount: fn(Entry) -> Int,
+  total: fn(Book) -> Int,
+) -> Bool {
+  after.weighings.totals_match(
+    before.weighings,
+    key: weighing => weighing.reading.job,
+    amount: weighing => amount(weighing.entry),
+    totals: after.jobs,
+    totals_before: before.jobs,
+    total: total,
+  )
+}
+
+pub fn State.book(self, job: Name) -> Book { @jobs.get(job) else fail Rejection.unknown_job }

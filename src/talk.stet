@@ -5,10 +5,12 @@ import net
 import server/config
 import server/listener
 import server/rules
+import server/store
 import ./clients { Client }
 import ./commands
 import ./protocol
 import ./rejection { Rejection }
+import ./reports
 import ./state { database, State }
 
 const max_line_size = 4_096
@@ -58,8 +60,15 @@ pub fn send_goodbye(socket: net.Conn, reason: listener.EndReason) {
 }
 
 fn respond(client: Client, line: [u8]) -> Text {
-  command = protocol.parse(line)
-  if client is not :owner { fail Rejection.not_allowed }
-  database.change(rules.no_caller(), (state, _) => commands.run(edit state, command))
-  "OK"
+  match (client, protocol.parse(line)) {
+    (:scale(scale), :reading(reading)) => database.change(
+      rules.no_caller(),
+      (state, tx) => commands.record(edit state, scale, reading, tx.now),
+    )
+    (:owner, :command(command)) =>
+      database.change(rules.no_caller(), (state, _) => commands.run(edit state, command))
+    (:owner, :query(query)) =>
+      store.read_state(database.state(), state => reports.run(state, query))
+    (:scale(_), :command(_) | :query(_)) | (:owner, :reading(_)) => fail Rejection.not_allowed
+  }
 }

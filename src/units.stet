@@ -10,10 +10,23 @@ fn is_name(text: Str) -> Bool {
 
 pub const max_weight = 100_000_000  // 100 kg
 
+// What a scale reads, in milligrams.
+pub type Weight = Int where 1 <= it <= max_weight
+
+// The parts of gold in a thousand, so 18 carats is 750.
+pub type Alloy = Int where 0 <= it <= 1_000
+
+// Pure gold, in micrograms. That's a Weight times an Alloy, with nothing to round.
+pub type Gold = Int where 0 <= it <= max_weight * 1_000
+
+// Weighings count from 1, in the order that they arrived.
+pub type WeighingId = Int where 1 <= it
+
 // How far one reading of a scale may be from the truth, either way, in milligrams.
 pub type Tolerance = Int where 0 <= it <= max_weight
 
 type Thousandths = Decimal(3)
+type Millionths = Decimal(6)
 
 // Reads a number with up to three places as a count of thousandths, such as grams as milligrams.
 // An Italian scale may write a decimal comma.
@@ -21,6 +34,13 @@ pub fn read_thousandths(word: Str) -> Int? {
   if not word.bytes.all(c => c is '0'..='9' | '.' | ',') { return none }
   (try Thousandths.read(word.replace(",", "."))).units
 }
+
+pub fn weight_text(milligrams: Int) -> Text { Thousandths.units(milligrams).text() }
+
+pub fn gold_text(micrograms: Int) -> Text { Millionths.units(micrograms).text() }
+
+expect weight_text(4_250) == "4.250"
+expect gold_text(-750) == "-0.000750"
 
 expect read_thousandths("4.25") == 4_250
 expect read_thousandths("4,250") == 4_250

@@ -1,0 +1,78 @@
+// One job's gold. Only an Entry that balances can change it.
+import server/store
+import ./rejection { Rejection }
+import ./units { Alloy, Gold, Name, Weight }
+
+pub const max_pieces = 1_000
+
+// A piece of metal, as of its latest weighing.
+pub data Piece { name: Name, alloy: Alloy, weight: Weight, gold: Gold }
+
+// What one weighing does to a job. It replaces the `sources` with the `products`, and adds to the
+// totals, which are in micrograms of pure gold. A gain is a negative loss.
+pub type Entry {
+  pub readonly sources: List<Piece>,
+  pub readonly products: List<Piece>,
+  pub readonly issued: Int,
+  pub readonly scrap: Int,
+  pub readonly loss: Int,
+}
+  claim @sources.sum(piece => piece.gold) + @issued
+    == @products.sum(piece => piece.gold) + @scrap + @loss
+
+pub Entry is store.Row
+
+// Whatever went in and didn't come out is the loss.
+pub fn Entry.new(
+  take sources: List<Piece>,
+  take products: List<Piece>,
+  issued: Int,
+  scrap: Int,
+) -> Entry {
+  loss = gold_in(sources) + issued - gold_in(products) - scrap
+  Entry { sources, products, issued, scrap, loss }
+}
+
+pub fn gold_in(pieces: [Piece]) -> Int { pieces.sum(piece => piece.gold) }
+
+pub type Book {
+  pub readonly pieces: List<Piece> = [],
+  pub readonly issued: Int = 0,
+  pub readonly scrap: Int = 0,
+  pub readonly loss: Int = 0,
+}
+  // **Conservation.** Gold issued equals gold in pieces, scrap and recorded loss.
+  claim @issued == @pieces.sum(piece => piece.gold) + @scrap + @loss
+
+pub Book is store.Row
+
+pub fn Book.new() -> Book { Book {} }
+
+pub fn Book.piece(self, name: Name) -> Piece? { @pieces.first_where(piece => piece.name == name) }
+
+// Returns the book after the entry.
+pub fn Book.post(self, entry: Entry) -> Book {
+  claim if succeeds {
+    result.issued == @issued + entry.issued
+      and result.scrap == @scrap + entry.scrap
+      and result.loss == @loss + entry.loss
+  }
+
+  var pieces = copy @pieces
+  for at, source in entry.sources {
+    invariant pieces.sum(piece => piece.gold) + entry.sources[..at].sum(piece => piece.gold)
+      == @pieces.sum(piece => piece.gold)
+
+    _ = pieces.remove(pieces.find(source) else fail Rejection.moved_on)
+  }
+
+  pieces.extend(entry.products)
+  if pieces.size > max_pieces { fail Rejection.full }
+  if Set.of(pieces.map(piece => piece.name)).size < pieces.size { fail Rejection.piece_exists }
+  Book {
+    pieces,
+    issued: @issued + entry.issued,
+    scrap: @scrap + entry.scrap,
+    loss: @loss + entry.loss,
+  }
+}

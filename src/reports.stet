@@ -1,0 +1,35 @@
+// What the owner reads. A reply is `OK n`, followed by n lines.
+import ./book { Book, Piece }
+import ./protocol { Query }
+import ./state { State }
+import ./units { gold_text, Name, weight_text }
+
+const page_size = 100
+
+pub fn run(state: State, query: Query) -> Text {
+  lines = match query {
+    :balance(job) => balance(job, state.book(job))
+    :jobs(after) =>
+      state.jobs.all().after(after).limit(page_size).map(row => totals_line(row.key(), row.value()))
+  }
+
+  var reply = "OK {lines.size}"
+  for line in lines { reply.add("\n{line}") }
+
+  reply
+}
+
+fn balance(job: Name, job_book: Book) -> List<Text> {
+  var lines: List<Text> = [totals_line(job, job_book)]
+  lines.append(job_book.pieces.sorted_by(piece => piece.name[..]).map(piece_line))
+  lines
+}
+
+fn totals_line(job: Name, job_book: Book) -> Text {
+  "{job} issued={gold_text(job_book.issued)} pieces={gold_text(book.gold_in(job_book.pieces))}"
+    + " scrap={gold_text(job_book.scrap)} loss={gold_text(job_book.loss)}"
+}
+
+fn piece_line(piece: Piece) -> Text {
+  "{piece.name} alloy={piece.alloy} weight={weight_text(piece.weight)} gold={gold_text(piece.gold)}"
+}

@@ -1,0 +1,38 @@
+// Helpers that handle requests as talk.stet does, but without a disk or a connection.
+import ./commands
+import ./protocol
+import ./reports
+import ./state { State }
+
+// Readings come from `scale`, and the rest from the owner. A rejected request's draft is discarded.
+pub fn send(edit state: State, line: Str, scale: Str = "shop") -> Text {
+  var draft = copy state
+  reply = respond(edit draft, line, scale) catch e { return "ERR {e.name}" }
+  state = draft
+  reply
+}
+
+fn respond(edit state: State, line: Str, scale: Str) -> Text {
+  match protocol.parse(line) {
+    :query(query) => reports.run(state, query)
+    :command(command) => commands.run(edit state, command)
+    :reading(reading) => commands.record(edit state, scale, reading, Moment.epoch())
+  }
+}
+
+// Returns a report's lines.
+pub fn report(state: State, line: Str) -> List<Text> {
+  var draft = copy state
+  lines = send(edit draft, line).lines()
+  expect lines[0] == "OK {lines.size - 1}"
+  lines[1..].map(text => "{text}")
+}
+
+// Returns a workshop that has accepted the lines.
+pub fn workshop_after(lines: [Str]) -> State {
+  var state = State {}
+  for line in ["SCALE shop 0.002", "SCALE coarse 0.05"] { expect send(edit state, line) == "OK" }
+  for line in lines { expect send(edit state, line).starts_with("OK") }
+
+  state
+}
