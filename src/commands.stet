@@ -21,6 +21,11 @@ pub fn run(edit state: State, command: Command) -> Text {
 
 // Records a scale's reading, and returns the reply.
 pub fn record(edit state: State, scale: Name, reading: Reading, time: Moment) -> Text {
+  if state.weighings.find(it => it.ticket, (scale, reading.ticket)) is some((id, earlier)) {
+    if earlier.reading != reading { fail Rejection.ticket_used }
+    return "OK {id}"
+  }
+
   if not state.scales.has(scale) { fail Rejection.unknown_scale }
   id = state.weighing_count + 1
   job = state.jobs.get(reading.job) else Book()

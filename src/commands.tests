@@ -2,8 +2,8 @@ import ./workshop { report, send, workshop_after }
 
 test "what's issued is counted as pure gold" {
   var state = workshop_after([])
-  expect send(edit state, "ISSUE J1 750 bar=10 wire=0,333") == "OK 1"
-  expect send(edit state, "ISSUE J1 585 clasp=1.001") == "OK 2"
+  expect send(edit state, "ISSUE 1 J1 750 bar=10 wire=0,333") == "OK 1"
+  expect send(edit state, "ISSUE 2 J1 585 clasp=1.001") == "OK 2"
   expect report(state, "BALANCE J1") == [
     "J1 issued=8.335335 pieces=8.335335 scrap=0.000000 loss=0.000000",
     "bar alloy=750 weight=10.000 gold=7.500000",
@@ -12,9 +12,20 @@ test "what's issued is counted as pure gold" {
   ]
 }
 
+test "a reading that's sent twice is counted once" {
+  var state = workshop_after(["ISSUE 1 J1 750 bar=10", "ISSUE 2 J1 750 wire=1"])
+  before = report(state, "BALANCE J1")
+  expect send(edit state, "ISSUE 1 J1 750 bar=10") == "OK 1"
+  expect send(edit state, "ISSUE 1 J1 750 bar=11") == "ERR ticket_used"
+  expect report(state, "BALANCE J1") == before
+
+  // Each scale has its own tickets.
+  expect send(edit state, "ISSUE 1 J2 750 bar=10", scale: "coarse") == "OK 3"
+}
+
 test "jobs are listed a page at a time" {
   var state = workshop_after([])
-  for n in 100..=200 { _ = send(edit state, "ISSUE J{n} 750 bar=1") }
+  for n in 100..=200 { _ = send(edit state, "ISSUE {n} J{n} 750 bar=1") }
 
   expect report(state, "JOBS").size == 100
   expect report(state, "JOBS J199")
@@ -22,23 +33,23 @@ test "jobs are listed a page at a time" {
 }
 
 test "a rejected request is told why" {
-  var state = workshop_after(["ISSUE J1 750 bar=10"])
+  var state = workshop_after(["ISSUE 1 J1 750 bar=10"])
   for (line, rejection) in [
     ("", "unknown_command"),
-    ("ISSUE J1", "bad_arguments"),
-    ("ISSUE J1 750", "bad_arguments"),
-    ("ISSUE J1 750 wire", "bad_arguments"),
-    ("ISSUE J1 750 wire=1 wire=2", "bad_arguments"),
-    ("ISSUE J! 750 wire=1", "bad_name"),
-    ("ISSUE J1 750 =1", "bad_name"),
-    ("ISSUE J1 1001 wire=1", "bad_number"),
-    ("ISSUE J1 750 wire=0", "bad_number"),
-    ("ISSUE J1 750 wire=100000.001", "bad_number"),
-    ("ISSUE J1 750 bar=1", "piece_exists"),
+    ("ISSUE 2 J1", "bad_arguments"),
+    ("ISSUE 2 J1 750", "bad_arguments"),
+    ("ISSUE 2 J1 750 wire", "bad_arguments"),
+    ("ISSUE 2 J1 750 wire=1 wire=2", "bad_arguments"),
+    ("ISSUE 2 J! 750 wire=1", "bad_name"),
+    ("ISSUE 2 J1 750 =1", "bad_name"),
+    ("ISSUE 2 J1 1001 wire=1", "bad_number"),
+    ("ISSUE 2 J1 750 wire=0", "bad_number"),
+    ("ISSUE 2 J1 750 wire=100000.001", "bad_number"),
+    ("ISSUE 2 J1 750 bar=1", "piece_exists"),
     ("BALANCE J2", "unknown_job"),
   ] {
     expect send(edit state, line) == "ERR {rejection}"
   }
 
-  expect send(edit state, "ISSUE J1 750 wire=1", scale: "new") == "ERR unknown_scale"
+  expect send(edit state, "ISSUE 2 J1 750 wire=1", scale: "new") == "ERR unknown_scale"
 }

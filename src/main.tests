@@ -1,4 +1,5 @@
 // These tests run the real main on a simulated network, disk and clock.
+import tasks
 import server/scenarios { checkpoint, power_loss, send_sigterm, start, wait, write_bytes }
 
 with scenarios
@@ -26,7 +27,7 @@ fn send(connection: Str, request: Str) -> Text {
 test "confirmed weighings survive a power failure" {
   with_server(() => {
     expect send("owner", "SCALE safe 0.002") == "OK"
-    expect send("safe", "ISSUE J1 750 bar=10") == "OK 1"
+    expect send("safe", "ISSUE 1 J1 750 bar=10") == "OK 1"
 
     power_loss()
     start([])
@@ -34,6 +35,34 @@ test "confirmed weighings survive a power failure" {
     expect send("owner again", "JOBS")
       == "OK 1\nJ1 issued=7.500000 pieces=7.500000 scrap=0.000000 loss=0.000000"
     expect send("owner again", "BALANCE J2") == "ERR unknown_job"
+  })
+}
+
+// This runs many times, with a crash, a power loss, a full disk or a failed sync at each write.
+test "whatever fails, a confirmed weighing is kept, and one that's sent again is counted once" {
+  with_server(() => {
+    expect send("owner", "SCALE safe 0.002") == "OK"
+    reply = simulate(() => send("safe", "ISSUE 1 J1 750 bar=10"))
+
+    sign_in("owner again", "owner")
+    sign_in("safe again", "safe")
+    once = "OK 1\nJ1 issued=7.500000 pieces=7.500000 scrap=0.000000 loss=0.000000"
+    jobs = send("owner again", "JOBS")
+    expect jobs == once or (jobs == "OK 0" and reply != "OK 1")
+    expect send("safe again", "ISSUE 1 J1 750 bar=10") == "OK 1"
+    expect send("owner again", "JOBS") == once
+  })
+}
+
+test "a reading that arrives on two connections at once is counted once" {
+  with_server(() => {
+    expect send("owner", "SCALE safe 0.002") == "OK"
+    sign_in("safe again", "safe")
+    replies = simulate(
+      only: [],
+      () => tasks.map(["safe", "safe again"], name => send(name, "ISSUE 1 J1 750 bar=10")),
+    )
+    expect replies == ["OK 1", "OK 1"]
   })
 }
 

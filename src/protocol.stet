@@ -14,8 +14,11 @@ pub fn parse(line: [u8]) -> Request {
   text = line.utf8() else fail Rejection.unknown_command
   words = text.words().list()
   match words[..] {
-    ["ISSUE", job, _, ..] =>
-      :reading(Reading { job: parse_name(job), figures: parse_figures(words[2..]) })
+    ["ISSUE", ticket, job, _, ..] => :reading(Reading {
+      ticket: parse_name(ticket),
+      job: parse_name(job),
+      figures: parse_figures(words[3..]),
+    })
     ["SCALE", scale, tolerance] =>
       :command(:set_scale(parse_name(scale), parse_tolerance(tolerance)))
     ["BALANCE", job] => :query(:balance(parse_name(job)))

@@ -7,7 +7,8 @@ pub data Weighed { name: Name, weight: Weight }
 // Everything on a line is one metal.
 pub data Figures { alloy: Alloy, pieces: List<Weighed> = [] }
 
-pub data Reading { job: Name, figures: Figures }
+// A scale gives each reading a `ticket` of its own, so that it can safely send one again.
+pub data Reading { ticket: Name, job: Name, figures: Figures }
 
 // New metal has the gold that its alloy says.
 pub fn issue(figures: Figures) -> Entry {

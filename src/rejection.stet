@@ -7,6 +7,7 @@ pub type Rejection =
   | bad_number  // It's malformed or out of range.
   | unknown_job
   | unknown_scale  // The owner hasn't given this scale's tolerance.
+  | ticket_used    // This scale has sent a different reading with that ticket.
   | piece_exists   // The job already has a piece of that name.
   | moved_on       // A piece is no longer as that weighing left it.
   | full           // A quota has been reached.

@@ -13,10 +13,18 @@ pub data Scale { tolerance: Tolerance }
 // A reading that was accepted, and what came of it.
 pub data Weighing { scale: Name, time: Moment, reading: Reading, entry: Entry }
 
+pub data WeighingIndexes { ticket: store.Index<(Name, Name)> }
+
+pub WeighingIndexes is store.Indexes<WeighingId, Weighing> {
+  fn add_keys(edit self, _id: WeighingId, weighing: Weighing) {
+    @ticket.add_unique((weighing.scale, weighing.reading.ticket))
+  }
+}
+
 pub type State {
   pub scales: store.Table<Name, Scale> = store.Table(max_rows: max_scales),
   pub jobs: store.Table<Name, Book, store.OnDisk> = store.Table(),
-  pub weighings: store.Table<WeighingId, Weighing, store.OnDisk> = store.Table(),
+  pub weighings: store.Table<WeighingId, Weighing, store.OnDisk, WeighingIndexes> = store.Table(),
   pub weighing_count: Size = 0,
 }
 
