@@ -5,8 +5,13 @@ import ./units { Alloy, Gold, Name, Weight }
 
 pub const max_pieces = 1_000
 
+// One operation at one bench.
+pub data Visit { bench: Name, operation: Name }
+
+pub type Place = idle | at_bench(Visit)
+
 // A piece of metal, as of its latest weighing.
-pub data Piece { name: Name, alloy: Alloy, weight: Weight, gold: Gold }
+pub data Piece { name: Name, alloy: Alloy, weight: Weight, gold: Gold, place: Place }
 
 // What one weighing does to a job. It replaces the `sources` with the `products`, and adds to the
 // totals, which are in micrograms of pure gold. A gain is a negative loss.

@@ -1,6 +1,7 @@
 // The requests that write. Each edits a draft of the State, which is discarded if the request is
 // rejected, so none has to undo its earlier edits.
 import ./book { Book }
+import ./metal
 import ./protocol { Command }
 import ./readings { Reading }
 import ./rejection { Rejection }
@@ -28,8 +29,19 @@ pub fn record(edit state: State, scale: Name, reading: Reading, time: Moment) ->
 
   if not state.scales.has(scale) { fail Rejection.unknown_scale }
   id = state.weighing_count + 1
-  job = state.jobs.get(reading.job) else Book()
-  entry = readings.issue(reading.figures)
+  Reading { point, figures, .. } = reading
+  job = if point is :issue {
+    state.jobs.get(reading.job) else Book()
+  } else {
+    state.book(reading.job)
+  }
+
+  entry = if point is :issue {
+    metal.issue(figures)
+  } else {
+    metal.rework(metal.find_sources(job, figures), point, figures)
+  }
+
   state.jobs.put(reading.job, job.post(entry))
   state.weighings.insert(id, Weighing { scale, time, reading, entry })
   state.weighing_count = id

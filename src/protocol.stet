@@ -1,5 +1,6 @@
 // Parses a line into a request. README.md lists the commands.
-import ./readings { Figures, Reading, Weighed }
+import ./book { Visit }
+import ./readings { Figures, Point, Reading, Solder, Weighed }
 import ./rejection { Rejection }
 import ./units { Alloy, Name, Tolerance, Weight }
 
@@ -14,11 +15,12 @@ pub fn parse(line: [u8]) -> Request {
   text = line.utf8() else fail Rejection.unknown_command
   words = text.words().list()
   match words[..] {
-    ["ISSUE", ticket, job, _, ..] => :reading(Reading {
-      ticket: parse_name(ticket),
-      job: parse_name(job),
-      figures: parse_figures(words[3..]),
-    })
+    ["ISSUE", ticket, job, ..] => parse_reading(ticket, job, :issue, words[3..])
+    ["IN", ticket, job, bench, operation, ..] =>
+      parse_reading(ticket, job, :entering(parse_visit(bench, operation)), words[5..])
+    ["OUT", ticket, job, bench, operation, ..] =>
+      parse_reading(ticket, job, :leaving(parse_visit(bench, operation)), words[5..])
+    ["CHECK", ticket, job, ..] => parse_reading(ticket, job, :check, words[3..])
     ["SCALE", scale, tolerance] =>
       :command(:set_scale(parse_name(scale), parse_tolerance(tolerance)))
     ["BALANCE", job] => :query(:balance(parse_name(job)))
@@ -29,7 +31,19 @@ pub fn parse(line: [u8]) -> Request {
   }
 }
 
-fn is_command(word: Str) -> Bool { word is "ISSUE" | "SCALE" | "BALANCE" | "JOBS" }
+fn is_command(word: Str) -> Bool {
+  word is "ISSUE" | "IN" | "OUT" | "CHECK" | "SCALE" | "BALANCE" | "JOBS"
+}
+
+fn parse_reading(ticket: Str, job: Str, take point: Point, words: [Str]) -> Request {
+  figures = parse_figures(words)
+  if point is :issue and not figures.has_only_pieces() { fail Rejection.bad_arguments }
+  :reading(Reading { ticket: parse_name(ticket), job: parse_name(job), point, figures })
+}
+
+fn parse_visit(bench: Str, operation: Str) -> Visit {
+  Visit { bench: parse_name(bench), operation: parse_name(operation) }
+}
 
 // Parses an alloy, and then at least one `key=value`. No key may come twice.
 fn parse_figures(words: [Str]) -> Figures {
@@ -39,10 +53,24 @@ fn parse_figures(words: [Str]) -> Figures {
     (key, rest) = word.cut('=')
     value = rest else fail Rejection.bad_arguments
     if not keys.add(key) { fail Rejection.bad_arguments }
-    figures.pieces.push(Weighed { name: parse_name(key), weight: parse_weight(value) })
+    match key {
+      "from" => figures.from = value.split(',').map(name => parse_name(name))
+      "scrap" => figures.scrap = parse_weight(value)
+      "solder" => figures.solder = parse_solder(value, figures.alloy)
+      else => figures.pieces.push(Weighed { name: parse_name(key), weight: parse_weight(value) })
+    }
   }
 
   figures
+}
+
+// Parses `grams@alloy`, or just `grams`.
+fn parse_solder(word: Str, line_alloy: Alloy) -> Solder {
+  (weight, alloy) = word.cut('@')
+  Solder {
+    weight: parse_weight(weight),
+    alloy: if alloy is some(own) { parse_alloy(own) } else { line_alloy },
+  }
 }
 
 fn parse_name(word: Str) -> Name { Name.of(word) else fail Rejection.bad_name }

@@ -1,26 +1,34 @@
-// What a scale says on one line, and what that does to a job's gold.
-import ./book { Entry, Piece }
+// What a scale says on one line.
+import ./book { Visit }
 import ./units { Alloy, Name, Weight }
+
+// Where a weighing is made. A check is made away from the benches, as at the safe.
+pub type Point = issue | entering(Visit) | leaving(Visit) | check
 
 pub data Weighed { name: Name, weight: Weight }
 
-// Everything on a line is one metal.
-pub data Figures { alloy: Alloy, pieces: List<Weighed> = [] }
+pub data Solder { weight: Weight, alloy: Alloy }
+
+// The pieces and the scrap on a line are one metal.
+pub data Figures {
+  alloy: Alloy,
+  pieces: List<Weighed> = [],
+  from: List<Name> = [],  // the pieces that went into these
+  scrap: Weight? = none,
+  solder: Solder? = none,
+}
 
 // A scale gives each reading a `ticket` of its own, so that it can safely send one again.
-pub data Reading { ticket: Name, job: Name, figures: Figures }
+pub data Reading { ticket: Name, job: Name, point: Point, figures: Figures }
 
-// New metal has the gold that its alloy says.
-pub fn issue(figures: Figures) -> Entry {
-  claim result.issued == figures.pieces.sum(piece => piece.weight * figures.alloy)
-  claim result.loss == 0 and result.scrap == 0
+pub fn Figures.has_only_pieces(self) -> Bool {
+  @from.is_empty() and @scrap is none and @solder is none
+}
 
-  products = figures.pieces.map(piece => Piece {
-    name: piece.name,
-    alloy: figures.alloy,
-    weight: piece.weight,
-    gold: piece.weight * figures.alloy,
-  })
+// These amounts are 0 if the line has no such figure.
+pub fn Figures.scrap_weight(self) -> Int { @scrap else 0 }
+pub fn Figures.solder_weight(self) -> Int { @solder?.weight else 0 }
 
-  Entry([], products, issued: book.gold_in(products), scrap: 0)
+pub fn Figures.solder_gold(self) -> Int {
+  if @solder is some(solder) { solder.weight * solder.alloy } else { 0 }
 }

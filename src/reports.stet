@@ -31,5 +31,11 @@ fn totals_line(job: Name, job_book: Book) -> Text {
 }
 
 fn piece_line(piece: Piece) -> Text {
-  "{piece.name} alloy={piece.alloy} weight={weight_text(piece.weight)} gold={gold_text(piece.gold)}"
+  place: Text = match piece.place {
+    :idle => ""
+    :at_bench(visit) => " at={visit.bench} operation={visit.operation}"
+  }
+
+  "{piece.name} alloy={piece.alloy} weight={weight_text(piece.weight)}"
+    + " gold={gold_text(piece.gold)}{place}"
 }

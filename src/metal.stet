@@ -1,0 +1,91 @@
+// Follows metal through a weighing: which pieces went in, and how much gold came out.
+import ./book { Book, Entry, Piece, Place }
+import ./readings { Figures, Point }
+import ./rejection { Rejection }
+import ./units { Alloy, Gold, Weight }
+
+// New metal has the gold that its alloy says.
+pub fn issue(figures: Figures) -> Entry {
+  claim result.issued == figures.pieces.sum(piece => piece.weight * figures.alloy)
+  claim result.loss == 0 and result.scrap == 0
+
+  products = figures.pieces.map(piece => Piece {
+    name: piece.name,
+    alloy: figures.alloy,
+    weight: piece.weight,
+    gold: piece.weight * figures.alloy,
+    place: :idle,
+  })
+
+  Entry([], products, issued: book.gold_in(products), scrap: 0)
+}
+
+// Returns the pieces that went into a weighing. They're those on the line that the job already
+// has, and those that it lists in `from`. Any other piece on the line was made out of them.
+pub fn find_sources(job: Book, figures: Figures) -> List<Piece> {
+  var sources = figures.pieces.filter_map(weighed => job.piece(weighed.name))
+  if sources.any(kept => kept.alloy != figures.alloy) { fail Rejection.wrong_alloy }
+  for name in figures.from {
+    sources.push_unique(job.piece(name) else fail Rejection.unknown_piece)
+  }
+
+  if sources.is_empty() { fail Rejection.unknown_piece }
+  var alloys = sources.map(source => source.alloy)
+  if figures.solder is some(solder) { alloys.push(solder.alloy) }
+  if not can_blend(alloys, figures.alloy) { fail Rejection.wrong_alloy }
+  sources
+}
+
+fn can_blend(alloys: [Alloy], blend: Alloy) -> Bool {
+  alloys.any(alloy => alloy <= blend) and alloys.any(alloy => alloy >= blend)
+}
+
+pub fn weight_in(sources: [Piece], figures: Figures) -> Int {
+  sources.sum(source => source.weight) + figures.solder_weight()
+}
+
+// What comes out is as rich as what went in, whatever alloy the line states.
+pub fn rework(take sources: List<Piece>, point: Point, figures: Figures) -> Entry {
+  blend = Blend {
+    weight: weight_in(sources, figures),
+    gold: book.gold_in(sources) + figures.solder_gold(),
+  }
+
+  products = figures.pieces.map(piece => Piece {
+    name: piece.name,
+    alloy: figures.alloy,
+    weight: piece.weight,
+    gold: Gold(blend.gold_in(piece.weight)),
+    place: place_after(point),
+  })
+
+  Entry(
+    sources,
+    products,
+    issued: figures.solder_gold(),
+    scrap: blend.gold_in(figures.scrap_weight()),
+  )
+}
+
+fn place_after(point: Point) -> Place {
+  match point {
+    :entering(visit) => :at_bench(visit)
+    :issue | :leaving(_) | :check => :idle
+  }
+}
+
+data Blend { weight: Int, gold: Int } where weight > 0 and gold >= 0
+
+// Rounds down, so that rounding never makes gold. The fractions of a microgram are recorded as
+// loss.
+fn Blend.gold_in(self, weight: Int) -> Int {
+  require weight >= 0
+  claim result * @weight <= weight * @gold < (result + 1) * @weight
+
+  // With a single alloy there's nothing to round.
+  claim every alloy: Alloy {
+    if @gold == @weight * alloy { result == weight * alloy }
+  }
+
+  Int(i128(weight) * @gold / @weight)
+}
