@@ -1,7 +1,7 @@
 // One job's gold. Only an Entry that balances can change it.
 import server/store
 import ./rejection { Rejection }
-import ./units { Alloy, Gold, Name, Weight }
+import ./units { Alloy, Gold, Name, WeighingId, Weight }
 
 pub const max_pieces = 1_000
 
@@ -11,7 +11,15 @@ pub data Visit { bench: Name, operation: Name }
 pub type Place = idle | at_bench(Visit)
 
 // A piece of metal, as of its latest weighing.
-pub data Piece { name: Name, alloy: Alloy, weight: Weight, gold: Gold, place: Place }
+pub data Piece {
+  name: Name,
+  alloy: Alloy,
+  weight: Weight,
+  gold: Gold,
+  place: Place,
+  weighing: WeighingId,
+  tolerance: Size,  // how far `weight` may be from the truth, in milligrams
+}
 
 // What one weighing does to a job. It replaces the `sources` with the `products`, and adds to the
 // totals, which are in micrograms of pure gold. A gain is a negative loss.

@@ -1,12 +1,14 @@
 // The requests that write. Each edits a draft of the State, which is discarded if the request is
 // rejected, so none has to undo its earlier edits.
-import ./book { Book }
+import ./book { Book, Entry }
 import ./metal
+import ./operations { Operation }
 import ./protocol { Command }
 import ./readings { Reading }
 import ./rejection { Rejection }
-import ./state { max_scales, Scale, State, Weighing }
-import ./units { Name }
+import ./state { max_operations, max_scales, Scale, State, Weighing }
+import ./stretches { Finding }
+import ./units { Name, Share, Tolerance, WeighingId }
 
 // Carries out one of the owner's commands, and returns the reply.
 pub fn run(edit state: State, command: Command) -> Text {
@@ -14,6 +16,13 @@ pub fn run(edit state: State, command: Command) -> Text {
     :set_scale(name, tolerance) => {
       if state.scales.size() >= max_scales and not state.scales.has(name) { fail Rejection.full }
       state.scales.put(name, Scale { tolerance })
+    }
+    :set_operation(name, ceiling) => {
+      if state.operations.size() >= max_operations and not state.operations.has(name) {
+        fail Rejection.full
+      }
+
+      state.operations.put(name, Operation(ceiling))
     }
   }
 
@@ -27,23 +36,26 @@ pub fn record(edit state: State, scale: Name, reading: Reading, time: Moment) ->
     return "OK {id}"
   }
 
-  if not state.scales.has(scale) { fail Rejection.unknown_scale }
+  tolerance = state.scales.get(scale)?.tolerance else fail Rejection.unknown_scale
   id = state.weighing_count + 1
-  Reading { point, figures, .. } = reading
-  job = if point is :issue {
-    state.jobs.get(reading.job) else Book()
-  } else {
-    state.book(reading.job)
-  }
-
-  entry = if point is :issue {
-    metal.issue(figures)
-  } else {
-    metal.rework(metal.find_sources(job, figures), point, figures)
-  }
-
+  (entry, finding) = assess(state, reading, id, tolerance)
+  job = state.jobs.get(reading.job) else Book()
   state.jobs.put(reading.job, job.post(entry))
-  state.weighings.insert(id, Weighing { scale, time, reading, entry })
+  state.weighings.insert(id, Weighing { scale, time, reading, entry, finding })
   state.weighing_count = id
   "OK {id}"
+}
+
+fn assess(state: State, reading: Reading, id: WeighingId, scale: Tolerance) -> (Entry, Finding?) {
+  Reading { point, figures, .. } = reading
+  if point is :issue { return (metal.issue(figures, id, scale), none) }
+  if point.visit() is some(visit) { _ = state.operation(visit.operation) }
+
+  sources = metal.find_sources(state.book(reading.job), figures)
+  finding = stretches.judge(sources, point, figures, scale, name => limit_of(state, name))
+  (metal.rework(sources, point, figures, id, scale), finding)
+}
+
+fn limit_of(state: State, name: Name) -> Share {
+  (state.operations.get(name) else panic("an operation is never removed")).limit()
 }

@@ -46,6 +46,9 @@ test "a rejected request is told why" {
     ("ISSUE 2 J1 750 wire=0", "bad_number"),
     ("ISSUE 2 J1 750 wire=100000.001", "bad_number"),
     ("ISSUE 2 J1 750 bar=1", "piece_exists"),
+    ("OPERATION file 100.001", "bad_number"),
+    ("FLAGS 0", "bad_number"),
+    ("HISTORY J2", "unknown_job"),
     ("BALANCE J2", "unknown_job"),
   ] {
     expect send(edit state, line) == "ERR {rejection}"

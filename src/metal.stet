@@ -2,10 +2,10 @@
 import ./book { Book, Entry, Piece, Place }
 import ./readings { Figures, Point }
 import ./rejection { Rejection }
-import ./units { Alloy, Gold, Weight }
+import ./units { Alloy, Gold, Tolerance, WeighingId }
 
 // New metal has the gold that its alloy says.
-pub fn issue(figures: Figures) -> Entry {
+pub fn issue(figures: Figures, weighing: WeighingId, scale: Tolerance) -> Entry {
   claim result.issued == figures.pieces.sum(piece => piece.weight * figures.alloy)
   claim result.loss == 0 and result.scrap == 0
 
@@ -15,6 +15,8 @@ pub fn issue(figures: Figures) -> Entry {
     weight: piece.weight,
     gold: piece.weight * figures.alloy,
     place: :idle,
+    weighing,
+    tolerance: scale,
   })
 
   Entry([], products, issued: book.gold_in(products), scrap: 0)
@@ -45,7 +47,13 @@ pub fn weight_in(sources: [Piece], figures: Figures) -> Int {
 }
 
 // What comes out is as rich as what went in, whatever alloy the line states.
-pub fn rework(take sources: List<Piece>, point: Point, figures: Figures) -> Entry {
+pub fn rework(
+  take sources: List<Piece>,
+  point: Point,
+  figures: Figures,
+  weighing: WeighingId,
+  scale: Tolerance,
+) -> Entry {
   blend = Blend {
     weight: weight_in(sources, figures),
     gold: book.gold_in(sources) + figures.solder_gold(),
@@ -57,6 +65,8 @@ pub fn rework(take sources: List<Piece>, point: Point, figures: Figures) -> Entr
     weight: piece.weight,
     gold: Gold(blend.gold_in(piece.weight)),
     place: place_after(point),
+    weighing,
+    tolerance: scale,
   })
 
   Entry(

@@ -2,14 +2,20 @@
 import ./book { Visit }
 import ./readings { Figures, Point, Reading, Solder, Weighed }
 import ./rejection { Rejection }
-import ./units { Alloy, Name, Tolerance, Weight }
+import ./units { Alloy, Name, Share, Tolerance, weight_text, WeighingId, Weight }
 
 // Readings come from scales, and the rest from the owner.
 pub type Request = reading(Reading) | command(Command) | query(Query)
 
-pub type Query = balance(job: Name) | jobs(after: Name?)
+pub type Query =
+  | balance(job: Name)
+  | jobs(after: Name?)
+  | history(job: Name, after: WeighingId?)
+  | flags(after: WeighingId?)
 
-pub type Command = set_scale(scale: Name, tolerance: Tolerance)
+pub type Command =
+  | set_scale(scale: Name, tolerance: Tolerance)
+  | set_operation(operation: Name, ceiling: Share)
 
 pub fn parse(line: [u8]) -> Request {
   text = line.utf8() else fail Rejection.unknown_command
@@ -23,16 +29,23 @@ pub fn parse(line: [u8]) -> Request {
     ["CHECK", ticket, job, ..] => parse_reading(ticket, job, :check, words[3..])
     ["SCALE", scale, tolerance] =>
       :command(:set_scale(parse_name(scale), parse_tolerance(tolerance)))
+    ["OPERATION", operation, ceiling] =>
+      :command(:set_operation(parse_name(operation), parse_share(ceiling)))
     ["BALANCE", job] => :query(:balance(parse_name(job)))
     ["JOBS"] => :query(:jobs(none))
     ["JOBS", after] => :query(:jobs(parse_name(after)))
+    ["HISTORY", job] => :query(:history(parse_name(job), none))
+    ["HISTORY", job, after] => :query(:history(parse_name(job), parse_id(after)))
+    ["FLAGS"] => :query(:flags(none))
+    ["FLAGS", after] => :query(:flags(parse_id(after)))
     [word, ..] if is_command(word) => fail Rejection.bad_arguments
     else => fail Rejection.unknown_command
   }
 }
 
 fn is_command(word: Str) -> Bool {
-  word is "ISSUE" | "IN" | "OUT" | "CHECK" | "SCALE" | "BALANCE" | "JOBS"
+  word is "ISSUE" | "IN" | "OUT" | "CHECK" | "SCALE" | "OPERATION" | "BALANCE" | "JOBS" | "HISTORY"
+    | "FLAGS"
 }
 
 fn parse_reading(ticket: Str, job: Str, take point: Point, words: [Str]) -> Request {
@@ -81,6 +94,14 @@ fn parse_thousandths(word: Str) -> Int {
 
 fn parse_number(word: Str) -> Int { word.parse_digits(10) else fail Rejection.bad_number }
 
+fn parse_id(word: Str) -> WeighingId {
+  WeighingId.of(parse_number(word)) else fail Rejection.bad_number
+}
+
+fn parse_share(word: Str) -> Share {
+  Share.of(parse_thousandths(word)) else fail Rejection.bad_number
+}
+
 fn parse_alloy(word: Str) -> Alloy { Alloy.of(parse_number(word)) else fail Rejection.bad_number }
 
 fn parse_weight(word: Str) -> Weight {
@@ -89,4 +110,26 @@ fn parse_weight(word: Str) -> Weight {
 
 fn parse_tolerance(word: Str) -> Tolerance {
   Tolerance.of(parse_thousandths(word)) else fail Rejection.bad_number
+}
+
+// Writes a reading as a scale would send it.
+pub fn reading_text(reading: Reading) -> Text {
+  Reading { ticket, job, point, figures } = reading
+  var text = match point {
+    :issue => "ISSUE {ticket} {job}"
+    :entering(visit) => "IN {ticket} {job} {visit.bench} {visit.operation}"
+    :leaving(visit) => "OUT {ticket} {job} {visit.bench} {visit.operation}"
+    :check => "CHECK {ticket} {job}"
+  }
+
+  text.add(" {figures.alloy}")
+  for piece in figures.pieces { text.add(" {piece.name}={weight_text(piece.weight)}") }
+
+  if not figures.from.is_empty() { text.add(" from={figures.from.join(",")}") }
+  if figures.scrap is some(scrap) { text.add(" scrap={weight_text(scrap)}") }
+  if figures.solder is some(solder) {
+    text.add(" solder={weight_text(solder.weight)}@{solder.alloy}")
+  }
+
+  text
 }

@@ -32,3 +32,17 @@ pub fn Figures.solder_weight(self) -> Int { @solder?.weight else 0 }
 pub fn Figures.solder_gold(self) -> Int {
   if @solder is some(solder) { solder.weight * solder.alloy } else { 0 }
 }
+
+pub fn Figures.weight_out(self) -> Int { @pieces.sum(piece => piece.weight) + @scrap_weight() }
+
+// How many weights the line has.
+pub fn Figures.count(self) -> Int {
+  @pieces.size + [@scrap is not none, @solder is not none].count(is_given => is_given)
+}
+
+pub fn Point.visit(self) -> Visit? {
+  match self {
+    :entering(visit) | :leaving(visit) => visit
+    :issue | :check => none
+  }
+}

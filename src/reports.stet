@@ -1,8 +1,10 @@
 // What the owner reads. A reply is `OK n`, followed by n lines.
 import ./book { Book, Piece }
 import ./protocol { Query }
-import ./state { State }
-import ./units { gold_text, Name, weight_text }
+import ./rejection { Rejection }
+import ./state { State, Weighing }
+import ./stretches { Finding }
+import ./units { gold_text, Name, WeighingId, weight_text }
 
 const page_size = 100
 
@@ -11,6 +13,19 @@ pub fn run(state: State, query: Query) -> Text {
     :balance(job) => balance(job, state.book(job))
     :jobs(after) =>
       state.jobs.all().after(after).limit(page_size).map(row => totals_line(row.key(), row.value()))
+    :history(job, after) => {
+      if not state.jobs.has(job) { fail Rejection.unknown_job }
+      state.weighings
+        .all_with_key(it => it.job, job)
+        .after(after)
+        .limit(page_size)
+        .map(row => weighing_line(row.key(), row.value()))
+    }
+    :flags(after) => state.weighings
+      .all_by(it => it.flagged)
+      .after(after)
+      .limit(page_size)
+      .map(row => weighing_line(row.key(), row.value()))
   }
 
   var reply = "OK {lines.size}"
@@ -38,4 +53,25 @@ fn piece_line(piece: Piece) -> Text {
 
   "{piece.name} alloy={piece.alloy} weight={weight_text(piece.weight)}"
     + " gold={gold_text(piece.gold)}{place}"
+}
+
+fn weighing_line(id: WeighingId, weighing: Weighing) -> Text {
+  var line = "{id} {weighing.time} {weighing.scale} {protocol.reading_text(weighing.reading)}"
+  if weighing.finding is some(finding) {
+    line.add(" | {finding_text(finding)} loss={gold_text(weighing.entry.loss)}")
+  }
+
+  line
+}
+
+fn finding_text(finding: Finding) -> Text {
+  stretch: Text = match finding.stretch {
+    :bench(visit) => "bench:{visit.bench}"
+    :handover => "handover"
+    :gap => "gap"
+  }
+
+  "{finding.verdict.name} stretch={stretch} since={finding.since}"
+    + " difference={weight_text(finding.difference)} tolerance={weight_text(finding.tolerance)}"
+    + " allowance={weight_text(finding.allowance)}"
 }

@@ -2,27 +2,47 @@
 import server/saved_state
 import server/store
 import ./book { Book, Entry }
+import ./operations { Operation }
 import ./readings { Reading }
 import ./rejection { Rejection }
+import ./stretches { Finding }
 import ./units { Name, Tolerance, WeighingId }
 
 pub const max_scales = 1_000
+pub const max_operations = 1_000
 
 pub data Scale { tolerance: Tolerance }
 
 // A reading that was accepted, and what came of it.
-pub data Weighing { scale: Name, time: Moment, reading: Reading, entry: Entry }
+pub data Weighing {
+  scale: Name,
+  time: Moment,
+  reading: Reading,
+  entry: Entry,
+  finding: Finding?,  // An issue has none, since no stretch ends at it.
+}
 
-pub data WeighingIndexes { ticket: store.Index<(Name, Name)> }
+pub fn Weighing.is_flagged(self) -> Bool {
+  @finding is some(finding) and finding.verdict is not :explained
+}
+
+pub data WeighingIndexes {
+  ticket: store.Index<(Name, Name)>,
+  job: store.Index<Name>,
+  flagged: store.Index<WeighingId>,
+}
 
 pub WeighingIndexes is store.Indexes<WeighingId, Weighing> {
-  fn add_keys(edit self, _id: WeighingId, weighing: Weighing) {
+  fn add_keys(edit self, id: WeighingId, weighing: Weighing) {
     @ticket.add_unique((weighing.scale, weighing.reading.ticket))
+    @job.add(weighing.reading.job)
+    if weighing.is_flagged() { @flagged.add(id) }
   }
 }
 
 pub type State {
   pub scales: store.Table<Name, Scale> = store.Table(max_rows: max_scales),
+  pub operations: store.Table<Name, Operation> = store.Table(max_rows: max_operations),
   pub jobs: store.Table<Name, Book, store.OnDisk> = store.Table(),
   pub weighings: store.Table<WeighingId, Weighing, store.OnDisk, WeighingIndexes> = store.Table(),
   pub weighing_count: Size = 0,
@@ -62,3 +82,7 @@ fn job_totals_match(
 }
 
 pub fn State.book(self, job: Name) -> Book { @jobs.get(job) else fail Rejection.unknown_job }
+
+pub fn State.operation(self, name: Name) -> Operation {
+  @operations.get(name) else fail Rejection.unknown_operation
+}

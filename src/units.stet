@@ -19,6 +19,11 @@ pub type Alloy = Int where 0 <= it <= 1_000
 // Pure gold, in micrograms. That's a Weight times an Alloy, with nothing to round.
 pub type Gold = Int where 0 <= it <= max_weight * 1_000
 
+pub const whole_share = 100_000
+
+// A part of some metal's weight, in thousandths of a percent.
+pub type Share = Int where 0 <= it <= whole_share
+
 // Weighings count from 1, in the order that they arrived.
 pub type WeighingId = Int where 1 <= it
 

@@ -31,7 +31,13 @@ pub fn report(state: State, line: Str) -> List<Text> {
 // Returns a workshop that has accepted the lines.
 pub fn workshop_after(lines: [Str]) -> State {
   var state = State {}
-  for line in ["SCALE shop 0.002", "SCALE coarse 0.05"] { expect send(edit state, line) == "OK" }
+  for line in [
+    "SCALE shop 0.002", "SCALE coarse 0.05", "OPERATION file 2", "OPERATION saw 1",
+    "OPERATION join 0.5",
+  ] {
+    expect send(edit state, line) == "OK"
+  }
+
   for line in lines { expect send(edit state, line).starts_with("OK") }
 
   state

@@ -1,0 +1,121 @@
+// Judges a stretch, which is all that happened to some metal between one weighing and the next.
+// It compares weights and not gold, since weights are what the scales' tolerances apply to.
+import ./book { Piece, Visit }
+import ./metal
+import ./readings { Figures, Point }
+import ./units { Name, Share, Tolerance, WeighingId, whole_share }
+
+pub type Stretch =
+  | bench(Visit)  // Everything was weighed into this visit, and out of it.
+  | handover      // The pieces were only carried or stored.
+  | gap           // A weighing was missed.
+
+pub type Verdict = explained | loss | gain
+
+// The amounts are in milligrams of metal.
+pub data Finding {
+  stretch: Stretch,
+  since: WeighingId,  // the earliest weighing that the stretch begins at
+  weight_in: Int,
+  difference: Int,  // what went in, less what came out
+  tolerance: Int,   // what the scales can explain
+  allowance: Int,   // what the work can explain
+  verdict: Verdict,
+}
+
+// `limit_of` gives the most that an operation can explain.
+pub fn judge(
+  sources: [Piece],
+  point: Point,
+  figures: Figures,
+  scale: Tolerance,
+  limit_of: fn(Name) -> Share,
+) -> Finding {
+  spec missing = sources.sum(source => source.weight)
+    + (figures.solder?.weight else 0)
+    - figures.pieces.sum(piece => piece.weight)
+    - (figures.scrap else 0)
+  spec figure_count = figures.pieces.size
+    + (if figures.scrap is none { 0 } else { 1 })
+    + (if figures.solder is none { 0 } else { 1 })
+  spec combined = sources.sum(source => source.tolerance) + figure_count * scale
+
+  // **Tolerance.** A difference within the scales' combined tolerance is never flagged.
+  claim if -combined <= missing <= combined { result.verdict is :explained }
+
+  // Anything more is flagged, unless it's a loss that the work explains.
+  claim (result.verdict is :loss) == (missing > combined + result.allowance)
+  claim (result.verdict is :gain) == (missing < -combined)
+
+  // **Blame.** A loss is pinned on a bench exactly when all of the metal was weighed in and out
+  // there.
+  claim every visit: Visit {
+    (result.stretch == :bench(visit))
+      == (point == :leaving(visit) and sources.all(source => source.place == :at_bench(visit)))
+  }
+
+  weight_in = metal.weight_in(sources, figures)
+  difference = weight_in - figures.weight_out()
+  tolerance = sources.sum(source => source.tolerance) + figures.count() * scale
+  allowance = allowance_for(sources, point, figures, limit_of)
+  Finding {
+    stretch: classify(sources, point, figures),
+    since: sources.map(source => source.weighing).min() else panic("a stretch has a source"),
+    weight_in,
+    difference,
+    tolerance,
+    allowance,
+    verdict: if difference > tolerance + allowance {
+      :loss
+    } else if difference < -tolerance {
+      :gain
+    } else {
+      :explained
+    },
+  }
+}
+
+fn classify(sources: [Piece], point: Point, figures: Figures) -> Stretch {
+  if point is :leaving(visit) {
+    return if sources.all(source => source.place == :at_bench(visit)) {
+      :bench(visit)
+    } else {
+      :gap
+    }
+  }
+
+  if sources.all(source => source.place is :idle) and not shows_work(sources, figures) {
+    :handover
+  } else {
+    :gap
+  }
+}
+
+// Whether the metal has plainly been cut, joined or filed.
+fn shows_work(sources: [Piece], figures: Figures) -> Bool {
+  figures.scrap is not none
+    or figures.solder is not none
+    or Set.of(sources.map(source => source.name)) != Set.of(figures.pieces.map(piece => piece.name))
+}
+
+// Each piece is allowed the loss of every visit that it's known to have made on this stretch: the
+// one that it was weighed into, and the one that it's being weighed out of.
+fn allowance_for(
+  sources: [Piece],
+  point: Point,
+  figures: Figures,
+  limit_of: fn(Name) -> Share,
+) -> Size {
+  var total = 0
+  if point is :leaving(visit) {
+    total += metal.weight_in(sources, figures) * limit_of(visit.operation)
+  }
+
+  for source in sources {
+    if source.place is :at_bench(visit) and point != :leaving(visit) {
+      total += source.weight * limit_of(visit.operation)
+    }
+  }
+
+  total / whole_share
+}

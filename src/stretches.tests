@@ -1,0 +1,92 @@
+import ./workshop { report, send, workshop_after }
+
+// Issues a 10 g bar, sends the lines, and returns how the last one was judged. Each figure has a
+// tolerance of 2 mg. Filing may lose 2%, and sawing 1%.
+fn judged(lines: [Str]) -> Text {
+  state = workshop_after(["ISSUE 1 J1 750 bar=10"] + lines)
+  last = report(state, "HISTORY J1").last() else panic("the job has a history")
+  last.cut_text(" | ").1 else panic("the weighing was judged")
+}
+
+fn verdict(lines: [Str]) -> Text { judged(lines).cut(' ').0 }
+
+test "a handover may differ by the two scales' tolerances, and no more" {
+  for (weight, expected) in [
+    ("9.947", "loss"),
+    ("9.948", "explained"),
+    ("10.052", "explained"),
+    ("10.053", "gain"),
+  ] {
+    var state = workshop_after(["ISSUE 1 J1 750 bar=10"])
+    _ = send(edit state, "IN 1 J1 anna file 750 bar={weight}", scale: "coarse")
+    expect report(state, "HISTORY J1")[1].contains("| {expected} stretch=handover")
+  }
+}
+
+test "a reading keeps the tolerance that its scale had then" {
+  expect judged(["SCALE shop 0.01", "CHECK 2 J1 750 bar=10"]).contains("tolerance=0.012")
+}
+
+test "a visit may lose what the work and the scales explain, and no more" {
+  enter = "IN 2 J1 anna file 750 bar=10"
+  expect verdict([enter, "OUT 3 J1 anna file 750 bar=9.796"]) == "explained"
+  expect judged([enter, "OUT 3 J1 anna file 750 bar=9.795"])
+    == "loss stretch=bench:anna since=2 difference=0.205 tolerance=0.004 allowance=0.200 loss=0.153750"
+
+  // Work never explains a gain.
+  expect verdict([enter, "OUT 3 J1 anna file 750 bar=10.005"]) == "gain"
+}
+
+test "each figure adds its tolerance, and scrap and solder are no loss or gain" {
+  expect judged([
+    "IN 2 J1 anna saw 750 bar=10",
+    "OUT 3 J1 anna saw 750 a=5 b=5 from=bar scrap=1 solder=1",
+  ])
+    == "explained stretch=bench:anna since=2 difference=0.000 tolerance=0.010 allowance=0.110 loss=0.000000"
+}
+
+test "loss across a missed weighing belongs to the stretch, which is allowed all its known work" {
+  enter = "IN 2 J1 anna file 750 bar=10"
+  for (last, allowance) in [
+    ("IN 3 J1 bruno saw 750 bar=9", "0.200"),
+    ("IN 3 J1 anna file 750 bar=9", "0.200"),
+    ("CHECK 3 J1 750 bar=9", "0.200"),
+    ("OUT 3 J1 bruno saw 750 bar=9", "0.300"),
+    ("OUT 3 J1 bruno file 750 bar=9", "0.400"),
+    ("OUT 3 J1 anna saw 750 bar=9", "0.300"),
+  ] {
+    expect judged([enter, last])
+      == "loss stretch=gap since=2 difference=1.000 tolerance=0.004 allowance={allowance} loss=0.750000"
+  }
+
+  expect judged(["OUT 2 J1 anna file 750 bar=9.9"]).starts_with("explained stretch=gap since=1")
+}
+
+test "a join is a gap if any of its parts wasn't weighed in" {
+  expect judged([
+    "ISSUE 2 J1 750 head=2",
+    "IN 3 J1 anna join 750 bar=10",
+    "OUT 4 J1 anna join 750 bar=11 from=head",
+  ]).starts_with("loss stretch=gap since=2")
+}
+
+test "work that was weighed at neither end is a gap" {
+  figures = each("a=5 b=5 from=bar", "ring=10 from=bar", "bar=9 scrap=1", "bar=11 solder=1")
+  expect judged(["IN 2 J1 anna file 750 {figures}"]).starts_with("explained stretch=gap")
+}
+
+test "the owner reads the flagged weighings of all jobs" {
+  state = workshop_after([
+    "ISSUE 1 J1 750 bar=10",
+    "ISSUE 2 J2 585 bar=5",
+    "CHECK 3 J1 750 bar=9",
+    "CHECK 4 J1 750 bar=9",
+    "OUT 5 J2 anna join 585 ring=6 from=bar scrap=0,1 solder=0,1@375",
+  ])
+  expect report(state, "FLAGS").map(line => line.cut(' ').0) == ["3", "5"]
+  expect report(state, "FLAGS 3") == [
+    "5 1970-01-01T00:00:00.000Z shop OUT 5 J2 anna join 585 ring=6.000 from=bar scrap=0.100 solder=0.100@375"
+      + " | gain stretch=gap since=2 difference=-1.000 tolerance=0.008 allowance=0.025 loss=-0.580882",
+  ]
+  expect report(state, "HISTORY J1 3").size == 1
+}
