@@ -41,6 +41,10 @@ pub fn record(edit state: State, scale: Name, reading: Reading, time: Moment) ->
   (entry, finding) = assess(state, reading, id, tolerance)
   job = state.jobs.get(reading.job) else Book()
   state.jobs.put(reading.job, job.post(entry))
+  if finding is some(found) and found.stretch is :bench(visit) {
+    _ = state.operations.update(visit.operation, operation => operation.learn(id, found))
+  }
+
   state.weighings.insert(id, Weighing { scale, time, reading, entry, finding })
   state.weighing_count = id
   "OK {id}"

@@ -1,12 +1,68 @@
-// How much of the metal an operation may lose.
+// Learns how much of the metal an operation usually loses, from its latest visits.
 import server/store
-import ./units { Share }
+import ./stretches { Finding }
+import ./units { Share, WeighingId, whole_share }
 
-pub type Operation { pub readonly ceiling: Share }  // The owner sets this.
+const min_samples = 10  // With fewer, only the ceiling applies.
+const max_samples = 50
+
+// For a bell curve, five median deviations are about 3.4 standard ones.
+const deviations_allowed = 5
+
+data Sample { weighing: WeighingId, loss: Share }
+
+pub type Operation {
+  pub readonly ceiling: Share,  // The owner sets this.
+  samples: List<Sample> = [],   // oldest first
+}
 
 pub Operation is store.Row
 
 pub fn Operation.new(ceiling: Share) -> Operation { Operation { ceiling } }
 
+pub fn Operation.sample_count(self) -> Size { @samples.size }
+
+// This is a median, so that a few bad visits can't move it far.
+pub fn Operation.usual(self) -> Share? {
+  if @samples.size < min_samples { return none }
+  median(@samples.map(sample => sample.loss))
+}
+
 // The most that the work can explain.
-pub fn Operation.limit(self) -> Share { @ceiling }
+pub fn Operation.limit(self) -> Share {
+  // No run of visits can teach an operation to lose more than the owner allows.
+  claim result <= @ceiling
+
+  // Under the ceiling, the usual loss is always explained.
+  claim if @usual() is some(loss) { result >= min(loss, @ceiling) } else { result == @ceiling }
+
+  usual = @usual() else return @ceiling
+  deviation = median(@samples.map(sample => Share((sample.loss - usual).abs())))
+
+  // A run of nearly equal losses has no deviation, but the work still varies.
+  margin = max(deviations_allowed * deviation, usual / 2)
+  min(usual + margin, @ceiling)
+}
+
+pub fn Operation.learn(edit self, weighing: WeighingId, finding: Finding) {
+  // Nothing is learned from a flagged loss, or from one across a missed weighing.
+  claim if finding.verdict is not :explained or finding.stretch is not :bench(_) {
+    @samples == old @samples
+  }
+
+  claim @ceiling == old @ceiling
+
+  if finding.verdict is not :explained or finding.stretch is not :bench(_) { return }
+
+  // An explained gain is the scales' doing, so it counts as no loss.
+  loss = (max(finding.difference, 0) * whole_share).ceil_div(finding.weight_in)
+  @samples.push(Sample { weighing, loss: Share(loss) })
+  if @samples.size > max_samples { _ = @samples.remove(0) }
+}
+
+// Of two in the middle, this is the larger.
+fn median(shares: [Share]) -> Share {
+  require not shares.is_empty()
+
+  shares.sorted()[shares.size / 2]
+}

@@ -12,6 +12,7 @@ pub type Query =
   | jobs(after: Name?)
   | history(job: Name, after: WeighingId?)
   | flags(after: WeighingId?)
+  | operations
 
 pub type Command =
   | set_scale(scale: Name, tolerance: Tolerance)
@@ -38,6 +39,7 @@ pub fn parse(line: [u8]) -> Request {
     ["HISTORY", job, after] => :query(:history(parse_name(job), parse_id(after)))
     ["FLAGS"] => :query(:flags(none))
     ["FLAGS", after] => :query(:flags(parse_id(after)))
+    ["OPERATIONS"] => :query(:operations)
     [word, ..] if is_command(word) => fail Rejection.bad_arguments
     else => fail Rejection.unknown_command
   }
@@ -45,7 +47,7 @@ pub fn parse(line: [u8]) -> Request {
 
 fn is_command(word: Str) -> Bool {
   word is "ISSUE" | "IN" | "OUT" | "CHECK" | "SCALE" | "OPERATION" | "BALANCE" | "JOBS" | "HISTORY"
-    | "FLAGS"
+    | "FLAGS" | "OPERATIONS"
 }
 
 fn parse_reading(ticket: Str, job: Str, take point: Point, words: [Str]) -> Request {

@@ -1,10 +1,11 @@
 // What the owner reads. A reply is `OK n`, followed by n lines.
 import ./book { Book, Piece }
+import ./operations { Operation }
 import ./protocol { Query }
 import ./rejection { Rejection }
 import ./state { State, Weighing }
 import ./stretches { Finding }
-import ./units { gold_text, Name, WeighingId, weight_text }
+import ./units { gold_text, Name, share_text, WeighingId, weight_text }
 
 const page_size = 100
 
@@ -26,6 +27,7 @@ pub fn run(state: State, query: Query) -> Text {
       .after(after)
       .limit(page_size)
       .map(row => weighing_line(row.key(), row.value()))
+    :operations => state.operations.all().map(row => operation_line(row.key(), row.value()))
   }
 
   var reply = "OK {lines.size}"
@@ -74,4 +76,10 @@ fn finding_text(finding: Finding) -> Text {
   "{finding.verdict.name} stretch={stretch} since={finding.since}"
     + " difference={weight_text(finding.difference)} tolerance={weight_text(finding.tolerance)}"
     + " allowance={weight_text(finding.allowance)}"
+}
+
+fn operation_line(name: Name, operation: Operation) -> Text {
+  usual: Text = if operation.usual() is some(share) { share_text(share) } else { "learning" }
+  "{name} visits={operation.sample_count()} usual={usual} limit={share_text(operation.limit())}"
+    + " ceiling={share_text(operation.ceiling)}"
 }

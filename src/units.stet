@@ -42,6 +42,8 @@ pub fn read_thousandths(word: Str) -> Int? {
 
 pub fn weight_text(milligrams: Int) -> Text { Thousandths.units(milligrams).text() }
 
+pub fn share_text(share: Share) -> Text { "{Thousandths.units(share).text()}%" }
+
 pub fn gold_text(micrograms: Int) -> Text { Millionths.units(micrograms).text() }
 
 expect weight_text(4_250) == "4.250"
