@@ -6,7 +6,7 @@ import ./operations { Operation }
 import ./protocol { Command }
 import ./readings { Reading }
 import ./rejection { Rejection }
-import ./state { max_operations, max_scales, Scale, State, Weighing }
+import ./state { Bench, max_operations, max_scales, Scale, State, Weighing }
 import ./stretches { Finding }
 import ./units { Name, Share, Tolerance, WeighingId }
 
@@ -41,11 +41,13 @@ pub fn record(edit state: State, scale: Name, reading: Reading, time: Moment) ->
   (entry, finding) = assess(state, reading, id, tolerance)
   job = state.jobs.get(reading.job) else Book()
   state.jobs.put(reading.job, job.post(entry))
+  weighing = Weighing { scale, time, reading, entry, finding }
   if finding is some(found) and found.stretch is :bench(visit) {
     _ = state.operations.update(visit.operation, operation => operation.learn(id, found))
+    add_to_bench(edit state, visit.bench, weighing)
   }
 
-  state.weighings.insert(id, Weighing { scale, time, reading, entry, finding })
+  state.weighings.insert(id, weighing)
   state.weighing_count = id
   "OK {id}"
 }
@@ -62,4 +64,12 @@ fn assess(state: State, reading: Reading, id: WeighingId, scale: Tolerance) -> (
 
 fn limit_of(state: State, name: Name) -> Share {
   (state.operations.get(name) else panic("an operation is never removed")).limit()
+}
+
+fn add_to_bench(edit state: State, name: Name, weighing: Weighing) {
+  var bench = state.benches.get(name) else Bench {}
+  bench.visits += 1
+  if weighing.is_flagged() { bench.flagged += 1 }
+  bench.loss += weighing.entry.loss
+  state.benches.put(name, bench)
 }

@@ -122,3 +122,23 @@ test "a shutdown doesn't wait for an idle client" {
     expect checkpoint().at - since.at < 1000
   })
 }
+
+test "two benches that work on one job at once both count" {
+  with_server(() => {
+    for request in ["SCALE safe 0.002", "SCALE shop 0.002", "OPERATION file 2"] {
+      expect send("owner", request) == "OK"
+    }
+
+    expect send("safe", "ISSUE 1 J1 750 safe=10 shop=10") == "OK 1"
+    simulate(only: [], () => {
+      _ = tasks.map(["safe", "shop"], name => {
+        send(name, "IN 2 J1 {name} file 750 {name}=10\nOUT 3 J1 {name} file 750 {name}=9.9")
+      })
+    })
+
+    expect send("owner", "JOBS")
+      == "OK 1\nJ1 issued=15.000000 pieces=14.850000 scrap=0.000000 loss=0.150000"
+    expect send("owner", "BENCHES")
+      == "OK 2\nsafe visits=1 flagged=0 loss=0.075000\nshop visits=1 flagged=0 loss=0.075000"
+  })
+}

@@ -13,6 +13,7 @@ pub type Query =
   | history(job: Name, after: WeighingId?)
   | flags(after: WeighingId?)
   | operations
+  | benches(after: Name?)
 
 pub type Command =
   | set_scale(scale: Name, tolerance: Tolerance)
@@ -40,6 +41,8 @@ pub fn parse(line: [u8]) -> Request {
     ["FLAGS"] => :query(:flags(none))
     ["FLAGS", after] => :query(:flags(parse_id(after)))
     ["OPERATIONS"] => :query(:operations)
+    ["BENCHES"] => :query(:benches(none))
+    ["BENCHES", after] => :query(:benches(parse_name(after)))
     [word, ..] if is_command(word) => fail Rejection.bad_arguments
     else => fail Rejection.unknown_command
   }
@@ -47,7 +50,7 @@ pub fn parse(line: [u8]) -> Request {
 
 fn is_command(word: Str) -> Bool {
   word is "ISSUE" | "IN" | "OUT" | "CHECK" | "SCALE" | "OPERATION" | "BALANCE" | "JOBS" | "HISTORY"
-    | "FLAGS" | "OPERATIONS"
+    | "FLAGS" | "OPERATIONS" | "BENCHES"
 }
 
 fn parse_reading(ticket: Str, job: Str, take point: Point, words: [Str]) -> Request {

@@ -3,7 +3,7 @@ import ./book { Book, Piece }
 import ./operations { Operation }
 import ./protocol { Query }
 import ./rejection { Rejection }
-import ./state { State, Weighing }
+import ./state { Bench, State, Weighing }
 import ./stretches { Finding }
 import ./units { gold_text, Name, share_text, WeighingId, weight_text }
 
@@ -28,6 +28,10 @@ pub fn run(state: State, query: Query) -> Text {
       .limit(page_size)
       .map(row => weighing_line(row.key(), row.value()))
     :operations => state.operations.all().map(row => operation_line(row.key(), row.value()))
+    :benches(after) => state.benches.all()
+      .after(after)
+      .limit(page_size)
+      .map(row => bench_line(row.key(), row.value()))
   }
 
   var reply = "OK {lines.size}"
@@ -82,4 +86,8 @@ fn operation_line(name: Name, operation: Operation) -> Text {
   usual: Text = if operation.usual() is some(share) { share_text(share) } else { "learning" }
   "{name} visits={operation.sample_count()} usual={usual} limit={share_text(operation.limit())}"
     + " ceiling={share_text(operation.ceiling)}"
+}
+
+fn bench_line(name: Str, bench: Bench) -> Text {
+  "{name} visits={bench.visits} flagged={bench.flagged} loss={gold_text(bench.loss)}"
 }

@@ -1,7 +1,7 @@
 // The stored data, and the rules that every change to it has to follow.
 import server/saved_state
 import server/store
-import ./book { Book, Entry }
+import ./book { Book, Entry, Visit }
 import ./operations { Operation }
 import ./readings { Reading }
 import ./rejection { Rejection }
@@ -26,6 +26,14 @@ pub fn Weighing.is_flagged(self) -> Bool {
   @finding is some(finding) and finding.verdict is not :explained
 }
 
+// The visit that this weighing's loss is pinned on, if there is one.
+pub fn Weighing.pinned_visit(self) -> Visit? {
+  if @finding is some(finding) and finding.stretch is :bench(visit) { visit } else { none }
+}
+
+// The sums of the visits that were weighed at both ends. `loss` is in micrograms of pure gold.
+pub data Bench { visits: Size = 0, flagged: Size = 0, loss: Int = 0 }
+
 pub data WeighingIndexes {
   ticket: store.Index<(Name, Name)>,
   job: store.Index<Name>,
@@ -44,6 +52,7 @@ pub type State {
   pub scales: store.Table<Name, Scale> = store.Table(max_rows: max_scales),
   pub operations: store.Table<Name, Operation> = store.Table(max_rows: max_operations),
   pub jobs: store.Table<Name, Book, store.OnDisk> = store.Table(),
+  pub benches: store.Table<Text, Bench, store.OnDisk> = store.Table(),
   pub weighings: store.Table<WeighingId, Weighing, store.OnDisk, WeighingIndexes> = store.Table(),
   pub weighing_count: Size = 0,
 }
@@ -59,6 +68,16 @@ pub State is saved_state.Stored {
       and job_totals_match(before, after, entry => entry.scrap, job => job.scrap)
       and job_totals_match(before, after, entry => entry.loss, job => job.loss)
     tx.guard_rule("a job's totals are the sums of its weighings", adds_up)
+
+    is_fair = after.weighings.totals_match(
+      before.weighings,
+      key: weighing => weighing.pinned_visit()?.bench else "",
+      amount: weighing => if weighing.pinned_visit() is none { 0 } else { weighing.entry.loss },
+      totals: after.benches,
+      totals_before: before.benches,
+      total: bench => bench.loss,
+    )
+    tx.guard_rule("a bench's loss is that of the visits weighed at both ends", is_fair)
 
     is_fixed = after.weighings.all_old_rows(before.weighings, _ => false)
     tx.guard_rule("a weighing is never changed or removed", is_fixed)

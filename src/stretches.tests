@@ -90,3 +90,21 @@ test "the owner reads the flagged weighings of all jobs" {
   ]
   expect report(state, "HISTORY J1 3").size == 1
 }
+
+test "a bench is charged only for the visits that were weighed at both ends" {
+  state = workshop_after([
+    "ISSUE 1 J1 750 bar=10",
+    "IN 2 J1 anna file 750 bar=9.9",
+    "OUT 3 J1 anna file 750 bar=9.8",
+    "IN 4 J1 anna saw 750 bar=9.8",
+    "OUT 5 J1 anna saw 750 bar=8.8",
+    "IN 6 J1 anna file 750 bar=8.8",
+    "IN 7 J1 bruno file 750 bar=7.8",
+    "OUT 8 J1 bruno file 750 bar=7.8",
+    "OUT 9 J1 carla file 750 bar=6.8",
+  ])
+  expect report(state, "BENCHES")
+    == ["anna visits=2 flagged=1 loss=0.825000", "bruno visits=1 flagged=0 loss=0.000000"]
+  expect report(state, "BENCHES anna").size == 1
+  expect report(state, "JOBS")[0].ends_with("loss=2.400000")
+}
