@@ -46,6 +46,11 @@ pub fn Entry.new(
   Entry { sources, products, issued, scrap, loss }
 }
 
+// The entry that undoes this one.
+pub fn Entry.reversed(self) -> Entry {
+  Entry { sources: @products, products: @sources, issued: -@issued, scrap: -@scrap, loss: -@loss }
+}
+
 pub fn gold_in(pieces: [Piece]) -> Int { pieces.sum(piece => piece.gold) }
 
 pub type Book {

@@ -24,6 +24,7 @@ pub fn run(edit state: State, command: Command) -> Text {
 
       state.operations.put(name, Operation(ceiling))
     }
+    :void(id) => void(edit state, id)
   }
 
   "OK"
@@ -44,7 +45,7 @@ pub fn record(edit state: State, scale: Name, reading: Reading, time: Moment) ->
   weighing = Weighing { scale, time, reading, entry, finding }
   if finding is some(found) and found.stretch is :bench(visit) {
     _ = state.operations.update(visit.operation, operation => operation.learn(id, found))
-    add_to_bench(edit state, visit.bench, weighing)
+    add_to_bench(edit state, visit.bench, weighing, 1)
   }
 
   state.weighings.insert(id, weighing)
@@ -66,10 +67,25 @@ fn limit_of(state: State, name: Name) -> Share {
   (state.operations.get(name) else panic("an operation is never removed")).limit()
 }
 
-fn add_to_bench(edit state: State, name: Name, weighing: Weighing) {
+// Undoes a weighing. Its pieces have to be as it left them, so later ones are voided first.
+fn void(edit state: State, id: WeighingId) {
+  weighing = state.weighing(id)
+  if not weighing.counts() { fail Rejection.voided }
+  job = weighing.reading.job
+  state.jobs.put(job, state.book(job).post(weighing.entry.reversed()))
+  if weighing.pinned_visit() is some(visit) {
+    _ = state.operations.update(visit.operation, operation => operation.forget(id))
+    add_to_bench(edit state, visit.bench, weighing, -1)
+  }
+
+  state.weighings.put(id, Weighing { ..weighing, status: :voided })
+}
+
+// With a `sign` of -1, this takes the weighing away again.
+fn add_to_bench(edit state: State, name: Name, weighing: Weighing, sign: Int) {
   var bench = state.benches.get(name) else Bench {}
-  bench.visits += 1
-  if weighing.is_flagged() { bench.flagged += 1 }
-  bench.loss += weighing.entry.loss
+  bench.visits += sign
+  if weighing.is_flagged() { bench.flagged += sign }
+  bench.loss += sign * weighing.entry.loss
   state.benches.put(name, bench)
 }

@@ -77,7 +77,7 @@ test "a client without a token is turned away" {
 
 test "a scale can't do what's for the owner" {
   with_server(() => {
-    for request in ["SCALE safe 5", "OPERATION file 90", "BALANCE J1", "JOBS", "FLAGS"] {
+    for request in ["SCALE safe 5", "OPERATION file 90", "VOID 1", "BALANCE J1", "JOBS", "FLAGS"] {
       expect send("safe", request) == "ERR not_allowed"
     }
   })

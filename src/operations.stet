@@ -60,6 +60,10 @@ pub fn Operation.learn(edit self, weighing: WeighingId, finding: Finding) {
   if @samples.size > max_samples { _ = @samples.remove(0) }
 }
 
+pub fn Operation.forget(edit self, weighing: WeighingId) {
+  @samples.retain(sample => sample.weighing != weighing)
+}
+
 // Of two in the middle, this is the larger.
 fn median(shares: [Share]) -> Share {
   require not shares.is_empty()

@@ -18,6 +18,7 @@ pub type Query =
 pub type Command =
   | set_scale(scale: Name, tolerance: Tolerance)
   | set_operation(operation: Name, ceiling: Share)
+  | void(WeighingId)
 
 pub fn parse(line: [u8]) -> Request {
   text = line.utf8() else fail Rejection.unknown_command
@@ -33,6 +34,7 @@ pub fn parse(line: [u8]) -> Request {
       :command(:set_scale(parse_name(scale), parse_tolerance(tolerance)))
     ["OPERATION", operation, ceiling] =>
       :command(:set_operation(parse_name(operation), parse_share(ceiling)))
+    ["VOID", id] => :command(:void(parse_id(id)))
     ["BALANCE", job] => :query(:balance(parse_name(job)))
     ["JOBS"] => :query(:jobs(none))
     ["JOBS", after] => :query(:jobs(parse_name(after)))
@@ -49,8 +51,8 @@ pub fn parse(line: [u8]) -> Request {
 }
 
 fn is_command(word: Str) -> Bool {
-  word is "ISSUE" | "IN" | "OUT" | "CHECK" | "SCALE" | "OPERATION" | "BALANCE" | "JOBS" | "HISTORY"
-    | "FLAGS" | "OPERATIONS" | "BENCHES"
+  word is "ISSUE" | "IN" | "OUT" | "CHECK" | "SCALE" | "OPERATION" | "VOID" | "BALANCE" | "JOBS"
+    | "HISTORY" | "FLAGS" | "OPERATIONS" | "BENCHES"
 }
 
 fn parse_reading(ticket: Str, job: Str, take point: Point, words: [Str]) -> Request {

@@ -67,6 +67,7 @@ fn weighing_line(id: WeighingId, weighing: Weighing) -> Text {
     line.add(" | {finding_text(finding)} loss={gold_text(weighing.entry.loss)}")
   }
 
+  if weighing.status is not :standing { line.add(" | {weighing.status.name}") }
   line
 }
 

@@ -13,6 +13,10 @@ pub const max_operations = 1_000
 
 pub data Scale { tolerance: Tolerance }
 
+pub type Status =
+  | standing
+  | voided  // It stays in the job's history, but counts for nothing.
+
 // A reading that was accepted, and what came of it.
 pub data Weighing {
   scale: Name,
@@ -20,7 +24,10 @@ pub data Weighing {
   reading: Reading,
   entry: Entry,
   finding: Finding?,  // An issue has none, since no stretch ends at it.
+  status: Status = :standing,
 }
+
+pub fn Weighing.counts(self) -> Bool { @status is not :voided }
 
 pub fn Weighing.is_flagged(self) -> Bool {
   @finding is some(finding) and finding.verdict is not :explained
@@ -44,7 +51,7 @@ pub WeighingIndexes is store.Indexes<WeighingId, Weighing> {
   fn add_keys(edit self, id: WeighingId, weighing: Weighing) {
     @ticket.add_unique((weighing.scale, weighing.reading.ticket))
     @job.add(weighing.reading.job)
-    if weighing.is_flagged() { @flagged.add(id) }
+    if weighing.counts() and weighing.is_flagged() { @flagged.add(id) }
   }
 }
 
@@ -72,15 +79,26 @@ pub State is saved_state.Stored {
     is_fair = after.weighings.totals_match(
       before.weighings,
       key: weighing => weighing.pinned_visit()?.bench else "",
-      amount: weighing => if weighing.pinned_visit() is none { 0 } else { weighing.entry.loss },
+      amount: weighing => if weighing.counts() and weighing.pinned_visit() is not none {
+        weighing.entry.loss
+      } else {
+        0
+      },
       totals: after.benches,
       totals_before: before.benches,
       total: bench => bench.loss,
     )
     tx.guard_rule("a bench's loss is that of the visits weighed at both ends", is_fair)
 
-    is_fixed = after.weighings.all_old_rows(before.weighings, _ => false)
-    tx.guard_rule("a weighing is never changed or removed", is_fixed)
+    is_fixed = after.weighings.all_changes(
+      before.weighings,
+      (_, earlier, later) => match (earlier, later) {
+        (none, _) => true
+        (some(_), none) => false
+        (some(was), some(now)) => was.counts() and now == Weighing { ..was, status: now.status }
+      },
+    )
+    tx.guard_rule("a weighing is never removed, and only its status changes", is_fixed)
   }
 }
 
@@ -93,7 +111,7 @@ fn job_totals_match(
   after.weighings.totals_match(
     before.weighings,
     key: weighing => weighing.reading.job,
-    amount: weighing => amount(weighing.entry),
+    amount: weighing => if weighing.counts() { amount(weighing.entry) } else { 0 },
     totals: after.jobs,
     totals_before: before.jobs,
     total: total,
@@ -104,4 +122,8 @@ pub fn State.book(self, job: Name) -> Book { @jobs.get(job) else fail Rejection.
 
 pub fn State.operation(self, name: Name) -> Operation {
   @operations.get(name) else fail Rejection.unknown_operation
+}
+
+pub fn State.weighing(self, id: WeighingId) -> Weighing {
+  @weighings.get(id) else fail Rejection.unknown_weighing
 }
