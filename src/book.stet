@@ -51,6 +51,11 @@ pub fn Entry.reversed(self) -> Entry {
   Entry { sources: @products, products: @sources, issued: -@issued, scrap: -@scrap, loss: -@loss }
 }
 
+// The weighings that the sources come from, each once.
+pub fn Entry.source_weighings(self) -> List<WeighingId> {
+  Set.of(@sources.map(piece => piece.weighing)).keys()
+}
+
 pub fn gold_in(pieces: [Piece]) -> Int { pieces.sum(piece => piece.gold) }
 
 pub type Book {
@@ -67,6 +72,8 @@ pub Book is store.Row
 pub fn Book.new() -> Book { Book {} }
 
 pub fn Book.piece(self, name: Name) -> Piece? { @pieces.first_where(piece => piece.name == name) }
+
+pub fn Book.has_all(self, pieces: [Piece]) -> Bool { pieces.all(piece => @pieces.has(piece)) }
 
 // Returns the book after the entry.
 pub fn Book.post(self, entry: Entry) -> Book {

@@ -3,12 +3,13 @@
 import ./book { Book, Entry }
 import ./metal
 import ./operations { Operation }
-import ./protocol { Command }
+import ./protocol { Command, Submission }
 import ./readings { Reading }
 import ./rejection { Rejection }
-import ./state { Bench, max_operations, max_scales, Scale, State, Weighing }
+import ./state { Bench, max_operations, max_scales, Scale, State }
 import ./stretches { Finding }
 import ./units { Name, Share, Tolerance, WeighingId }
+import ./weighings { Status, Weighing }
 
 // Carries out one of the owner's commands, and returns the reply.
 pub fn run(edit state: State, command: Command) -> Text {
@@ -24,33 +25,47 @@ pub fn run(edit state: State, command: Command) -> Text {
 
       state.operations.put(name, Operation(ceiling))
     }
-    :void(id) => void(edit state, id)
+    :void(id) => undo(edit state, id, :voided)
   }
 
   "OK"
 }
 
-// Records a scale's reading, and returns the reply.
-pub fn record(edit state: State, scale: Name, reading: Reading, time: Moment) -> Text {
+// Records what a scale has sent, and returns the reply.
+pub fn record(edit state: State, scale: Name, submission: Submission, time: Moment) -> Text {
+  (reading, replaces) = resolve(state, submission)
   if state.weighings.find(it => it.ticket, (scale, reading.ticket)) is some((id, earlier)) {
-    if earlier.reading != reading { fail Rejection.ticket_used }
-    return "OK {id}"
+    if earlier.reading != reading or earlier.replaces != replaces { fail Rejection.ticket_used }
+    return receipt(id, earlier)
   }
 
   tolerance = state.scales.get(scale)?.tolerance else fail Rejection.unknown_scale
-  id = state.weighing_count + 1
-  (entry, finding) = assess(state, reading, id, tolerance)
-  job = state.jobs.get(reading.job) else Book()
-  state.jobs.put(reading.job, job.post(entry))
-  weighing = Weighing { scale, time, reading, entry, finding }
-  if finding is some(found) and found.stretch is :bench(visit) {
-    _ = state.operations.update(visit.operation, operation => operation.learn(id, found))
-    add_to_bench(edit state, visit.bench, weighing, 1)
+  if replaces is some(doubted) {
+    if not state.weighing(doubted).can_be_repeated(state.book(reading.job)) {
+      fail Rejection.not_to_repeat
+    }
+
+    undo(edit state, doubted, :replaced)
   }
 
-  state.weighings.insert(id, weighing)
-  state.weighing_count = id
-  "OK {id}"
+  id = state.weighing_count + 1
+  (entry, finding) = assess(state, reading, id, tolerance)
+  weighing = Weighing { scale, time, reading, replaces, entry, finding }
+  add(edit state, id, weighing)
+  receipt(id, weighing)
+}
+
+// Returns the whole reading, and the weighing that it replaces.
+fn resolve(state: State, submission: Submission) -> (Reading, WeighingId?) {
+  match submission {
+    :first(reading) => (reading, none)
+    :repeat(ticket, id, figures) => (state.weighing(id).reading_again(ticket, figures), id)
+  }
+}
+
+// A bench is told to weigh again, but not how much it could have lost without a flag.
+fn receipt(id: WeighingId, weighing: Weighing) -> Text {
+  if weighing.is_doubted() { "OK {id} repeat" } else { "OK {id}" }
 }
 
 fn assess(state: State, reading: Reading, id: WeighingId, scale: Tolerance) -> (Entry, Finding?) {
@@ -67,8 +82,21 @@ fn limit_of(state: State, name: Name) -> Share {
   (state.operations.get(name) else panic("an operation is never removed")).limit()
 }
 
+fn add(edit state: State, id: WeighingId, weighing: Weighing) {
+  job = weighing.reading.job
+  state.jobs.put(job, (state.jobs.get(job) else Book()).post(weighing.entry))
+  if weighing.finding is some(finding) and finding.stretch is :bench(visit) {
+    _ = state.operations.update(visit.operation, operation => operation.learn(id, finding))
+    add_to_bench(edit state, visit.bench, weighing, 1)
+  }
+
+  state.weighings.insert(id, weighing)
+  state.weighing_count = id
+  update_repeat_list(edit state, job, [id] + weighing.entry.source_weighings())
+}
+
 // Undoes a weighing. Its pieces have to be as it left them, so later ones are voided first.
-fn void(edit state: State, id: WeighingId) {
+fn undo(edit state: State, id: WeighingId, status: Status) {
   weighing = state.weighing(id)
   if not weighing.counts() { fail Rejection.voided }
   job = weighing.reading.job
@@ -78,7 +106,18 @@ fn void(edit state: State, id: WeighingId) {
     add_to_bench(edit state, visit.bench, weighing, -1)
   }
 
-  state.weighings.put(id, Weighing { ..weighing, status: :voided })
+  state.weighings.put(id, Weighing { ..weighing, status })
+  update_repeat_list(edit state, job, weighing.entry.source_weighings())
+}
+
+// Call this for the weighings whose pieces have just come or gone.
+fn update_repeat_list(edit state: State, job: Name, ids: [WeighingId]) {
+  job_book = state.book(job)
+  for id in ids {
+    weighing = state.weighing(id)
+    status: Status = if weighing.can_be_repeated(job_book) { :to_repeat } else { :standing }
+    if status != weighing.status { state.weighings.put(id, Weighing { ..weighing, status }) }
+  }
 }
 
 // With a `sign` of -1, this takes the weighing away again.

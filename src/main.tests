@@ -77,7 +77,9 @@ test "a client without a token is turned away" {
 
 test "a scale can't do what's for the owner" {
   with_server(() => {
-    for request in ["SCALE safe 5", "OPERATION file 90", "VOID 1", "BALANCE J1", "JOBS", "FLAGS"] {
+    for request in [
+      "SCALE safe 5", "OPERATION file 90", "VOID 1", "BALANCE J1", "JOBS", "FLAGS", "REPEATS",
+    ] {
       expect send("safe", request) == "ERR not_allowed"
     }
   })
@@ -140,5 +142,20 @@ test "two benches that work on one job at once both count" {
       == "OK 1\nJ1 issued=15.000000 pieces=14.850000 scrap=0.000000 loss=0.150000"
     expect send("owner", "BENCHES")
       == "OK 2\nsafe visits=1 flagged=0 loss=0.075000\nshop visits=1 flagged=0 loss=0.075000"
+  })
+}
+
+test "when two scales repeat a weighing at once, only one replaces it" {
+  with_server(() => {
+    for request in ["SCALE safe 0.002", "SCALE shop 0.002"] {
+      expect send("owner", request) == "OK"
+    }
+
+    expect send("safe", "ISSUE 1 J1 750 bar=10\nCHECK 2 J1 750 bar=1") == "OK 1\nOK 2 repeat"
+    replies = simulate(
+      only: [],
+      () => tasks.map(["safe", "shop"], name => send(name, "REPEAT 3 2 750 bar=10")),
+    )
+    expect replies.sorted() == ["ERR not_to_repeat", "OK 3"]
   })
 }

@@ -4,14 +4,17 @@ import ./readings { Figures, Point, Reading, Solder, Weighed }
 import ./rejection { Rejection }
 import ./units { Alloy, Name, Share, Tolerance, weight_text, WeighingId, Weight }
 
-// Readings come from scales, and the rest from the owner.
-pub type Request = reading(Reading) | command(Command) | query(Query)
+// Submissions come from scales, and the rest from the owner.
+pub type Request = submission(Submission) | command(Command) | query(Query)
+
+pub type Submission = first(Reading) | repeat(ticket: Name, weighing: WeighingId, figures: Figures)
 
 pub type Query =
   | balance(job: Name)
   | jobs(after: Name?)
   | history(job: Name, after: WeighingId?)
   | flags(after: WeighingId?)
+  | repeats(after: WeighingId?)
   | operations
   | benches(after: Name?)
 
@@ -30,6 +33,8 @@ pub fn parse(line: [u8]) -> Request {
     ["OUT", ticket, job, bench, operation, ..] =>
       parse_reading(ticket, job, :leaving(parse_visit(bench, operation)), words[5..])
     ["CHECK", ticket, job, ..] => parse_reading(ticket, job, :check, words[3..])
+    ["REPEAT", ticket, id, ..] =>
+      :submission(:repeat(parse_name(ticket), parse_id(id), parse_figures(words[3..])))
     ["SCALE", scale, tolerance] =>
       :command(:set_scale(parse_name(scale), parse_tolerance(tolerance)))
     ["OPERATION", operation, ceiling] =>
@@ -42,6 +47,8 @@ pub fn parse(line: [u8]) -> Request {
     ["HISTORY", job, after] => :query(:history(parse_name(job), parse_id(after)))
     ["FLAGS"] => :query(:flags(none))
     ["FLAGS", after] => :query(:flags(parse_id(after)))
+    ["REPEATS"] => :query(:repeats(none))
+    ["REPEATS", after] => :query(:repeats(parse_id(after)))
     ["OPERATIONS"] => :query(:operations)
     ["BENCHES"] => :query(:benches(none))
     ["BENCHES", after] => :query(:benches(parse_name(after)))
@@ -51,14 +58,14 @@ pub fn parse(line: [u8]) -> Request {
 }
 
 fn is_command(word: Str) -> Bool {
-  word is "ISSUE" | "IN" | "OUT" | "CHECK" | "SCALE" | "OPERATION" | "VOID" | "BALANCE" | "JOBS"
-    | "HISTORY" | "FLAGS" | "OPERATIONS" | "BENCHES"
+  word is "ISSUE" | "IN" | "OUT" | "CHECK" | "REPEAT" | "SCALE" | "OPERATION" | "VOID" | "BALANCE"
+    | "JOBS" | "HISTORY" | "FLAGS" | "REPEATS" | "OPERATIONS" | "BENCHES"
 }
 
 fn parse_reading(ticket: Str, job: Str, take point: Point, words: [Str]) -> Request {
   figures = parse_figures(words)
   if point is :issue and not figures.has_only_pieces() { fail Rejection.bad_arguments }
-  :reading(Reading { ticket: parse_name(ticket), job: parse_name(job), point, figures })
+  :submission(:first(Reading { ticket: parse_name(ticket), job: parse_name(job), point, figures }))
 }
 
 fn parse_visit(bench: Str, operation: Str) -> Visit {

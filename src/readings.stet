@@ -21,6 +21,8 @@ pub data Figures {
 // A scale gives each reading a `ticket` of its own, so that it can safely send one again.
 pub data Reading { ticket: Name, job: Name, point: Point, figures: Figures }
 
+pub fn Figures.has_piece(self, name: Name) -> Bool { @pieces.any(piece => piece.name == name) }
+
 pub fn Figures.has_only_pieces(self) -> Bool {
   @from.is_empty() and @scrap is none and @solder is none
 }

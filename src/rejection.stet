@@ -7,12 +7,13 @@ pub type Rejection =
   | bad_number  // It's malformed or out of range.
   | unknown_job
   | unknown_weighing
-  | unknown_scale      // The owner hasn't given this scale's tolerance.
+  | unknown_scale  // The owner hasn't given this scale's tolerance.
   | unknown_operation  // The owner hasn't given this operation's ceiling.
-  | unknown_piece      // A piece in `from` doesn't exist, or nothing on the line does.
-  | wrong_alloy        // A piece has changed its alloy, or has one that its parts couldn't make.
-  | ticket_used        // This scale has sent a different reading with that ticket.
-  | piece_exists       // The job already has a piece of that name.
-  | moved_on           // A piece is no longer as that weighing left it.
-  | voided             // The weighing has already been voided.
-  | full               // A quota has been reached.
+  | unknown_piece  // A piece in `from` doesn't exist, or nothing on the line does.
+  | wrong_alloy  // A piece has changed its alloy, or has one that its parts couldn't make.
+  | ticket_used  // This scale has sent a different reading with that ticket.
+  | piece_exists  // The job already has a piece of that name.
+  | moved_on  // A piece is no longer as that weighing left it.
+  | voided  // The weighing has already been voided or replaced.
+  | not_to_repeat  // The weighing isn't flagged, has been repeated, or its pieces have moved on.
+  | full  // A quota has been reached.

@@ -1,11 +1,13 @@
 // What the owner reads. A reply is `OK n`, followed by n lines.
+import server/store
 import ./book { Book, Piece }
 import ./operations { Operation }
 import ./protocol { Query }
 import ./rejection { Rejection }
-import ./state { Bench, State, Weighing }
+import ./state { Bench, State }
 import ./stretches { Finding }
 import ./units { gold_text, Name, share_text, WeighingId, weight_text }
+import ./weighings { Weighing }
 
 const page_size = 100
 
@@ -16,17 +18,10 @@ pub fn run(state: State, query: Query) -> Text {
       state.jobs.all().after(after).limit(page_size).map(row => totals_line(row.key(), row.value()))
     :history(job, after) => {
       if not state.jobs.has(job) { fail Rejection.unknown_job }
-      state.weighings
-        .all_with_key(it => it.job, job)
-        .after(after)
-        .limit(page_size)
-        .map(row => weighing_line(row.key(), row.value()))
+      page_of_weighings(state.weighings.all_with_key(it => it.job, job).after(after))
     }
-    :flags(after) => state.weighings
-      .all_by(it => it.flagged)
-      .after(after)
-      .limit(page_size)
-      .map(row => weighing_line(row.key(), row.value()))
+    :flags(after) => page_of_weighings(state.weighings.all_by(it => it.flagged).after(after))
+    :repeats(after) => page_of_weighings(state.weighings.all_by(it => it.to_repeat).after(after))
     :operations => state.operations.all().map(row => operation_line(row.key(), row.value()))
     :benches(after) => state.benches.all()
       .after(after)
@@ -61,12 +56,19 @@ fn piece_line(piece: Piece) -> Text {
     + " gold={gold_text(piece.gold)}{place}"
 }
 
+type WeighingWalk = store.Iter<WeighingId, Weighing, store.OnDisk, store.ByIndex<WeighingId>>
+
+fn page_of_weighings(take walk: WeighingWalk) -> List<Text> {
+  walk.limit(page_size).map(row => weighing_line(row.key(), row.value()))
+}
+
 fn weighing_line(id: WeighingId, weighing: Weighing) -> Text {
   var line = "{id} {weighing.time} {weighing.scale} {protocol.reading_text(weighing.reading)}"
   if weighing.finding is some(finding) {
     line.add(" | {finding_text(finding)} loss={gold_text(weighing.entry.loss)}")
   }
 
+  if weighing.replaces is some(doubted) { line.add(" | replaces={doubted}") }
   if weighing.status is not :standing { line.add(" | {weighing.status.name}") }
   line
 }

@@ -1,42 +1,16 @@
 // The stored data, and the rules that every change to it has to follow.
 import server/saved_state
 import server/store
-import ./book { Book, Entry, Visit }
+import ./book { Book, Entry }
 import ./operations { Operation }
-import ./readings { Reading }
 import ./rejection { Rejection }
-import ./stretches { Finding }
 import ./units { Name, Tolerance, WeighingId }
+import ./weighings { Weighing }
 
 pub const max_scales = 1_000
 pub const max_operations = 1_000
 
 pub data Scale { tolerance: Tolerance }
-
-pub type Status =
-  | standing
-  | voided  // It stays in the job's history, but counts for nothing.
-
-// A reading that was accepted, and what came of it.
-pub data Weighing {
-  scale: Name,
-  time: Moment,
-  reading: Reading,
-  entry: Entry,
-  finding: Finding?,  // An issue has none, since no stretch ends at it.
-  status: Status = :standing,
-}
-
-pub fn Weighing.counts(self) -> Bool { @status is not :voided }
-
-pub fn Weighing.is_flagged(self) -> Bool {
-  @finding is some(finding) and finding.verdict is not :explained
-}
-
-// The visit that this weighing's loss is pinned on, if there is one.
-pub fn Weighing.pinned_visit(self) -> Visit? {
-  if @finding is some(finding) and finding.stretch is :bench(visit) { visit } else { none }
-}
 
 // The sums of the visits that were weighed at both ends. `loss` is in micrograms of pure gold.
 pub data Bench { visits: Size = 0, flagged: Size = 0, loss: Int = 0 }
@@ -45,6 +19,7 @@ pub data WeighingIndexes {
   ticket: store.Index<(Name, Name)>,
   job: store.Index<Name>,
   flagged: store.Index<WeighingId>,
+  to_repeat: store.Index<WeighingId>,
 }
 
 pub WeighingIndexes is store.Indexes<WeighingId, Weighing> {
@@ -52,6 +27,7 @@ pub WeighingIndexes is store.Indexes<WeighingId, Weighing> {
     @ticket.add_unique((weighing.scale, weighing.reading.ticket))
     @job.add(weighing.reading.job)
     if weighing.counts() and weighing.is_flagged() { @flagged.add(id) }
+    if weighing.status is :to_repeat { @to_repeat.add(id) }
   }
 }
 

@@ -1,11 +1,11 @@
-import ./workshop { report, send, workshop_after }
+import ./workshop { listed, report, send, workshop_after }
 
 // Issues a 10 g bar, sends the lines, and returns how the last one was judged. Each figure has a
 // tolerance of 2 mg. Filing may lose 2%, and sawing 1%.
 fn judged(lines: [Str]) -> Text {
   state = workshop_after(["ISSUE 1 J1 750 bar=10"] + lines)
   last = report(state, "HISTORY J1").last() else panic("the job has a history")
-  last.cut_text(" | ").1 else panic("the weighing was judged")
+  last.split_text(" | ").get(1) else panic("the weighing was judged")
 }
 
 fn verdict(lines: [Str]) -> Text { judged(lines).cut(' ').0 }
@@ -83,10 +83,10 @@ test "the owner reads the flagged weighings of all jobs" {
     "CHECK 4 J1 750 bar=9",
     "OUT 5 J2 anna join 585 ring=6 from=bar scrap=0,1 solder=0,1@375",
   ])
-  expect report(state, "FLAGS").map(line => line.cut(' ').0) == ["3", "5"]
+  expect listed(state, "FLAGS") == [3, 5]
   expect report(state, "FLAGS 3") == [
     "5 1970-01-01T00:00:00.000Z shop OUT 5 J2 anna join 585 ring=6.000 from=bar scrap=0.100 solder=0.100@375"
-      + " | gain stretch=gap since=2 difference=-1.000 tolerance=0.008 allowance=0.025 loss=-0.580882",
+      + " | gain stretch=gap since=2 difference=-1.000 tolerance=0.008 allowance=0.025 loss=-0.580882 | to_repeat",
   ]
   expect report(state, "HISTORY J1 3").size == 1
 }

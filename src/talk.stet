@@ -61,14 +61,14 @@ pub fn send_goodbye(socket: net.Conn, reason: listener.EndReason) {
 
 fn respond(client: Client, line: [u8]) -> Text {
   match (client, protocol.parse(line)) {
-    (:scale(scale), :reading(reading)) => database.change(
+    (:scale(scale), :submission(submission)) => database.change(
       rules.no_caller(),
-      (state, tx) => commands.record(edit state, scale, reading, tx.now),
+      (state, tx) => commands.record(edit state, scale, submission, tx.now),
     )
     (:owner, :command(command)) =>
       database.change(rules.no_caller(), (state, _) => commands.run(edit state, command))
     (:owner, :query(query)) =>
       store.read_state(database.state(), state => reports.run(state, query))
-    (:scale(_), :command(_) | :query(_)) | (:owner, :reading(_)) => fail Rejection.not_allowed
+    (:scale(_), :command(_) | :query(_)) | (:owner, :submission(_)) => fail Rejection.not_allowed
   }
 }

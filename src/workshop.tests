@@ -16,7 +16,7 @@ fn respond(edit state: State, line: Str, scale: Str) -> Text {
   match protocol.parse(line) {
     :query(query) => reports.run(state, query)
     :command(command) => commands.run(edit state, command)
-    :reading(reading) => commands.record(edit state, scale, reading, Moment.epoch())
+    :submission(submission) => commands.record(edit state, scale, submission, Moment.epoch())
   }
 }
 
@@ -26,6 +26,11 @@ pub fn report(state: State, line: Str) -> List<Text> {
   lines = send(edit draft, line).lines()
   expect lines[0] == "OK {lines.size - 1}"
   lines[1..].map(text => "{text}")
+}
+
+// Returns the numbers of the weighings in a report.
+pub fn listed(state: State, line: Str) -> List<Int> {
+  report(state, line).map(row => row.cut(' ').0.to_int() else panic("a row begins with a number"))
 }
 
 // Returns a workshop that has accepted the lines.

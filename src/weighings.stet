@@ -1,0 +1,48 @@
+// A reading that was accepted, and what came of it.
+import ./book { Book, Entry, Visit }
+import ./readings { Figures, Reading }
+import ./stretches { Finding }
+import ./units { Name, WeighingId }
+
+// One that's voided or replaced stays in its job's history, but counts for nothing.
+pub type Status = standing | to_repeat | voided | replaced
+
+pub data Weighing {
+  scale: Name,
+  time: Moment,
+  reading: Reading,
+  replaces: WeighingId?,  // the weighing that this one repeats
+  entry: Entry,
+  finding: Finding?,  // An issue has none, since no stretch ends at it.
+  status: Status = :standing,
+}
+
+pub fn Weighing.counts(self) -> Bool { @status is :standing | :to_repeat }
+
+pub fn Weighing.is_flagged(self) -> Bool {
+  @finding is some(finding) and finding.verdict is not :explained
+}
+
+// The visit that this weighing's loss is pinned on, if there is one.
+pub fn Weighing.pinned_visit(self) -> Visit? {
+  if @finding is some(finding) and finding.stretch is :bench(visit) { visit } else { none }
+}
+
+// A flag may be a slip at the scale, until a second weighing confirms it.
+pub fn Weighing.is_doubted(self) -> Bool { @is_flagged() and @replaces is none }
+
+// Whether it's doubted, and its pieces are still as it left them.
+pub fn Weighing.can_be_repeated(self, job: Book) -> Bool {
+  @counts() and @is_doubted() and job.has_all(@entry.products)
+}
+
+// The reading that repeats this weighing with new figures. It has to account for all the same
+// metal, or a repeat could hide a loss by leaving a piece out.
+pub fn Weighing.reading_again(self, ticket: Name, take figures: Figures) -> Reading {
+  var again = figures
+  for source in @entry.sources {
+    if not again.has_piece(source.name) { again.from.push_unique(source.name) }
+  }
+
+  Reading { ..@reading, ticket, figures: again }
+}
