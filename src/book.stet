@@ -8,7 +8,13 @@ pub const max_pieces = 1_000
 // One operation at one bench.
 pub data Visit { bench: Name, operation: Name }
 
-pub type Place = idle | at_bench(Visit)
+// A stretch that can't be judged yet, because some of its metal hasn't reached a scale.
+pub data OpenStretch {
+  since: WeighingId,
+  allowance: Size,  // what its work so far can explain, in milligrams
+}
+
+pub type Place = idle | at_bench(Visit) | unweighed(OpenStretch)
 
 // A piece of metal, as of its latest weighing.
 pub data Piece {

@@ -75,7 +75,11 @@ fn assess(state: State, reading: Reading, id: WeighingId, scale: Tolerance) -> (
 
   sources = metal.find_sources(state.book(reading.job), figures)
   finding = stretches.judge(sources, point, figures, scale, name => limit_of(state, name))
-  (metal.rework(sources, point, figures, id, scale), finding)
+  rest = if figures.rest is some(name) { some(finding.leave_open(name)) } else { none }
+  (
+    metal.rework(sources, point, figures, rest, id, scale),
+    if rest is none { some(finding) } else { none },
+  )
 }
 
 fn limit_of(state: State, name: Name) -> Share {
@@ -115,7 +119,7 @@ fn update_repeat_list(edit state: State, job: Name, ids: [WeighingId]) {
   job_book = state.book(job)
   for id in ids {
     weighing = state.weighing(id)
-    status: Status = if weighing.can_be_repeated(job_book) { :to_repeat } else { :standing }
+    status = weighing.status_in(job_book)
     if status != weighing.status { state.weighings.put(id, Weighing { ..weighing, status }) }
   }
 }

@@ -1,8 +1,8 @@
 // Follows metal through a weighing: which pieces went in, and how much gold came out.
-import ./book { Book, Entry, Piece, Place }
+import ./book { Book, Entry, OpenStretch, Piece, Place }
 import ./readings { Figures, Point }
 import ./rejection { Rejection }
-import ./units { Alloy, Gold, Tolerance, WeighingId }
+import ./units { Alloy, Gold, Name, Tolerance, WeighingId, Weight }
 
 // New metal has the gold that its alloy says.
 pub fn issue(figures: Figures, weighing: WeighingId, scale: Tolerance) -> Entry {
@@ -25,7 +25,7 @@ pub fn issue(figures: Figures, weighing: WeighingId, scale: Tolerance) -> Entry 
 // Returns the pieces that went into a weighing. They're those on the line that the job already
 // has, and those that it lists in `from`. Any other piece on the line was made out of them.
 pub fn find_sources(job: Book, figures: Figures) -> List<Piece> {
-  var sources = figures.pieces.filter_map(weighed => job.piece(weighed.name))
+  var sources = figures.piece_names().filter_map(name => job.piece(name))
   if sources.any(kept => kept.alloy != figures.alloy) { fail Rejection.wrong_alloy }
   for name in figures.from {
     sources.push_unique(job.piece(name) else fail Rejection.unknown_piece)
@@ -46,11 +46,15 @@ pub fn weight_in(sources: [Piece], figures: Figures) -> Int {
   sources.sum(source => source.weight) + figures.solder_weight()
 }
 
+// A piece that isn't on the scale, whose weight has been worked out from the others'.
+pub data Rest { name: Name, weight: Weight, tolerance: Size, stretch: OpenStretch }
+
 // What comes out is as rich as what went in, whatever alloy the line states.
 pub fn rework(
   take sources: List<Piece>,
   point: Point,
   figures: Figures,
+  rest: Rest?,
   weighing: WeighingId,
   scale: Tolerance,
 ) -> Entry {
@@ -59,7 +63,7 @@ pub fn rework(
     gold: book.gold_in(sources) + figures.solder_gold(),
   }
 
-  products = figures.pieces.map(piece => Piece {
+  var products = figures.pieces.map(piece => Piece {
     name: piece.name,
     alloy: figures.alloy,
     weight: piece.weight,
@@ -68,6 +72,18 @@ pub fn rework(
     weighing,
     tolerance: scale,
   })
+
+  if rest is some(piece) {
+    products.push(Piece {
+      name: piece.name,
+      alloy: figures.alloy,
+      weight: piece.weight,
+      gold: Gold(blend.gold_in(piece.weight)),
+      place: :unweighed(piece.stretch),
+      weighing,
+      tolerance: piece.tolerance,
+    })
+  }
 
   Entry(
     sources,

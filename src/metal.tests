@@ -67,6 +67,10 @@ test "a weighing that can't be followed is rejected" {
     ("CHECK 3 J1 584 ring=11 from=bar,clasp", "wrong_alloy"),
     ("CHECK 3 J1 750 bar=10 solder=1@", "bad_number"),
     ("IN 3 J1 anna etch 750 bar=10", "unknown_operation"),
+    ("CHECK 3 J1 750 a=10 bar=?", "impossible_rest"),
+    ("CHECK 3 J1 750 a=1 bar=? wire=?", "bad_arguments"),
+    ("CHECK 3 J1 750 bar=?", "bad_arguments"),
+    ("ISSUE 3 J1 750 a=1 b=?", "bad_arguments"),
     ("IN 3 J1 anna saw 750", "bad_arguments"),
     ("ISSUE 3 J1 750 rod=1 scrap=1", "bad_arguments"),
     ("ISSUE 3 J1 750 rod=1 solder=1", "bad_arguments"),

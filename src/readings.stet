@@ -13,6 +13,7 @@ pub data Solder { weight: Weight, alloy: Alloy }
 pub data Figures {
   alloy: Alloy,
   pieces: List<Weighed> = [],
+  rest: Name? = none,     // the piece that has the rest of the metal, and isn't on the scale
   from: List<Name> = [],  // the pieces that went into these
   scrap: Weight? = none,
   solder: Solder? = none,
@@ -21,10 +22,16 @@ pub data Figures {
 // A scale gives each reading a `ticket` of its own, so that it can safely send one again.
 pub data Reading { ticket: Name, job: Name, point: Point, figures: Figures }
 
-pub fn Figures.has_piece(self, name: Name) -> Bool { @pieces.any(piece => piece.name == name) }
+pub fn Figures.piece_names(self) -> List<Name> {
+  var names = @pieces.map(piece => piece.name)
+  if @rest is some(name) { names.push(name) }
+  names
+}
+
+pub fn Figures.has_piece(self, name: Name) -> Bool { @piece_names().has(name) }
 
 pub fn Figures.has_only_pieces(self) -> Bool {
-  @from.is_empty() and @scrap is none and @solder is none
+  @rest is none and @from.is_empty() and @scrap is none and @solder is none
 }
 
 // These amounts are 0 if the line has no such figure.

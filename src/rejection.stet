@@ -11,6 +11,7 @@ pub type Rejection =
   | unknown_operation  // The owner hasn't given this operation's ceiling.
   | unknown_piece  // A piece in `from` doesn't exist, or nothing on the line does.
   | wrong_alloy  // A piece has changed its alloy, or has one that its parts couldn't make.
+  | impossible_rest  // The piece that isn't on the scale would weigh nothing, or over 100 kg.
   | ticket_used  // This scale has sent a different reading with that ticket.
   | piece_exists  // The job already has a piece of that name.
   | moved_on  // A piece is no longer as that weighing left it.

@@ -50,6 +50,7 @@ fn piece_line(piece: Piece) -> Text {
   place: Text = match piece.place {
     :idle => ""
     :at_bench(visit) => " at={visit.bench} operation={visit.operation}"
+    :unweighed(stretch) => " unweighed_since={stretch.since}"
   }
 
   "{piece.name} alloy={piece.alloy} weight={weight_text(piece.weight)}"

@@ -27,7 +27,7 @@ pub WeighingIndexes is store.Indexes<WeighingId, Weighing> {
     @ticket.add_unique((weighing.scale, weighing.reading.ticket))
     @job.add(weighing.reading.job)
     if weighing.counts() and weighing.is_flagged() { @flagged.add(id) }
-    if weighing.status is :to_repeat { @to_repeat.add(id) }
+    if weighing.status is :to_repeat | :to_finish { @to_repeat.add(id) }
   }
 }
 

@@ -1,9 +1,10 @@
 // Judges a stretch, which is all that happened to some metal between one weighing and the next.
 // It compares weights and not gold, since weights are what the scales' tolerances apply to.
-import ./book { Piece, Visit }
+import ./book { OpenStretch, Piece, Visit }
 import ./metal
 import ./readings { Figures, Point }
-import ./units { Name, Share, Tolerance, WeighingId, whole_share }
+import ./rejection { Rejection }
+import ./units { Name, Share, Tolerance, WeighingId, Weight, whole_share }
 
 pub type Stretch =
   | bench(Visit)  // Everything was weighed into this visit, and out of it.
@@ -18,8 +19,8 @@ pub data Finding {
   since: WeighingId,  // the earliest weighing that the stretch begins at
   weight_in: Int,
   difference: Int,  // what went in, less what came out
-  tolerance: Int,   // what the scales can explain
-  allowance: Int,   // what the work can explain
+  tolerance: Size,  // what the scales can explain
+  allowance: Size,  // what the work can explain
   verdict: Verdict,
 }
 
@@ -60,7 +61,7 @@ pub fn judge(
   allowance = allowance_for(sources, point, figures, limit_of)
   Finding {
     stretch: classify(sources, point, figures),
-    since: sources.map(source => source.weighing).min() else panic("a stretch has a source"),
+    since: sources.map(stretch_start).min() else panic("a stretch has a source"),
     weight_in,
     difference,
     tolerance,
@@ -73,6 +74,22 @@ pub fn judge(
       :explained
     },
   }
+}
+
+// Carries a stretch on in the piece that isn't on the scale. That piece is taken to hold all the
+// metal that's missing, so nothing is lost until it's weighed.
+pub fn Finding.leave_open(self, name: Name) -> metal.Rest {
+  weight = Weight.of(@difference) else fail Rejection.impossible_rest
+  metal.Rest {
+    name,
+    weight,
+    tolerance: @tolerance,
+    stretch: OpenStretch { since: @since, allowance: @allowance },
+  }
+}
+
+fn stretch_start(source: Piece) -> WeighingId {
+  if source.place is :unweighed(stretch) { stretch.since } else { source.weighing }
 }
 
 fn classify(sources: [Piece], point: Point, figures: Figures) -> Stretch {
@@ -112,8 +129,12 @@ fn allowance_for(
   }
 
   for source in sources {
-    if source.place is :at_bench(visit) and point != :leaving(visit) {
-      total += source.weight * limit_of(visit.operation)
+    match source.place {
+      :idle => {}
+      :at_bench(visit) => if point != :leaving(visit) {
+        total += source.weight * limit_of(visit.operation)
+      }
+      :unweighed(stretch) => total += stretch.allowance * whole_share
     }
   }
 

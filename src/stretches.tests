@@ -108,3 +108,38 @@ test "a bench is charged only for the visits that were weighed at both ends" {
   expect report(state, "BENCHES anna").size == 1
   expect report(state, "JOBS")[0].ends_with("loss=2.400000")
 }
+
+test "a cut that wasn't weighed out is judged when its last part is weighed" {
+  var state = workshop_after([
+    "ISSUE 1 J1 750 bar=10",
+    "IN 2 J1 anna saw 750 bar=10",
+    "IN 3 J1 bruno file 750 shank=4 bar=?",
+    "OUT 4 J1 bruno file 750 shank=4",
+  ])
+  expect listed(state, "REPEATS") == [3]
+  expect report(state, "REPEATS")[0].ends_with("shank=4.000 bar=? | to_finish")
+  expect report(state, "BALANCE J1")[..2] == [
+    "J1 issued=7.500000 pieces=7.500000 scrap=0.000000 loss=0.000000",
+    "bar alloy=750 weight=6.000 gold=4.500000 unweighed_since=2",
+  ]
+
+  expect send(edit state, "IN 5 J1 carla file 750 head=2 bar=?") == "OK 5"
+  expect listed(state, "REPEATS") == [5]
+  expect send(edit state, "CHECK 6 J1 750 bar=3.892") == "OK 6"
+  expect report(state, "HISTORY J1 5")[0].ends_with(
+    "explained stretch=gap since=2 difference=0.108 tolerance=0.008 allowance=0.100 loss=0.081000"
+  )
+  expect listed(state, "REPEATS") == []
+  expect report(state, "BENCHES") == ["bruno visits=1 flagged=0 loss=0.000000"]
+}
+
+test "a visit with a part left off the scale isn't pinned on its bench, then or later" {
+  state = workshop_after([
+    "ISSUE 1 J1 750 bar=10",
+    "IN 2 J1 anna saw 750 bar=10",
+    "OUT 3 J1 anna saw 750 shank=4 bar=?",
+    "OUT 4 J1 anna saw 750 bar=5",
+  ])
+  expect listed(state, "FLAGS") == [4]
+  expect report(state, "BENCHES") == []
+}

@@ -5,7 +5,12 @@ import ./stretches { Finding }
 import ./units { Name, WeighingId }
 
 // One that's voided or replaced stays in its job's history, but counts for nothing.
-pub type Status = standing | to_repeat | voided | replaced
+pub type Status =
+  | standing
+  | to_repeat
+  | to_finish  // The piece that wasn't on the scale has yet to be weighed.
+  | voided
+  | replaced
 
 pub data Weighing {
   scale: Name,
@@ -13,11 +18,11 @@ pub data Weighing {
   reading: Reading,
   replaces: WeighingId?,  // the weighing that this one repeats
   entry: Entry,
-  finding: Finding?,  // An issue has none, since no stretch ends at it.
+  finding: Finding?,  // This is none if no stretch ends here: for an issue, or a line with a `?`.
   status: Status = :standing,
 }
 
-pub fn Weighing.counts(self) -> Bool { @status is :standing | :to_repeat }
+pub fn Weighing.counts(self) -> Bool { @status is :standing | :to_repeat | :to_finish }
 
 pub fn Weighing.is_flagged(self) -> Bool {
   @finding is some(finding) and finding.verdict is not :explained
@@ -34,6 +39,13 @@ pub fn Weighing.is_doubted(self) -> Bool { @is_flagged() and @replaces is none }
 // Whether it's doubted, and its pieces are still as it left them.
 pub fn Weighing.can_be_repeated(self, job: Book) -> Bool {
   @counts() and @is_doubted() and job.has_all(@entry.products)
+}
+
+// The status that a weighing which still counts should have.
+pub fn Weighing.status_in(self, job: Book) -> Status {
+  if @can_be_repeated(job) { return :to_repeat }
+  is_open = @entry.products.any(piece => piece.place is :unweighed(_) and job.pieces.has(piece))
+  if is_open { :to_finish } else { :standing }
 }
 
 // The reading that repeats this weighing with new figures. It has to account for all the same

@@ -59,3 +59,11 @@ test "a weighing is listed only while its pieces are as it left them" {
   expect send(edit state, "VOID 3") == "OK"
   expect listed(state, "REPEATS") == []
 }
+
+test "a repeat can name a part that had been cut off and forgotten" {
+  var state = workshop_after(["ISSUE 1 J1 750 bar=10", "IN 2 J1 anna saw 750 bar=10"])
+  expect send(edit state, "IN 3 J1 bruno file 750 bar=6") == "OK 3 repeat"
+  expect send(edit state, "REPEAT 4 3 750 bar=6 shank=?") == "OK 4"
+  expect send(edit state, "IN 5 J1 carla file 750 shank=3.95") == "OK 5"
+  expect listed(state, "FLAGS") == [] and listed(state, "REPEATS") == []
+}
