@@ -58,6 +58,14 @@ pub fn rework(
   weighing: WeighingId,
   scale: Tolerance,
 ) -> Entry {
+  // Only a weighing at a bench's entrance puts a piece there, so no other can begin a visit.
+  claim every piece in result.products {
+    if piece.place is :at_bench(visit) { point == :entering(visit) }
+  }
+
+  // The next stretch gets this scale's whole tolerance for each piece that was on it.
+  claim every piece in result.products { piece.place is :unweighed(_) or piece.tolerance == scale }
+
   blend = Blend {
     weight: weight_in(sources, figures),
     gold: book.gold_in(sources) + figures.solder_gold(),

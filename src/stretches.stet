@@ -48,6 +48,15 @@ pub fn judge(
   claim (result.verdict is :loss) == (missing > combined + result.allowance)
   claim (result.verdict is :gain) == (missing < -combined)
 
+  // A visit explains no more than its operation's limit, and a handover explains nothing.
+  claim if result.stretch is :bench(visit) {
+    result.allowance * whole_share
+      <= (sources.sum(source => source.weight) + (figures.solder?.weight else 0))
+        * limit_of(visit.operation)
+  }
+
+  claim if result.stretch is :handover { result.allowance == 0 }
+
   // **Blame.** A loss is pinned on a bench exactly when all of the metal was weighed in and out
   // there.
   claim every visit: Visit {
