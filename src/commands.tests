@@ -1,3 +1,4 @@
+import server/saved_state
 import ./workshop { report, send, workshop_after }
 
 test "what's issued is counted as pure gold" {
@@ -95,4 +96,74 @@ test "a void can't bring back a piece whose name has been taken" {
     "ISSUE 3 J1 750 bar=2",
   ])
   expect send(edit state, "VOID 2") == "ERR piece_exists"
+}
+
+type PieceName = a | b | c
+type Milligrams = Int where 1 <= it <= 100_000_000
+type Metal = u16 where it <= 1_000
+type Word = issue | enter | leave | check | repeat | void
+
+data AnyLine {
+  word: Word,
+  pieces: (PieceName, PieceName?),
+  weight: Milligrams,
+  alloy: Metal?,
+  has_rest: Bool,
+  from: PieceName?,
+  scrap: Milligrams?,
+  solder: (Milligrams, Metal)?,
+}
+
+fn AnyLine.text(self, ticket: Int, latest: Int) -> Text {
+  weight = units.weight_text(@weight)
+  var figures = "{@alloy else 750} {@pieces.0.name}={weight}"
+  if @pieces.1 is some(name) {
+    figures.add(" {name.name}={if @has_rest { "?" } else { weight[..] }}")
+  }
+
+  if @word is :issue { return "ISSUE {ticket} J1 {figures}" }
+
+  if @from is some(name) { figures.add(" from={name.name}") }
+  if @scrap is some(scrap) { figures.add(" scrap={units.weight_text(scrap)}") }
+  if @solder is some((solder, alloy)) { figures.add(" solder={units.weight_text(solder)}@{alloy}") }
+  match @word {
+    :enter => "IN {ticket} J1 anna saw {figures}"
+    :leave => "OUT {ticket} J1 anna saw {figures}"
+    :issue | :check => "CHECK {ticket} J1 {figures}"
+    :repeat => "REPEAT {ticket} {latest} {figures}"
+    :void => "VOID {latest}"
+  }
+}
+
+test "any lines keep the stored rules, can be sent twice, and can be voided" (
+  lines: List<AnyLine>,
+) {
+  var state = workshop_after(["ISSUE first J1 750 a=10 b=5"])
+  for ticket, line in lines {
+    before = copy state
+    text = line.text(ticket, state.weighing_count)
+    reply = send(edit state, text)
+    var tx = saved_state.fake_tx("", Moment.epoch())
+    saved_state.run_rules(before, state, edit tx)
+    expect tx.broken_rule is none
+
+    for (_, weighing) in state.weighings.all().to_list() {
+      if weighing.counts() {
+        expect weighing.status == weighing.status_in(state.book("J1"))
+      }
+    }
+
+    if not reply.starts_with("OK ") { continue }
+    var draft = copy state
+    expect send(edit draft, text) == reply and books(draft) == books(state)
+    expect send(edit draft, "VOID {state.weighing_count}") == "OK"
+    if line.word is not :repeat {
+      expect report(draft, "BALANCE J1") == report(before, "BALANCE J1")
+    }
+  }
+}
+
+test "no line makes the parser panic" (tail: Text) {
+  start = each("", "SCALE s ", "CHECK 1 J ", "CHECK 1 J 750 a=", "CHECK 1 J 750 solder=1@", "VOID ")
+  _ = protocol.parse("{start}{tail}") catch _ { return }
 }
