@@ -36,7 +36,58 @@ TOKENS=shop:the-token-of-the-shop timeout 20 "$PROGRAM" --listen "127.0.0.1:$POR
 
 start_server
 sign_in owner
-expect_reply 'SCALE safe 0.002' OK
+expect_reply 'SCALE shop 0.002' OK
+expect_reply 'OPERATION file 2' OK
+
+# Twenty benches send 150 readings each at once, without waiting for the replies.
+clients=()
+for bench in $(seq 20); do
+  (
+    sign_in shop
+    for n in $(seq 50); do
+      job=B$bench-$n
+      echo "ISSUE a$job $job 750 bar=10"
+      echo "IN b$job $job bench$bench file 750 bar=10"
+      echo "OUT c$job $job bench$bench file 750 bar=9.95"
+    done >&3
+    [ "$(timeout 120 head -n 150 <&3 | grep -c '^OK [0-9]*$')" = 150 ]
+  ) &
+  clients+=($!)
+done
+for client in "${clients[@]}"; do wait "$client" || { echo "a bench got a wrong reply"; exit 1; }; done
+
+# The largest job has 1,000 pieces with the longest names, at the heaviest weight.
+sign_in shop
+id=3000
+for n in $(seq 20); do
+  pieces=$(printf ' %032d=100000' $(seq $((n * 50)) $((n * 50 + 49))))
+  expect_reply "ISSUE heavy$n heavy 1000$pieces" "OK $((++id))"
+done
+expect_reply 'ISSUE more heavy 1000 more=1' 'ERR full'
+
+# The fullest line has as many pieces as fit, and the longest page has a hundred such lines.
+pieces=$(printf ' %s=1' {a..z}{a..z} {A..E}{a..z})
+expect_reply "ISSUE many many 750$pieces" "OK $((++id))"
+for n in $(seq 100); do expect_reply "IN many$n many anna file 750$pieces" "OK $((++id))"; done
+
+# All that was confirmed survives a kill.
+kill -9 "$pid"
+wait "$pid" 2> /dev/null || true
+start_server
+
+# Sends the query $1, and exits with an error unless it has $2 lines, of which $3 match $4.
+expect_report() {
+  expect_reply "$1" "OK $2"
+  matches=$(timeout 60 head -n "$2" <&3 | grep -c -- "$4" || true)
+  [ "$matches" = "$3" ] || { echo "$1 had $matches lines like $4"; exit 1; }
+}
+
+sign_in owner
+expect_report BENCHES 20 20 'visits=50 flagged=0 loss=1.875000$'
+expect_report OPERATIONS 1 1 '^file visits=50 usual=0.500% limit=0.750%'
+expect_report 'BALANCE heavy' 1001 1 '^heavy issued=100000000.000000 pieces=100000000.000000 '
+expect_report 'HISTORY many' 100 99 '| explained'
+expect_reply REPEATS 'OK 0'
 
 kill "$pid"
 wait "$pid" || { echo "the server didn't exit cleanly on SIGTERM"; exit 1; }
