@@ -92,6 +92,10 @@ test "a connection stays open over lunch" {
   })
 }
 
+test "a blank line is passed over" {
+  with_server(() => { expect send("owner", "\r\n \nJOBS") == "OK 0" })
+}
+
 test "a rejected request leaves the connection open" {
   with_server(() => {
     expect send("owner", "SCALE safe heavy") == "ERR bad_number"

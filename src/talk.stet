@@ -35,6 +35,7 @@ pub fn handle_connection(edit connection: listener.Connection, tokens: config.To
   loop {
     connection.mark_idle()  // A shutdown doesn't wait for a connection that is between requests.
     line = connection.read_line(max_line_size)
+    if line.trim().is_empty() { continue }  // Some scales feed a blank line after each reading.
     reply = respond(client, line) catch e {
       match e {
         // The client may be speaking another protocol, so its later lines mustn't run as commands.
