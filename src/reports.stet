@@ -13,9 +13,11 @@ const page_size = 100
 
 pub fn run(state: State, query: Query) -> Text {
   lines = match query {
-    :balance(job) => balance(job, state.book(job))
-    :jobs(after) =>
-      state.jobs.all().after(after).limit(page_size).map(row => totals_line(row.key(), row.value()))
+    :balance(job) => balance(state, job, state.book(job))
+    :jobs(after) => state.jobs.all()
+      .after(after)
+      .limit(page_size)
+      .map(row => totals_line(state, row.key(), row.value()))
     :history(job, after) => {
       if not state.jobs.has(job) { fail Rejection.unknown_job }
       page_of_weighings(state.weighings.all_with_key(it => it.job, job).after(after))
@@ -35,15 +37,23 @@ pub fn run(state: State, query: Query) -> Text {
   reply
 }
 
-fn balance(job: Name, job_book: Book) -> List<Text> {
-  var lines: List<Text> = [totals_line(job, job_book)]
+fn balance(state: State, job: Name, job_book: Book) -> List<Text> {
+  var lines: List<Text> = [totals_line(state, job, job_book)]
   lines.append(job_book.pieces.sorted_by(piece => piece.name[..]).map(piece_line))
   lines
 }
 
-fn totals_line(job: Name, job_book: Book) -> Text {
+fn totals_line(state: State, job: Name, job_book: Book) -> Text {
+  flagged =
+    state.weighings.all_with_key(it => it.flagged_in_job, job).map(row => row.value().entry.loss)
+  flags: Text = if flagged.is_empty() {
+    ""
+  } else {
+    " flags={flagged.size} flagged_loss={gold_text(flagged.sum())}"
+  }
+
   "{job} issued={gold_text(job_book.issued)} pieces={gold_text(book.gold_in(job_book.pieces))}"
-    + " scrap={gold_text(job_book.scrap)} loss={gold_text(job_book.loss)}"
+    + " scrap={gold_text(job_book.scrap)} loss={gold_text(job_book.loss)}{flags}"
 }
 
 fn piece_line(piece: Piece) -> Text {

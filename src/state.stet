@@ -19,6 +19,7 @@ pub data WeighingIndexes {
   ticket: store.Index<(Name, Name)>,
   job: store.Index<Name>,
   flagged: store.Index<WeighingId>,
+  flagged_in_job: store.Index<Name>,
   to_repeat: store.Index<WeighingId>,
 }
 
@@ -26,7 +27,11 @@ pub WeighingIndexes is store.Indexes<WeighingId, Weighing> {
   fn add_keys(edit self, id: WeighingId, weighing: Weighing) {
     @ticket.add_unique((weighing.scale, weighing.reading.ticket))
     @job.add(weighing.reading.job)
-    if weighing.counts() and weighing.is_flagged() { @flagged.add(id) }
+    if weighing.counts() and weighing.is_flagged() {
+      @flagged.add(id)
+      @flagged_in_job.add(weighing.reading.job)
+    }
+
     if weighing.status is :to_repeat | :to_finish { @to_repeat.add(id) }
   }
 }

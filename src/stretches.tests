@@ -106,7 +106,7 @@ test "a bench is charged only for the visits that were weighed at both ends" {
   expect report(state, "BENCHES")
     == ["anna visits=2 flagged=1 loss=0.825000", "bruno visits=1 flagged=0 loss=0.000000"]
   expect report(state, "BENCHES anna").size == 1
-  expect report(state, "JOBS")[0].ends_with("loss=2.400000")
+  expect report(state, "JOBS")[0].ends_with("loss=2.400000 flags=4 flagged_loss=2.325000")
 }
 
 test "a cut that wasn't weighed out is judged when its last part is weighed" {
