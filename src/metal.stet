@@ -1,5 +1,5 @@
 // Follows metal through a weighing: which pieces went in, and how much gold came out.
-import ./book { Book, Entry, OpenStretch, Piece, Place }
+import ./book { Book, Entry, OpenStretch, Piece, Place, Visit }
 import ./readings { Figures, Point }
 import ./rejection { Rejection }
 import ./units { Alloy, Gold, Name, Tolerance, WeighingId, Weight }
@@ -8,6 +8,7 @@ import ./units { Alloy, Gold, Name, Tolerance, WeighingId, Weight }
 pub fn issue(figures: Figures, weighing: WeighingId, scale: Tolerance) -> Entry {
   claim result.issued == figures.pieces.sum(piece => piece.weight * figures.alloy)
   claim result.loss == 0 and result.scrap == 0
+  claim every piece in result.products { piece.place is :idle and piece.tolerance == scale }
 
   products = figures.pieces.map(piece => Piece {
     name: piece.name,
@@ -58,9 +59,15 @@ pub fn rework(
   weighing: WeighingId,
   scale: Tolerance,
 ) -> Entry {
-  // Only a weighing at a bench's entrance puts a piece there, so no other can begin a visit.
+  // Solder is all that's issued here.
+  claim result.issued
+    == if figures.solder is some(solder) { solder.weight * solder.alloy } else { 0 }
+
+  // A piece on the scale is at a bench exactly when it's being weighed in there.
   claim every piece in result.products {
-    if piece.place is :at_bench(visit) { point == :entering(visit) }
+    piece.place is :unweighed(_) or every visit: Visit {
+      (piece.place == :at_bench(visit)) == (point == :entering(visit))
+    }
   }
 
   // The next stretch gets this scale's whole tolerance for each piece that was on it.
