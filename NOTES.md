@@ -11,6 +11,12 @@ SPEC.md is a short brief, so these are decisions that the owner may want to chan
 - **How do tolerances combine?** They're added, one for each figure at either end of a stretch.
   That's the worst case, and the only sum that never flags an honest difference.
 - **Is solder issued gold?** Yes. It counts as issued to the job when it's added.
+- **Can every missed weighing be seen?** No. If a piece misses its way out and later its way back
+  in, at the same bench and for the same operation, the lines are those of one long visit, and it's
+  judged as one. A visit that's weighed at neither end looks like a handover, so its loss may be
+  flagged, though against no bench.
+- **What ends a job?** Nothing does. A finished piece stays in its job's balance, since the brief has
+  no term for gold that was delivered.
 
 ## Rules that must always hold
 1. The gold issued to a job equals the gold in its pieces, its scrap and its recorded loss, to the
@@ -21,3 +27,24 @@ SPEC.md is a short brief, so these are decisions that the owner may want to chan
    learned as usual.
 5. A weighing that was confirmed is never lost, and one that's sent twice is counted once.
 6. Only the owner reads the books, says what's tolerated, or voids a weighing.
+
+## Other rules
+- Readings count in the order that they arrive, with the server's time. One that's late makes gaps.
+- A line is one metal, so pieces of different alloys go on separate lines unless they're joined. A
+  piece keeps its alloy as long as it keeps its name, and a new one's has to lie between its parts'.
+- Everything that comes off a line has the same blend, even if a two-tone piece is cut apart again.
+  Each figure's gold is rounded down to a microgram, and what's left over is recorded as loss.
+- A difference that's explained is still recorded, and a gain is a negative loss.
+- A weighing keeps the tolerance and the verdict that it had when it was made.
+- Only a flagged weighing can be repeated, only once, and only while its pieces are as it left them.
+  After that it leaves REPEATS, but stays in FLAGS unless the repeat explained it.
+- A repeat gives all its figures again, including scrap and solder. A piece that it leaves out is
+  taken to have gone into the others. Voiding a repeat doesn't bring back the weighing it replaced.
+- A void or a repeat is refused if it would bring back a piece whose name is in use again.
+- A ticket stays used after its weighing is voided or replaced. A rejected line uses none.
+- A line may have one `?` piece, beside at least one that's weighed.
+- A piece can't be named `from`, `scrap` or `solder`. Names are case-sensitive.
+- Benches needn't be declared, and any scale may report for any bench. The owner can't send readings.
+- A blank line is passed over. A client that has signed in may be silent for 12 hours.
+- The quotas are 100 kg for a figure, 4,096 bytes for a line, 1,000 pieces in a job, 1,000 scales and
+  1,000 operations.

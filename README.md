@@ -1,3 +1,141 @@
 # Gold Bench Balance
 
-A TCP server that collects a jewelry workshop's scale readings. SPEC.md says what it's for.
+A TCP server for a jewelry workshop. The scales report each job as it enters and leaves a bench. The
+server follows the pieces as they're cut and joined, counts everything as pure gold, learns each
+operation's usual loss, and flags the losses that neither the work nor the scales can explain. The
+owner reads a balance for each job, and a list of weighings to repeat.
+
+## Running it
+
+    stet build
+    TOKENS=owner:change-this-owner-token,shop:change-this-scale-token \
+      tmp/main --listen 127.0.0.1:7750 --data data
+
+`TOKENS` names the owner and each scale. Give each a random token of at least 16 bytes. Nothing is
+encrypted, so listen only on a network that you trust.
+
+Any line client will do, such as `nc 127.0.0.1 7750`. Here `>` marks what's sent. The owner gives the
+scale's tolerance in grams, and the most that each operation may lose, in percent:
+
+    > HELLO change-this-owner-token
+    OK
+    > SCALE shop 0.002
+    OK
+    > OPERATION saw 1
+    OK
+    > OPERATION join 0.5
+    OK
+
+The scale reports that Anna saws a bar in two, and that Bruno solders the parts into a ring:
+
+    > HELLO change-this-scale-token
+    OK
+    > ISSUE 1 J14 750 bar=10.000
+    OK 1
+    > IN 2 J14 anna saw 750 bar=10.001
+    OK 2
+    > OUT 3 J14 anna saw 750 shank=6.000 head=3.800 from=bar scrap=0.170
+    OK 3
+    > IN 4 J14 bruno join 750 shank=6.000 head=3.799
+    OK 4
+    > OUT 5 J14 bruno join 750 ring=9.600 from=shank,head solder=0.100@585
+    OK 5 repeat
+
+The ring is 0.299 g too light, as the owner sees:
+
+    > HELLO change-this-owner-token
+    OK
+    > BALANCE J14
+    OK 2
+    J14 issued=7.558500 pieces=7.183998 scrap=0.127500 loss=0.247002 flags=1 flagged_loss=0.223752
+    ring alloy=750 weight=9.600 gold=7.183998
+    > REPEATS
+    OK 1
+    5 2027-01-07T09:30:00.000Z shop OUT 5 J14 bruno join 750 ring=9.600 from=shank,head solder=0.100@585 | loss stretch=bench:bruno since=4 difference=0.299 tolerance=0.008 allowance=0.049 loss=0.223752 | to_repeat
+
+Bruno weighs it again, and this time it's explained:
+
+    > HELLO change-this-scale-token
+    OK
+    > REPEAT 6 5 750 ring=9.880 solder=0.100@585
+    OK 6
+
+## The protocol
+A request is one line, and the first is `HELLO token`. The reply is `OK …` or `ERR word`, and
+src/rejection.stet explains the words for a rejected request, which changes nothing. The server closes the
+connection after `ERR denied`, `try_later`, `busy`, `too_long`, `unknown_command` and `down`.
+
+Weights are grams with up to three places, after a point or a comma. An alloy is in thousandths, so
+18 carats is 750. A name is 1 to 32 ASCII letters, digits or `-_./`.
+
+| A scale sends | When |
+|-|-|
+| `ISSUE ticket job alloy piece=grams…` | Metal is given to a job, which the first issue creates |
+| `IN ticket job bench operation alloy figures…` | Pieces enter a bench |
+| `OUT ticket job bench operation alloy figures…` | They leave it |
+| `CHECK ticket job alloy figures…` | They're weighed anywhere else, as at the safe |
+| `REPEAT ticket weighing alloy figures…` | A flagged weighing is made again, and replaced |
+
+The reply is `OK` and the weighing's number, with `repeat` if it should be made again. The ticket is
+any name that this scale hasn't used before, such as a counter. After `ERR down` or no reply, send
+the same line again: it gets the same reply, and is counted once.
+
+| Figure | Means |
+|-|-|
+| `piece=grams` | A piece on the scale. A new name is made out of the other pieces on the line |
+| `from=piece,piece` | These pieces went into the ones on the line |
+| `scrap=grams` | Scrap that was recovered |
+| `solder=grams@alloy` | Solder that was added, of the line's alloy if there's no `@`. For a stone or base metal, write `@0` |
+| `piece=?` | The rest of the metal is in this piece, which isn't on the scale. It's for a cut that wasn't weighed out |
+
+| The owner sends | To |
+|-|-|
+| `SCALE name grams` | Say how far a scale's reading may be from the truth, either way |
+| `OPERATION name percent` | Set an operation's ceiling, and start learning its usual loss afresh |
+| `VOID weighing` | Undo a mistake. Later weighings of the same pieces have to be voided first |
+| `BALANCE job` | Read a job's gold, and then each of its pieces |
+| `JOBS [after]` | Read every job's gold |
+| `REPEATS [after]` | List the weighings `to_repeat`, and those `to_finish` by weighing their `?` piece |
+| `FLAGS [after]` | List all flagged weighings, including the confirmed ones |
+| `HISTORY job [after]` | List all of a job's weighings |
+| `OPERATIONS` | Read each operation's usual loss and limit |
+| `BENCHES [after]` | Read the loss that's pinned on each bench |
+
+A report is `OK n` and then n lines. Those that take `after` give 100 lines at most, so pass the last
+line's first word to get more. Amounts with six places are grams of pure gold, and those with three
+are grams of metal as weighed.
+
+## How a loss is judged
+A *stretch* runs from one weighing of some metal to the next. It's one of these:
+- `bench:NAME`, if all the metal was weighed into that bench and out of it, for the same operation.
+- `handover`, if the pieces were only carried or stored.
+- `gap`, if a weighing was missed. Its loss counts for the job, and for no bench.
+
+The `tolerance` is the sum of the scales' tolerances, one for each figure at either end. The
+`allowance` is the limit of each operation that's known on the stretch, times the weight. A loss over
+both together is flagged, and so is a gain over the tolerance.
+
+An operation's limit begins as its ceiling. After ten explained visits, its usual loss is the median
+of the latest fifty. The limit is then that plus five median deviations or plus half, whichever is
+more, but never over the ceiling.
+
+## What's proved, and what isn't
+Proved, for all inputs, of the functions that keep a job's book, judge a stretch and learn:
+- The gold issued to a job equals the gold in its pieces, its scrap and its recorded loss, to the
+  microgram. Issued metal counts as its weight times its alloy.
+- A difference within the combined tolerance is never flagged. A gain over it always is, and so is a
+  loss over the tolerance and the allowance.
+- A visit is allowed no more than its operation's limit, and a handover nothing. A limit is never
+  over the owner's ceiling.
+- A loss is pinned on a bench exactly when it's weighed out there, and every piece that went into it
+  was last weighed in there, for that operation.
+- Nothing is learned from a flagged weighing, a handover or a gap.
+
+Checked on every write, which isn't saved if one fails: a job's totals are the sums of its weighings,
+a bench's loss is the sum of those pinned on it, and a weighing is never removed or rewritten.
+
+The rest is only tested. That includes finding which pieces went into a weighing and which scale and
+operation apply, sharing a blend's gold among its pieces, telling a handover from a gap, a gap's
+allowance, what a `?` piece carries on, the usual loss itself, repeats and voids, reading lines and
+writing reports, who may do what, and that a confirmed weighing survives a crash and is counted
+once.
