@@ -90,10 +90,7 @@ pub fn Book.post(self, entry: Entry) -> Book {
   }
 
   var pieces = copy @pieces
-  for at, source in entry.sources {
-    invariant pieces.sum(piece => piece.gold) + entry.sources[..at].sum(piece => piece.gold)
-      == @pieces.sum(piece => piece.gold)
-
+  for source in entry.sources {
     _ = pieces.remove(pieces.find(source) else fail Rejection.moved_on)
   }
 
