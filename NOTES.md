@@ -43,8 +43,10 @@ SPEC.md is a short brief, so these are decisions that the owner may want to chan
 - A void or a repeat is refused if it would bring back a piece whose name is in use again.
 - A ticket stays used after its weighing is voided or replaced. A rejected line uses none.
 - A line may have one `?` piece, beside at least one that's weighed.
+- On one stretch, metal is allowed the loss of each bench and operation once, however many lines
+  name them. A piece that's weighed starts a new stretch, so `IN`, `CHECK`, `OUT` is two visits.
 - A piece can't be named `from`, `scrap` or `solder`. Names are case-sensitive.
 - Benches needn't be declared, and any scale may report for any bench. The owner can't send readings.
 - A blank line is passed over. A client that has signed in may be silent for 12 hours.
-- The quotas are 100 kg for a figure, 4,096 bytes for a line, 1,000 pieces in a job, 1,000 scales and
-  1,000 operations.
+- The quotas are 100 kg for a figure, 4,096 bytes for a line, 1,000 pieces in a job, 1,000 scales,
+  1,000 operations, and 100 different visits on a stretch that a `?` piece keeps open.

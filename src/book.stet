@@ -8,10 +8,14 @@ pub const max_pieces = 1_000
 // One operation at one bench.
 pub data Visit { bench: Name, operation: Name }
 
+// A visit, and how many milligrams of metal have been allowed its loss.
+pub data Work { visit: Visit, weight: Size }
+
 // A stretch that can't be judged yet, because some of its metal hasn't reached a scale.
 pub data OpenStretch {
   since: WeighingId,
-  allowance: Size,  // what its work so far can explain, in milligrams
+  allowance: Size,        // what its work so far can explain, in milligrams
+  work: List<Work> = [],  // the visits that `allowance` is for
 }
 
 pub type Place = idle | at_bench(Visit) | unweighed(OpenStretch)
@@ -25,6 +29,26 @@ pub data Piece {
   place: Place,
   weighing: WeighingId,
   tolerance: Size,  // how far `weight` may be from the truth, in milligrams
+}
+
+// The visits that it's known to have made since it was last on a scale.
+pub fn Piece.visits(self) -> List<Visit> {
+  match @place {
+    :idle => []
+    :at_bench(visit) => [visit]
+    :unweighed(stretch) => stretch.work.map(work => work.visit)
+  }
+}
+
+// How much of it is known to have made this visit since then. A `?` piece may be a join of metal
+// that did and metal that didn't.
+pub fn Piece.weight_through(self, visit: Visit) -> Size {
+  match @place {
+    :idle => 0
+    :at_bench(here) => if here == visit { @weight } else { 0 }
+    :unweighed(stretch) =>
+      min(@weight, stretch.work.first_where(work => work.visit == visit)?.weight else 0)
+  }
 }
 
 // What one weighing does to a job. It replaces the `sources` with the `products`, and adds to the

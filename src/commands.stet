@@ -75,7 +75,12 @@ fn assess(state: State, reading: Reading, id: WeighingId, scale: Tolerance) -> (
 
   sources = metal.find_sources(state.book(reading.job), figures)
   finding = stretches.judge(sources, point, figures, scale, name => limit_of(state, name))
-  rest = if figures.rest is some(name) { some(finding.leave_open(name)) } else { none }
+  rest = if figures.rest is some(name) {
+    some(finding.leave_open(name, sources, point))
+  } else {
+    none
+  }
+
   (
     metal.rework(sources, point, figures, rest, id, scale),
     if rest is none { some(finding) } else { none },

@@ -1,10 +1,12 @@
 // Judges a stretch, which is all that happened to some metal between one weighing and the next.
 // It compares weights and not gold, since weights are what the scales' tolerances apply to.
-import ./book { OpenStretch, Piece, Visit }
+import ./book { OpenStretch, Piece, Visit, Work }
 import ./metal
 import ./readings { Figures, Point }
 import ./rejection { Rejection }
 import ./units { Name, Share, Tolerance, WeighingId, Weight, whole_share }
+
+const max_open_visits = 100
 
 pub type Stretch =
   | bench(Visit)  // Everything was weighed into this visit, and out of it.
@@ -87,13 +89,25 @@ pub fn judge(
 
 // Carries a stretch on in the piece that isn't on the scale. That piece is taken to hold all the
 // metal that's missing, so nothing is lost until it's weighed.
-pub fn Finding.leave_open(self, name: Name) -> metal.Rest {
+pub fn Finding.leave_open(self, name: Name, sources: [Piece], point: Point) -> metal.Rest {
   weight = Weight.of(@difference) else fail Rejection.impossible_rest
+  var visits = List<Visit>()
+  if point is :leaving(visit) { visits.push(visit) }
+  for visit in sources.flat_map(source => source.visits()) {
+    visits.push_unique(visit)
+    if visits.size > max_open_visits { fail Rejection.full }
+  }
+
+  work = visits.map(visit => Work {
+    visit,
+    weight: if point == :leaving(visit) { @weight_in } else { weight_through(sources, visit) },
+  })
+
   metal.Rest {
     name,
     weight,
     tolerance: @tolerance,
-    stretch: OpenStretch { since: @since, allowance: @allowance },
+    stretch: OpenStretch { since: @since, allowance: @allowance, work },
   }
 }
 
@@ -124,8 +138,7 @@ fn shows_work(sources: [Piece], figures: Figures) -> Bool {
     or Set.of(sources.map(source => source.name)) != Set.of(figures.pieces.map(piece => piece.name))
 }
 
-// Each piece is allowed the loss of every visit that it's known to have made on this stretch: the
-// one that it was weighed into, and the one that it's being weighed out of.
+// Metal is allowed the loss of every visit that it's known to have made on this stretch, once each.
 fn allowance_for(
   sources: [Piece],
   point: Point,
@@ -133,19 +146,22 @@ fn allowance_for(
   limit_of: fn(Name) -> Share,
 ) -> Size {
   var total = 0
-  if point is :leaving(visit) {
-    total += metal.weight_in(sources, figures) * limit_of(visit.operation)
-  }
-
   for source in sources {
     match source.place {
       :idle => {}
-      :at_bench(visit) => if point != :leaving(visit) {
-        total += source.weight * limit_of(visit.operation)
-      }
+      :at_bench(visit) => total += source.weight * limit_of(visit.operation)
       :unweighed(stretch) => total += stretch.allowance * whole_share
     }
   }
 
+  if point is :leaving(visit) {
+    not_yet_allowed = metal.weight_in(sources, figures) - weight_through(sources, visit)
+    total += not_yet_allowed * limit_of(visit.operation)
+  }
+
   total / whole_share
+}
+
+fn weight_through(sources: [Piece], visit: Visit) -> Int {
+  sources.sum(source => source.weight_through(visit))
 }

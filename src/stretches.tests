@@ -143,3 +143,49 @@ test "a visit with a part left off the scale isn't pinned on its bench, then or 
   expect listed(state, "FLAGS") == [4]
   expect report(state, "BENCHES") == []
 }
+
+test "a visit is allowed its loss once, however its parts are weighed out" {
+  enter = "IN 2 J1 anna saw 750 bar=10"
+  together = "OUT 3 J1 anna saw 750 shank=6 head=3.86 from=bar"
+  first = "OUT 3 J1 anna saw 750 shank=6 head=? from=bar"
+  last = "OUT 9 J1 anna saw 750 head=3.86"
+  ways: List<List<Str>> = [
+    [enter, together],
+    [enter, first, last],
+    [enter, together, "REPEAT 4 3 750 shank=6 head=?", last],
+    [first, last],
+    [enter, "IN 3 J1 bruno file 750 shank=6 head=? from=bar", last],
+    [enter, "OUT 3 J1 anna saw 750 a=3 bar=?", "CHECK 4 J1 750 b=3 head=? from=bar", last],
+  ]
+  for lines in ways {
+    finding = judged(lines)
+    expect finding.starts_with("loss ") and finding.contains(" difference=0.140 ")
+    expect finding.contains(" allowance=0.100 ")
+  }
+}
+
+test "a `?` piece is still allowed another visit, and the same one for metal that's new to it" {
+  enter = "IN 2 J1 anna saw 750 bar=10"
+  first = "OUT 3 J1 anna saw 750 shank=6 bar=?"
+  expect judged([enter, first, "OUT 4 J1 bruno saw 750 bar=4"]).contains("allowance=0.140")
+  expect judged([enter, first, "OUT 4 J1 anna file 750 bar=4"]).contains("allowance=0.180")
+  expect judged([enter, first, "OUT 4 J1 anna saw 750 bar=5 solder=1"]).contains("allowance=0.110")
+  expect judged([
+    enter,
+    first,
+    "ISSUE 4 J1 750 rod=20",
+    "CHECK 5 J1 750 tip=1 bar=? from=rod",
+    "OUT 6 J1 anna saw 750 bar=23",
+  ]).contains("allowance=0.290")
+}
+
+test "a stretch stays open through a hundred visits at most" {
+  var state = workshop_after(["ISSUE 0 J1 750 bar=200"])
+  for n in 1..=100 {
+    expect send(edit state, "OUT {n} J1 b{n} saw 750 p{n}=1 bar=?") == "OK {n + 1}"
+  }
+
+  expect send(edit state, "OUT a J1 anna saw 750 a=1 bar=?") == "ERR full"
+  expect send(edit state, "OUT a J1 b7 saw 750 a=1 bar=?") == "OK 102"
+  expect send(edit state, "OUT b J1 anna saw 750 bar=99") == "OK 103"
+}
