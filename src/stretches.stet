@@ -59,6 +59,23 @@ pub fn judge(
 
   claim if result.stretch is :handover { result.allowance == 0 }
 
+  // Any stretch, even a gap, is allowed just the work that's known on it: what each source has been
+  // through, and the visit that ends here for the metal that hasn't been allowed it yet.
+  claim result.allowance
+    == (
+      sources.sum(source => work_so_far(source, limit_of))
+        + if point is :leaving(visit) {
+          (result.weight_in - sources.sum(source => already_allowed(source, visit)))
+            * limit_of(visit.operation)
+        } else {
+          0
+        }
+    ) / whole_share
+
+  // The finding shows the amounts that were judged.
+  claim result.difference == missing and result.tolerance == combined
+  claim result.weight_in == sources.sum(source => source.weight) + (figures.solder?.weight else 0)
+
   // **Blame.** A loss is pinned on a bench exactly when all of the metal was weighed in and out
   // there.
   claim every visit: Visit {
@@ -87,18 +104,51 @@ pub fn judge(
   }
 }
 
+// What the visits that a piece has begun can explain, in milligrams times `whole_share`.
+spec fn work_so_far(piece: Piece, limit_of: fn(Name) -> Share) -> Int {
+  match piece.place {
+    :idle => 0
+    :at_bench(visit) => piece.weight * limit_of(visit.operation)
+    :unweighed(stretch) => stretch.allowance * whole_share
+  }
+}
+
+// The milligrams of a piece for which `work_so_far` includes this visit.
+spec fn already_allowed(piece: Piece, visit: Visit) -> Int {
+  claim 0 <= result <= piece.weight
+
+  if piece.place == :at_bench(visit) { return piece.weight }
+  :unweighed(stretch) = piece.place else return 0
+  work = stretch.work.first_where(work => work.visit == visit) else return 0
+  min(work.weight, piece.weight)
+}
+
 // Carries a stretch on in the piece that isn't on the scale. That piece is taken to hold all the
 // metal that's missing, so nothing is lost until it's weighed.
 pub fn Finding.leave_open(self, name: Name, sources: [Piece], point: Point) -> metal.Rest {
-  weight = Weight.of(@difference) else fail Rejection.impossible_rest
-  var visits = List<Visit>()
-  if point is :leaving(visit) { visits.push(visit) }
-  for visit in sources.flat_map(source => source.visits()) {
-    visits.push_unique(visit)
-    if visits.size > max_open_visits { fail Rejection.full }
+  // The next weighing is judged against all that's missing, the whole tolerance, and the same work.
+  claim if succeeds {
+    result.name == name
+      and result.weight == @difference
+      and result.tolerance == @tolerance
+      and result.stretch.since == @since
+      and result.stretch.allowance == @allowance
   }
 
-  work = visits.map(visit => Work {
+  // No visit is forgotten, and none is made up.
+  claim if succeeds {
+    every visit: Visit {
+      (result.stretch.work.first_where(work => work.visit == visit)?.weight else 0)
+        == if point == :leaving(visit) {
+          @weight_in
+        } else {
+          sources.sum(source => already_allowed(source, visit))
+        }
+    }
+  }
+
+  weight = Weight.of(@difference) else fail Rejection.impossible_rest
+  work = known_visits(sources, point).map(visit => Work {
     visit,
     weight: if point == :leaving(visit) { @weight_in } else { weight_through(sources, visit) },
   })
@@ -109,6 +159,57 @@ pub fn Finding.leave_open(self, name: Name, sources: [Piece], point: Point) -> m
     tolerance: @tolerance,
     stretch: OpenStretch { since: @since, allowance: @allowance, work },
   }
+}
+
+fn known_visits(sources: [Piece], point: Point) -> List<Visit> {
+  claim if succeeds {
+    every visit: Visit {
+      result.has(visit)
+        or (point != :leaving(visit) and sources.sum(source => already_allowed(source, visit)) == 0)
+    }
+  }
+
+  var visits = List<Visit>()
+  if point is :leaving(visit) { visits.push(visit) }
+  for done, source in sources {
+    invariant every visit: Visit {
+      visits.has(visit)
+        or (point != :leaving(visit)
+          and sources[..done].sum(piece => already_allowed(piece, visit)) == 0)
+    }
+
+    prove every visit: Visit {
+      source.visits().has(visit) or already_allowed(source, visit) == 0
+    }
+
+    visits.extend(source.visits().filter(visit => not visits.has(visit)))
+    if visits.size > max_open_visits { fail Rejection.full }
+  }
+
+  visits
+}
+
+// **Once.** Say that some metal is weighed into a visit or out of it, and a part is then left off
+// the scale. Weighing that part out of the same visit adds nothing to the allowance.
+pub fn is_allowed_once(
+  sources: [Piece],
+  point: Point,
+  figures: Figures,
+  visit: Visit,
+  part: Piece,
+  last: Figures,
+  scale: Tolerance,
+  limit: Share,
+) -> Bool {
+  claim result
+
+  is_known = point == :leaving(visit)
+    or (figures.solder is none and sources.all(source => source.place == :at_bench(visit)))
+  if not is_known or last.solder is not none { return true }
+  first = judge(sources, point, figures, scale, _ => limit)
+  rest = first.leave_open(part.name, sources, point) catch _ { return true }
+  if part.weight != rest.weight or part.place != :unweighed(rest.stretch) { return true }
+  judge([part], :leaving(visit), last, scale, _ => limit).allowance == first.allowance
 }
 
 fn stretch_start(source: Piece) -> WeighingId {
@@ -145,8 +246,23 @@ fn allowance_for(
   figures: Figures,
   limit_of: fn(Name) -> Share,
 ) -> Size {
+  claim if point is :leaving(visit) and sources.all(source => source.place == :at_bench(visit)) {
+    result
+      == (sources.sum(source => source.weight) + (figures.solder?.weight else 0))
+        * limit_of(visit.operation) / whole_share
+  } by {
+    if point is :leaving(visit) {
+      prove sources.sum(source => already_allowed(source, visit))
+        == sources.sum(source => source.weight)
+      prove sources.sum(source => work_so_far(source, limit_of))
+        == sources.sum(source => source.weight) * limit_of(visit.operation)
+    }
+  }
+
   var total = 0
-  for source in sources {
+  for done, source in sources {
+    invariant total == sources[..done].sum(piece => work_so_far(piece, limit_of))
+
     match source.place {
       :idle => {}
       :at_bench(visit) => total += source.weight * limit_of(visit.operation)
@@ -163,5 +279,7 @@ fn allowance_for(
 }
 
 fn weight_through(sources: [Piece], visit: Visit) -> Int {
+  claim result == sources.sum(source => already_allowed(source, visit))
+
   sources.sum(source => source.weight_through(visit))
 }
