@@ -14,7 +14,12 @@ SPEC.md is a short brief, so these are decisions that the owner may want to chan
 - **Can every missed weighing be seen?** No. If a piece misses its way out and later its way back
   in, at the same bench and for the same operation, the lines are those of one long visit, and it's
   judged as one. A visit that's weighed at neither end looks like a handover, so its loss may be
-  flagged, though against no bench.
+  flagged, though against no bench. A part of a cut that misses its weighing is a loss at that bench
+  until it turns up with the old piece in `from`. If the part that was weighed kept the old name,
+  `from` means that part, so the owner has to void back to the cut and have it repeated with a `?`.
+- **May a late part clear a bench?** Yes, however small it is, since it shows that a weighing was
+  missed. So a goldsmith can move a loss from the bench to a gap by handing in a crumb, as by leaving
+  a weighing out. What's still missing is flagged, or listed `to_finish` if the line has a `?`.
 - **What ends a job?** Nothing does. A finished piece stays in its job's balance, since the brief has
   no term for gold that was delivered.
 
@@ -41,6 +46,11 @@ SPEC.md is a short brief, so these are decisions that the owner may want to chan
 - A repeat gives all its figures again, including scrap and solder. A piece that it leaves out is
   taken to have gone into the others. Voiding a repeat doesn't bring back the weighing it replaced.
 - A void or a repeat is refused if it would bring back a piece whose name is in use again.
+- A late part reopens the latest weighing that used up the name in `from`, and a line can reopen only
+  one. It's `unknown_piece` unless the line shows more metal than its other sources and the scales
+  explain, and no more than was missed.
+- A reopened weighing can't be repeated or voided. Voiding the late part closes it again, with its
+  flag and its bench, but its visit isn't learned from again.
 - A ticket stays used after its weighing is voided or replaced. A rejected line uses none.
 - A line may have one `?` piece, beside at least one that's weighed.
 - On one stretch, metal is allowed the loss of each bench and operation once, however many lines

@@ -83,7 +83,7 @@ the same line again: it gets the same reply, and is counted once.
 | Figure | Means |
 |-|-|
 | `piece=grams` | A piece on the scale. A new name is made out of the other pieces on the line |
-| `from=piece,piece` | These pieces went into the ones on the line |
+| `from=piece,piece` | These pieces went into the ones on the line. One may be used up already, if a part of it has turned up late |
 | `scrap=grams` | Scrap that was recovered |
 | `solder=grams@alloy` | Solder that was added, of the line's alloy if there's no `@`. For a stone or base metal, write `@0` |
 | `piece=?` | The rest of the metal is in this piece, which isn't on the scale. It's for a cut that wasn't weighed out |
@@ -114,6 +114,11 @@ A *stretch* runs from one weighing of some metal to the next. It's one of these:
 The `tolerance` is the sum of the scales' tolerances, one for each figure at either end. The
 `allowance` is the limit of each operation that's known on the stretch, times the weight. A loss over
 both together is flagged, and so is a gain over the tolerance.
+
+If a part of a cut was left off the scale with no `?`, it looks like a loss. When it turns up, weigh
+it with the old piece in `from`, as in `IN 5 P bruno file 750 head=3.95 from=bar`. The weighing that
+used up `bar` is then marked `reopened`, and loses its flag and its bench. The whole stretch is
+judged as a gap, just as if that line had had a `?` piece.
 
 An operation's limit begins as its ceiling. After ten explained visits, its usual loss is the median
 of the latest fifty. The limit is then that plus five median deviations or plus half, whichever is

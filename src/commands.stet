@@ -1,6 +1,6 @@
 // The requests that write. Each edits a draft of the State, which is discarded if the request is
 // rejected, so none has to undo its earlier edits.
-import ./book { Book, Entry }
+import ./book { Book, Entry, Piece }
 import ./metal
 import ./operations { Operation }
 import ./protocol { Command, Submission }
@@ -49,8 +49,10 @@ pub fn record(edit state: State, scale: Name, submission: Submission, time: Mome
   }
 
   id = state.weighing_count + 1
-  (entry, finding) = assess(state, reading, id, tolerance)
-  weighing = Weighing { scale, time, reading, replaces, entry, finding }
+  turned_up = find_missed_piece(state, reading, replaces)
+  if turned_up is some(piece) { reopen(edit state, reading.job, piece) }
+  (entry, finding) = assess(state, reading, turned_up, id, tolerance)
+  weighing = Weighing { scale, time, reading, replaces, entry, finding, turned_up }
   add(edit state, id, weighing)
   receipt(id, weighing)
 }
@@ -68,13 +70,32 @@ fn receipt(id: WeighingId, weighing: Weighing) -> Text {
   if weighing.is_doubted() { "OK {id} repeat" } else { "OK {id}" }
 }
 
-fn assess(state: State, reading: Reading, id: WeighingId, scale: Tolerance) -> (Entry, Finding?) {
+// If `from` names a piece that has been used up, this is a part of it that missed that weighing.
+fn find_missed_piece(state: State, reading: Reading, replaces: WeighingId?) -> Piece? {
+  // A repeat is of the same part, even if another piece has had that name since.
+  if replaces is some(id) and state.weighing(id).turned_up is some(piece) { return piece }
+
+  if reading.figures.from.is_empty() { return none }
+  job = state.book(reading.job)
+  name = try reading.figures.from.first_where(name => job.piece(name) is none)
+  id = try state.last_use(reading.job, name)
+  state.weighing(id).missed_piece(id, name)
+}
+
+fn assess(
+  state: State,
+  reading: Reading,
+  turned_up: Piece?,
+  id: WeighingId,
+  scale: Tolerance,
+) -> (Entry, Finding?) {
   Reading { point, figures, .. } = reading
   if point is :issue { return (metal.issue(figures, id, scale), none) }
   if point.visit() is some(visit) { _ = state.operation(visit.operation) }
 
   sources = metal.find_sources(state.book(reading.job), figures)
   finding = stretches.judge(sources, point, figures, scale, name => limit_of(state, name))
+  if turned_up is some(piece) and not finding.shows_part_of(piece) { fail Rejection.unknown_piece }
   rest = if figures.rest is some(name) {
     some(finding.leave_open(name, sources, point))
   } else {
@@ -108,15 +129,36 @@ fn add(edit state: State, id: WeighingId, weighing: Weighing) {
 fn undo(edit state: State, id: WeighingId, status: Status) {
   weighing = state.weighing(id)
   if not weighing.counts() { fail Rejection.voided }
+  if not weighing.stands() { fail Rejection.moved_on }
   job = weighing.reading.job
   state.jobs.put(job, state.book(job).post(weighing.entry.reversed()))
+  withdraw_finding(edit state, id, status)
+  if weighing.turned_up is some(piece) { close_again(edit state, job, piece) }
+  update_repeat_list(edit state, job, weighing.entry.source_weighings())
+}
+
+// The weighing that missed this piece didn't end its stretch after all, so no bench is to blame.
+fn reopen(edit state: State, job: Name, piece: Piece) {
+  state.jobs.put(job, state.book(job).post(metal.recover(piece)))
+  withdraw_finding(edit state, piece.weighing, :reopened)
+}
+
+// Undoes `reopen`, except that the visit isn't learned from again.
+fn close_again(edit state: State, job: Name, piece: Piece) {
+  state.jobs.put(job, state.book(job).post(metal.recover(piece).reversed()))
+  weighing = state.weighing(piece.weighing)
+  if weighing.pinned_visit() is some(visit) { add_to_bench(edit state, visit.bench, weighing, 1) }
+  state.weighings.put(piece.weighing, Weighing { ..weighing, status: :standing })
+}
+
+fn withdraw_finding(edit state: State, id: WeighingId, status: Status) {
+  weighing = state.weighing(id)
   if weighing.pinned_visit() is some(visit) {
     _ = state.operations.update(visit.operation, operation => operation.forget(id))
     add_to_bench(edit state, visit.bench, weighing, -1)
   }
 
   state.weighings.put(id, Weighing { ..weighing, status })
-  update_repeat_list(edit state, job, weighing.entry.source_weighings())
 }
 
 // Call this for the weighings whose pieces have just come or gone.

@@ -50,6 +50,22 @@ pub fn weight_in(sources: [Piece], figures: Figures) -> Int {
 // A piece that isn't on the scale, whose weight has been worked out from the others'.
 pub data Rest { name: Name, weight: Weight, tolerance: Size, stretch: OpenStretch }
 
+// The piece that it is, as a product of the weighing that it was left out of.
+pub fn Rest.cut_from(self, sources: [Piece], figures: Figures, weighing: WeighingId) -> Piece {
+  Piece {
+    name: @name,
+    alloy: figures.alloy,
+    weight: @weight,
+    gold: Gold(Blend.of(sources, figures).gold_in(@weight)),
+    place: :unweighed(@stretch),
+    weighing,
+    tolerance: @tolerance,
+  }
+}
+
+// Takes a piece back out of the recorded loss.
+pub fn recover(piece: Piece) -> Entry { Entry([], [piece], issued: 0, scrap: 0) }
+
 // What comes out is as rich as what went in, whatever alloy the line states.
 pub fn rework(
   take sources: List<Piece>,
@@ -73,11 +89,7 @@ pub fn rework(
   // The next stretch gets this scale's whole tolerance for each piece that was on it.
   claim every piece in result.products { piece.place is :unweighed(_) or piece.tolerance == scale }
 
-  blend = Blend {
-    weight: weight_in(sources, figures),
-    gold: book.gold_in(sources) + figures.solder_gold(),
-  }
-
+  blend = Blend.of(sources, figures)
   var products = figures.pieces.map(piece => Piece {
     name: piece.name,
     alloy: figures.alloy,
@@ -88,17 +100,7 @@ pub fn rework(
     tolerance: scale,
   })
 
-  if rest is some(piece) {
-    products.push(Piece {
-      name: piece.name,
-      alloy: figures.alloy,
-      weight: piece.weight,
-      gold: Gold(blend.gold_in(piece.weight)),
-      place: :unweighed(piece.stretch),
-      weighing,
-      tolerance: piece.tolerance,
-    })
-  }
+  if rest is some(piece) { products.push(piece.cut_from(sources, figures, weighing)) }
 
   Entry(
     sources,
@@ -116,6 +118,10 @@ fn place_after(point: Point) -> Place {
 }
 
 data Blend { weight: Int, gold: Int } where weight > 0 and gold >= 0
+
+fn Blend.of(sources: [Piece], figures: Figures) -> Blend {
+  Blend { weight: weight_in(sources, figures), gold: book.gold_in(sources) + figures.solder_gold() }
+}
 
 // Rounds down, so that rounding never makes gold. The fractions of a microgram are recorded as
 // loss.

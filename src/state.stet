@@ -1,7 +1,7 @@
 // The stored data, and the rules that every change to it has to follow.
 import server/saved_state
 import server/store
-import ./book { Book, Entry }
+import ./book { Book }
 import ./operations { Operation }
 import ./rejection { Rejection }
 import ./units { Name, Tolerance, WeighingId }
@@ -21,18 +21,22 @@ pub data WeighingIndexes {
   flagged: store.Index<WeighingId>,
   flagged_in_job: store.Index<Name>,
   to_repeat: store.Index<WeighingId>,
+  used_up: store.Index<(Name, Name)>,  // by job and piece
 }
 
 pub WeighingIndexes is store.Indexes<WeighingId, Weighing> {
   fn add_keys(edit self, id: WeighingId, weighing: Weighing) {
     @ticket.add_unique((weighing.scale, weighing.reading.ticket))
     @job.add(weighing.reading.job)
-    if weighing.counts() and weighing.is_flagged() {
+    if weighing.stands() and weighing.is_flagged() {
       @flagged.add(id)
       @flagged_in_job.add(weighing.reading.job)
     }
 
     if weighing.status is :to_repeat | :to_finish { @to_repeat.add(id) }
+    if weighing.counts() {
+      for name in weighing.used_up() { @used_up.add((weighing.reading.job, name)) }
+    }
   }
 }
 
@@ -52,15 +56,15 @@ pub const database = saved_state.Database<State>.new()
 pub State is saved_state.Stored {
   // This runs after every change, and nothing is saved if a rule is broken.
   fn rules(before: State, after: State, edit tx: saved_state.Tx) {
-    adds_up = job_totals_match(before, after, entry => entry.issued, job => job.issued)
-      and job_totals_match(before, after, entry => entry.scrap, job => job.scrap)
-      and job_totals_match(before, after, entry => entry.loss, job => job.loss)
+    adds_up = job_totals_match(before, after, it => it.entry.issued, job => job.issued)
+      and job_totals_match(before, after, it => it.entry.scrap, job => job.scrap)
+      and job_totals_match(before, after, it => it.net_loss(), job => job.loss)
     tx.guard_rule("a job's totals are the sums of its weighings", adds_up)
 
     is_fair = after.weighings.totals_match(
       before.weighings,
       key: weighing => weighing.pinned_visit()?.bench else "",
-      amount: weighing => if weighing.counts() and weighing.pinned_visit() is not none {
+      amount: weighing => if weighing.stands() and weighing.pinned_visit() is not none {
         weighing.entry.loss
       } else {
         0
@@ -86,13 +90,13 @@ pub State is saved_state.Stored {
 fn job_totals_match(
   before: State,
   after: State,
-  amount: fn(Entry) -> Int,
+  amount: fn(Weighing) -> Int,
   total: fn(Book) -> Int,
 ) -> Bool {
   after.weighings.totals_match(
     before.weighings,
     key: weighing => weighing.reading.job,
-    amount: weighing => if weighing.counts() { amount(weighing.entry) } else { 0 },
+    amount: weighing => if weighing.counts() { amount(weighing) } else { 0 },
     totals: after.jobs,
     totals_before: before.jobs,
     total: total,
@@ -107,4 +111,9 @@ pub fn State.operation(self, name: Name) -> Operation {
 
 pub fn State.weighing(self, id: WeighingId) -> Weighing {
   @weighings.get(id) else fail Rejection.unknown_weighing
+}
+
+// The latest weighing that this piece went into and didn't come out of.
+pub fn State.last_use(self, job: Name, piece: Name) -> WeighingId? {
+  @weighings.all_with_key(it => it.used_up, (job, piece)).reversed().limit(1).keys().first()
 }

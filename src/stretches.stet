@@ -104,6 +104,12 @@ pub fn judge(
   }
 }
 
+// Whether some of this source, which was thought lost, is on the scale. The other sources can't
+// account for what's there, and with this one there's no gain.
+pub fn Finding.shows_part_of(self, source: Piece) -> Bool {
+  source.weight - @difference > @tolerance - source.tolerance and @verdict is not :gain
+}
+
 // What the visits that a piece has begun can explain, in milligrams times `whole_share`.
 spec fn work_so_far(piece: Piece, limit_of: fn(Name) -> Share) -> Int {
   match piece.place {

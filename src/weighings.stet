@@ -1,6 +1,7 @@
 // A reading that was accepted, and what came of it.
-import ./book { Book, Entry, Visit }
+import ./book { Book, Entry, Piece, Visit }
 import ./readings { Figures, Reading }
+import ./rejection { Rejection }
 import ./stretches { Finding }
 import ./units { Name, WeighingId }
 
@@ -11,6 +12,7 @@ pub type Status =
   | to_finish  // The piece that wasn't on the scale has yet to be weighed.
   | voided
   | replaced
+  | reopened  // Some of what it missed has turned up, so a later weighing ends its stretch.
 
 pub data Weighing {
   scale: Name,
@@ -20,9 +22,31 @@ pub data Weighing {
   entry: Entry,
   finding: Finding?,  // This is none if no stretch ends here: for an issue, or a line with a `?`.
   status: Status = :standing,
+  turned_up: Piece? = none,  // what an earlier weighing had missed, which is among the sources
 }
 
-pub fn Weighing.counts(self) -> Bool { @status is :standing | :to_repeat | :to_finish }
+// Whether its entry is in the job's book.
+pub fn Weighing.counts(self) -> Bool { @stands() or @status is :reopened }
+
+// Whether its finding counts too.
+pub fn Weighing.stands(self) -> Bool { @status is :standing | :to_repeat | :to_finish }
+
+// What it adds to its job's recorded loss.
+pub fn Weighing.net_loss(self) -> Int { @entry.loss - (@turned_up?.gold else 0) }
+
+// The names of the pieces that went into it and didn't come out.
+pub fn Weighing.used_up(self) -> List<Name> {
+  kept = Set.of(@entry.products.map(piece => piece.name))
+  @entry.sources.map(piece => piece.name).filter(name => not kept.has(name))
+}
+
+// The piece that it would have left open, if its line had ended with `name=?`.
+pub fn Weighing.missed_piece(self, id: WeighingId, name: Name) -> Piece {
+  finding = @finding else fail Rejection.unknown_piece
+  if not @stands() or finding.difference <= 0 { fail Rejection.unknown_piece }
+  rest = finding.leave_open(name, @entry.sources, @reading.point)
+  rest.cut_from(@entry.sources, @reading.figures, id)
+}
 
 pub fn Weighing.is_flagged(self) -> Bool {
   @finding is some(finding) and finding.verdict is not :explained
@@ -38,11 +62,12 @@ pub fn Weighing.is_doubted(self) -> Bool { @is_flagged() and @replaces is none }
 
 // Whether it's doubted, and its pieces are still as it left them.
 pub fn Weighing.can_be_repeated(self, job: Book) -> Bool {
-  @counts() and @is_doubted() and job.has_all(@entry.products)
+  @stands() and @is_doubted() and job.has_all(@entry.products)
 }
 
 // The status that a weighing which still counts should have.
 pub fn Weighing.status_in(self, job: Book) -> Status {
+  if @status is :reopened { return :reopened }
   if @can_be_repeated(job) { return :to_repeat }
   is_open = @entry.products.any(piece => piece.place is :unweighed(_) and job.pieces.has(piece))
   if is_open { :to_finish } else { :standing }
@@ -56,5 +81,6 @@ pub fn Weighing.reading_again(self, ticket: Name, take figures: Figures) -> Read
     if not again.has_piece(source.name) { again.from.push_unique(source.name) }
   }
 
+  if @turned_up is some(piece) { again.from.push_unique(piece.name) }
   Reading { ..@reading, ticket, figures: again }
 }

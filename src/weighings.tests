@@ -67,3 +67,161 @@ test "a repeat can name a part that had been cut off and forgotten" {
   expect send(edit state, "IN 5 J1 carla file 750 shank=3.95") == "OK 5"
   expect listed(state, "FLAGS") == [] and listed(state, "REPEATS") == []
 }
+
+// Dino has cut the bar in two, but only the shank was weighed out, and it has moved on.
+fn after_a_missed_part() -> State {
+  state = workshop_after([
+    "ISSUE 1 P 750 bar=10",
+    "IN 2 P dino saw 750 bar=10",
+    "OUT 3 P dino saw 750 shank=6 from=bar",
+    "IN 4 P bruno file 750 shank=6",
+  ])
+  expect report(state, "BENCHES") == ["dino visits=1 flagged=1 loss=3.000000"]
+  state
+}
+
+fn books(state: State) -> List<Text> {
+  ["BALANCE P", "FLAGS", "REPEATS", "BENCHES"].flat_map(query => report(state, query))
+}
+
+test "when a part that missed its weighing turns up, the loss is the stretch's and not the bench's" {
+  var state = after_a_missed_part()
+  for _ in 0..2 {
+    expect send(edit state, "IN 5 P bruno file 750 head=3.95 from=bar") == "OK 5"
+  }
+
+  expect books(state) == [
+    "P issued=7.500000 pieces=7.462500 scrap=0.000000 loss=0.037500",
+    "head alloy=750 weight=3.950 gold=2.962500 at=bruno operation=file",
+    "shank alloy=750 weight=6.000 gold=4.500000 at=bruno operation=file",
+    "dino visits=0 flagged=0 loss=0.000000",
+  ]
+  history = report(state, "HISTORY P")
+  expect history[2].ends_with("| reopened")
+  expect history[4].ends_with(
+    "| explained stretch=gap since=2 difference=0.050 tolerance=0.006 allowance=0.100 loss=0.037500 | reopens=3"
+  )
+  expect send(edit state, "OUT 3 P dino saw 750 shank=6 from=bar") == "OK 3 repeat"
+}
+
+test "a crumb that turns up clears the bench, but not the flag" {
+  var state = after_a_missed_part()
+  expect send(edit state, "OUT 5 P dino saw 750 crumb=0.1 from=bar") == "OK 5 repeat"
+  expect listed(state, "FLAGS") == [5] and listed(state, "REPEATS") == [5]
+  expect report(state, "JOBS")[0].ends_with("loss=2.925000 flags=1 flagged_loss=2.925000")
+
+  // The rest may still turn up, as a piece or as scrap, and the visit is still allowed only once.
+  rest = each("head=3.8", "scrap=3.8", "bar=3.8")
+  expect send(edit state, "OUT 6 P dino saw 750 {rest} from=bar") == "OK 6"
+  expect report(state, "HISTORY P 5")[0]
+    .contains("difference=0.100 tolerance=0.008 allowance=0.100")
+  expect listed(state, "FLAGS") == [] and listed(state, "REPEATS") == []
+}
+
+test "a part may turn up beside other pieces, or with some of it still to come" {
+  for (figures, to_finish) in [("shank=6 head=3.95", 0), ("head=2 clasp=?", 1)] {
+    var state = after_a_missed_part()
+    expect send(edit state, "CHECK 5 P 750 {figures} from=bar") == "OK 5"
+    expect listed(state, "FLAGS") == [] and listed(state, "REPEATS").size == to_finish
+  }
+}
+
+test "a part that was small enough to pass as the work's loss can turn up too" {
+  var state = workshop_after([
+    "ISSUE 1 P 750 bar=100",
+    "IN 2 P dino saw 750 bar=100",
+    "OUT 3 P dino saw 750 shank=99.1 from=bar",
+  ])
+  expect report(state, "OPERATIONS")[2].starts_with("saw visits=1")
+  expect send(edit state, "CHECK 4 P 750 pin=0.8 from=bar") == "OK 4"
+  expect report(state, "BENCHES") == ["dino visits=0 flagged=0 loss=0.000000"]
+  expect report(state, "OPERATIONS")[2].starts_with("saw visits=0")
+}
+
+test "a bench isn't cleared by a line on which nothing that it missed has turned up" {
+  var state = after_a_missed_part()
+  _ = send(edit state, "ISSUE q Q 750 rod=1")
+  before = books(state)
+  for line in [
+    "CHECK 5 P 750 shank=6.004 from=bar",  // The scales explain this much.
+    "CHECK 5 P 750 shank=6 head=? from=bar",
+    "CHECK 5 P 750 head=4.007 from=bar",  // This is more than was missed.
+    "CHECK 5 P 750 head=3.95 from=bar,rod",
+    "CHECK 5 Q 750 head=3.95 from=bar",
+  ] {
+    expect send(edit state, line) == "ERR unknown_piece"
+  }
+
+  expect books(state) == before
+  expect send(edit state, "CHECK 5 P 750 {each("shank=6.005", "head=4.006")} from=bar")
+    .starts_with("OK 6")
+}
+
+test "what a weighing missed turns up only once" {
+  var state = workshop_after([
+    "ISSUE 1 P 750 bar=6 rod=4",
+    "CHECK 2 P 750 shank=6 from=bar,rod",
+    "CHECK 3 P 750 head=4 from=bar",
+  ])
+  expect send(edit state, "CHECK 4 P 750 clasp=4 from={each("bar", "rod")}") == "ERR unknown_piece"
+}
+
+test "voiding a part that turned up puts the loss back where it was" {
+  var state = after_a_missed_part()
+  expect send(edit state, "VOID 4") == "OK"
+  before = books(state)
+  expect send(edit state, "CHECK 5 P 750 head=3.95 from=bar") == "OK 5"
+  expect send(edit state, "VOID 3") == "ERR moved_on"
+  expect send(edit state, "REPEAT 6 3 750 shank=10") == "ERR not_to_repeat"
+  expect send(edit state, "VOID 5") == "OK"
+  expect books(state) == before and listed(state, "REPEATS") == [3]
+}
+
+test "the weighing of a part that turned up can be repeated" {
+  var state = after_a_missed_part()
+  name = each("head", "bar")
+  expect send(edit state, "CHECK 5 P 750 {name}=3.59 from=bar") == "OK 5 repeat"
+  expect send(edit state, "REPEAT 6 5 750 {name}=3.95") == "OK 6"
+  expect report(state, "JOBS") == ["P issued=7.500000 pieces=7.462500 scrap=0.000000 loss=0.037500"]
+  expect report(state, "BENCHES") == ["dino visits=0 flagged=0 loss=0.000000"]
+}
+
+test "a name that's used up twice means the later piece, except in a repeat" {
+  var state = after_a_missed_part()
+  for line in [
+    "CHECK 5 P 750 head=3.59 from=bar",
+    "ISSUE 6 P 750 bar=9",
+    "CHECK 7 P 750 wire=5 from=bar",
+    "CHECK 8 P 750 rod=3.999 from=bar",
+    "REPEAT 9 5 750 head=3.95",
+  ] {
+    expect send(edit state, line).starts_with("OK")
+  }
+
+  history = report(state, "HISTORY P 7")
+  expect history[0].ends_with("| reopens=7") and history[1].ends_with("| reopens=3")
+}
+
+// This is one of NOTES.md's open questions.
+test "if the part that was weighed kept the name, the owner has to void back to the cut" {
+  var state = workshop_after([
+    "ISSUE 1 P 750 bar=10",
+    "IN 2 P dino saw 750 bar=10",
+    "OUT 3 P dino saw 750 bar=6",
+    "IN 4 P bruno file 750 bar=6",
+  ])
+  expect send(edit state, "IN 5 P bruno file 750 head=3.95 from=bar") == "OK 5 repeat"
+  expect report(state, "BENCHES") == ["dino visits=1 flagged=1 loss=3.000000"]
+  for line in [
+    "VOID 5",
+    "VOID 4",
+    "REPEAT 6 3 750 bar=6 head=?",
+    "IN 7 P bruno file 750 bar=6",
+    "IN 8 P bruno file 750 head=3.95",
+  ] {
+    expect send(edit state, line).starts_with("OK")
+  }
+
+  expect listed(state, "FLAGS") == []
+  expect report(state, "BENCHES") == ["dino visits=0 flagged=0 loss=0.000000"]
+}
