@@ -78,6 +78,9 @@ pub fn Entry.new(
 
 // The entry that undoes this one.
 pub fn Entry.reversed(self) -> Entry {
+  claim result.sources == @products and result.products == @sources
+  claim result.issued == -@issued and result.scrap == -@scrap and result.loss == -@loss
+
   Entry { sources: @products, products: @sources, issued: -@issued, scrap: -@scrap, loss: -@loss }
 }
 
@@ -101,7 +104,12 @@ pub Book is store.Row
 
 pub fn Book.new() -> Book { Book {} }
 
-pub fn Book.piece(self, name: Name) -> Piece? { @pieces.first_where(piece => piece.name == name) }
+pub fn Book.piece(self, name: Name) -> Piece? {
+  claim (result is none) == every piece in @pieces { piece.name != name }
+  claim if result is some(piece) { piece.name == name and @pieces.has(piece) }
+
+  @pieces.first_where(piece => piece.name == name)
+}
 
 pub fn Book.has_all(self, pieces: [Piece]) -> Bool { pieces.all(piece => @pieces.has(piece)) }
 
@@ -113,8 +121,26 @@ pub fn Book.post(self, entry: Entry) -> Book {
       and result.loss == @loss + entry.loss
   }
 
+  // The sources go, the products come, and every other piece stays as it was.
+  claim if succeeds {
+    is_permutation(result.pieces + entry.sources, @pieces + entry.products)
+  }
+
+  claim if succeeds {
+    every source in entry.sources { @pieces.has(source) }
+  }
+
+  // A name means one piece.
+  claim if succeeds {
+    every j in 0..result.pieces.size {
+      every i in 0..j { result.pieces[i].name != result.pieces[j].name }
+    }
+  }
+
   var pieces = copy @pieces
-  for source in entry.sources {
+  for done, source in entry.sources {
+    invariant is_permutation(pieces + entry.sources[..done], @pieces)
+
     _ = pieces.remove(pieces.find(source) else fail Rejection.moved_on)
   }
 

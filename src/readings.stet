@@ -23,6 +23,10 @@ pub data Figures {
 pub data Reading { ticket: Name, job: Name, point: Point, figures: Figures }
 
 pub fn Figures.piece_names(self) -> List<Name> {
+  claim every name: Name {
+    result.has(name) == (@pieces.any(piece => piece.name == name) or @rest == name)
+  }
+
   var names = @pieces.map(piece => piece.name)
   if @rest is some(name) { names.push(name) }
   names
