@@ -4,7 +4,7 @@ import ./book { Book, Entry, Piece }
 import ./metal
 import ./operations { Operation }
 import ./protocol { Command, Submission }
-import ./readings { Reading }
+import ./readings { Figures, Point, Reading }
 import ./rejection { Rejection }
 import ./state { Bench, max_operations, max_scales, Scale, State }
 import ./stretches { Finding }
@@ -33,6 +33,19 @@ pub fn run(edit state: State, command: Command) -> Text {
 
 // Records what a scale has sent, and returns the reply.
 pub fn record(edit state: State, scale: Name, submission: Submission, time: Moment) -> Text {
+  spec id_if_new = old state.weighing_count + 1
+
+  // A new weighing is stored as it was sent, and the reply has its number and its verdict.
+  claim if succeeds and state.weighing_count == id_if_new {
+    state.weighings.row(id_if_new) is some(stored)
+      and stored.scale == scale
+      and is_as_sent(stored, submission, old state)
+      and result == receipt(id_if_new, stored)
+  }
+
+  // A line that gets no new number changes nothing.
+  claim if succeeds and state.weighing_count != id_if_new { identical(state, old state) }
+
   (reading, replaces) = resolve(state, submission)
   if state.weighings.find(it => it.ticket, (scale, reading.ticket)) is some((id, earlier)) {
     if earlier.reading != reading or earlier.replaces != replaces { fail Rejection.ticket_used }
@@ -57,6 +70,15 @@ pub fn record(edit state: State, scale: Name, submission: Submission, time: Mome
   receipt(id, weighing)
 }
 
+spec fn is_as_sent(weighing: Weighing, submission: Submission, state: State) -> Bool {
+  match submission {
+    :first(reading) => weighing.reading == reading and weighing.replaces is none
+    :repeat(ticket, id, figures) => weighing.replaces == id
+      and state.weighings.row(id) is some(doubted)
+      and weighing.reading == doubted.reading_again(ticket, figures)
+  }
+}
+
 // Returns the whole reading, and the weighing that it replaces.
 fn resolve(state: State, submission: Submission) -> (Reading, WeighingId?) {
   match submission {
@@ -67,6 +89,10 @@ fn resolve(state: State, submission: Submission) -> (Reading, WeighingId?) {
 
 // A bench is told to weigh again, but not how much it could have lost without a flag.
 fn receipt(id: WeighingId, weighing: Weighing) -> Text {
+  spec is_asked_again =
+    weighing.replaces is none and weighing.finding?.verdict is some(:loss | :gain)
+  claim result == if is_asked_again { "OK {id} repeat" } else { "OK {id}" }
+
   if weighing.is_doubted() { "OK {id} repeat" } else { "OK {id}" }
 }
 
@@ -89,12 +115,16 @@ fn assess(
   id: WeighingId,
   scale: Tolerance,
 ) -> (Entry, Finding?) {
+  claim if succeeds { is_assessed(state, reading, id, scale, result.0, result.1) }
+  claim if succeeds and result.1 is some(finding) { finding.answers_to(result.0, reading, scale) }
+  claim if succeeds and result.1 is none { result.0.loss <= result.0.products.size }
+
   Reading { point, figures, .. } = reading
   if point is :issue { return (metal.issue(figures, id, scale), none) }
   if point.visit() is some(visit) { _ = state.operation(visit.operation) }
 
   sources = metal.find_sources(state.book(reading.job), figures)
-  finding = stretches.judge(sources, point, figures, scale, name => limit_of(state, name))
+  finding = judge(state, sources, point, figures, scale)
   if turned_up is some(piece) and not finding.shows_part_of(piece) { fail Rejection.unknown_piece }
   rest = if figures.rest is some(name) {
     some(finding.leave_open(name, sources, point))
@@ -108,11 +138,77 @@ fn assess(
   )
 }
 
+// Whether the entry and the finding are those of this reading, for the pieces that its job has, a
+// scale of this tolerance, and the operations' limits.
+spec fn is_assessed(
+  state: State,
+  reading: Reading,
+  id: WeighingId,
+  scale: Tolerance,
+  entry: Entry,
+  finding: Finding?,
+) -> Bool {
+  Reading { point, figures, .. } = reading
+  if point is :issue {
+    return finding is none and entry == metal.issue(figures, id, scale)
+  }
+
+  job = state.jobs.row(reading.job) else return false
+  if not (metal.find_sources(job, figures) returns sources and entry.sources == sources) {
+    return false
+  }
+
+  judged = judge(state, entry.sources, point, figures, scale)
+  if figures.rest is some(name) {
+    finding is none
+      and judged.leave_open(name, entry.sources, point) returns rest
+      and entry == metal.rework(entry.sources, point, figures, rest, id, scale)
+  } else {
+    finding == judged and entry == metal.rework(entry.sources, point, figures, none, id, scale)
+  }
+}
+
+fn judge(
+  state: State,
+  sources: [Piece],
+  point: Point,
+  figures: Figures,
+  scale: Tolerance,
+) -> Finding {
+  // The limits are those that the operations have now.
+  claim result.allowance == stretches.known_work(
+    sources,
+    point,
+    figures,
+    name => state.operations.row(name)?.limit() else 0,
+  )
+
+  stretches.judge(sources, point, figures, scale, name => limit_of(state, name))
+}
+
 fn limit_of(state: State, name: Name) -> Share {
+  claim state.operations.row(name) is some(operation) and result == operation.limit()
+
   (state.operations.get(name) else panic("an operation is never removed")).limit()
 }
 
 fn add(edit state: State, id: WeighingId, weighing: Weighing) {
+  // Nothing is stored unless it was assessed just now, by the tolerance of the scale that sent it.
+  proved require state.scales.row(weighing.scale) is some(scale)
+    and is_assessed(state, weighing.reading, id, scale.tolerance, weighing.entry, weighing.finding)
+  proved require state.scales.row(weighing.scale) is some(scale)
+    and if weighing.finding is some(finding) {
+      finding.answers_to(weighing.entry, weighing.reading, scale.tolerance)
+    } else {
+      weighing.entry.loss <= weighing.entry.products.size
+    }
+
+  claim if succeeds {
+    state.weighing_count == id
+      and state.weighings.row(id) is some(stored)
+      and stored == Weighing { ..weighing, status: stored.status }
+  }
+
   job = weighing.reading.job
   state.jobs.put(job, (state.jobs.get(job) else Book()).post(weighing.entry))
   if weighing.finding is some(finding) and finding.stretch is :bench(visit) {
@@ -163,6 +259,13 @@ fn withdraw_finding(edit state: State, id: WeighingId, status: Status) {
 
 // Call this for the weighings whose pieces have just come or gone.
 fn update_repeat_list(edit state: State, job: Name, ids: [WeighingId]) {
+  claim identical(state, State { ..old state, weighings: state.weighings })
+  claim every id: WeighingId {
+    if (old state).weighings.row(id) is some(was) {
+      state.weighings.row(id) is some(now) and now == Weighing { ..was, status: now.status }
+    }
+  }
+
   job_book = state.book(job)
   for id in ids {
     weighing = state.weighing(id)

@@ -1,8 +1,8 @@
 // Judges a stretch, which is all that happened to some metal between one weighing and the next.
 // It compares weights and not gold, since weights are what the scales' tolerances apply to.
-import ./book { OpenStretch, Piece, Visit, Work }
+import ./book { Entry, OpenStretch, Piece, Visit, Work }
 import ./metal
-import ./readings { Figures, Point }
+import ./readings { Figures, Point, Reading }
 import ./rejection { Rejection }
 import ./units { Name, Share, Tolerance, WeighingId, Weight, whole_share }
 
@@ -59,18 +59,8 @@ pub fn judge(
 
   claim if result.stretch is :handover { result.allowance == 0 }
 
-  // Any stretch, even a gap, is allowed just the work that's known on it: what each source has been
-  // through, and the visit that ends here for the metal that hasn't been allowed it yet.
-  claim result.allowance
-    == (
-      sources.sum(source => work_so_far(source, limit_of))
-        + if point is :leaving(visit) {
-          (result.weight_in - sources.sum(source => already_allowed(source, visit)))
-            * limit_of(visit.operation)
-        } else {
-          0
-        }
-    ) / whole_share
+  // Any stretch, even a gap, is allowed just the work that's known on it.
+  claim result.allowance == known_work(sources, point, figures, limit_of)
 
   // The finding shows the amounts that were judged.
   claim result.difference == missing and result.tolerance == combined
@@ -108,6 +98,41 @@ pub fn judge(
 // account for what's there, and with this one there's no gain.
 pub fn Finding.shows_part_of(self, source: Piece) -> Bool {
   source.weight - @difference > @tolerance - source.tolerance and @verdict is not :gain
+}
+
+// The rules that a stored finding has to keep, in terms of its weighing's own line and entry.
+pub spec fn Finding.answers_to(self, entry: Entry, reading: Reading, scale: Tolerance) -> Bool {
+  Reading { point, figures, .. } = reading
+  missing = metal.metal_used(entry.sources, figures)
+    - entry.products.sum(piece => piece.weight)
+    - (figures.scrap else 0)
+  loose_figures =
+    (if figures.scrap is none { 0 } else { 1 }) + (if figures.solder is none { 0 } else { 1 })
+  combined =
+    entry.sources.sum(piece => piece.tolerance) + (entry.products.size + loose_figures) * scale
+  is_one_visit =
+    point is :leaving(visit) and entry.sources.all(piece => piece.place == :at_bench(visit))
+
+  @difference == missing
+    and metal.is_loss_of(entry, figures, missing)
+    and (@verdict is :explained) == (-combined <= missing <= combined + @allowance)
+    and (@stretch is :bench(_)) == is_one_visit
+    and if @stretch is :bench(visit) { point == :leaving(visit) }
+}
+
+// The milligrams that can be lost in what each source has been through, and in the visit that ends
+// here by the metal that hasn't been allowed it yet.
+pub spec fn known_work(
+  sources: [Piece],
+  point: Point,
+  figures: Figures,
+  limit_of: fn(Name) -> Share,
+) -> Int {
+  so_far = sources.sum(source => work_so_far(source, limit_of))
+  :leaving(visit) = point else return so_far / whole_share
+  weight =
+    metal.metal_used(sources, figures) - sources.sum(source => already_allowed(source, visit))
+  (so_far + weight * limit_of(visit.operation)) / whole_share
 }
 
 // What the visits that a piece has begun can explain, in milligrams times `whole_share`.
