@@ -130,6 +130,10 @@ pub fn Book.post(self, entry: Entry) -> Book {
     every source in entry.sources { @pieces.has(source) }
   }
 
+  claim if succeeds {
+    every product in entry.products { result.pieces.has(product) }
+  }
+
   // A name means one piece.
   claim if succeeds {
     every j in 0..result.pieces.size {

@@ -209,6 +209,37 @@ fn add(edit state: State, id: WeighingId, weighing: Weighing) {
       and stored == Weighing { ..weighing, status: stored.status }
   }
 
+  // Its entry goes into its own job's book, and no other.
+  claim if succeeds {
+    state.jobs.differs_only_at(old state.jobs, weighing.reading.job)
+      and ((old state).jobs.row(weighing.reading.job) else Book()).post(
+        weighing.entry
+      ) returns posted
+      and state.jobs.row(weighing.reading.job) == posted
+  }
+
+  // Only an explained visit is learned from, and only for its own operation.
+  claim if succeeds {
+    if weighing.finding is some(finding)
+        and finding.stretch is :bench(visit)
+        and finding.verdict is :explained {
+      state.operations.differs_only_at(old state.operations, visit.operation)
+    } else {
+      every name: Name {
+        state.operations.row(name) == (old state).operations.row(name)
+      }
+    }
+  }
+
+  // A new flag is put on the list to repeat, and a `?` piece on the list to finish.
+  claim if succeeds and weighing.status is :standing and state.weighings.row(id) is some(stored) {
+    (stored.status is :to_repeat)
+        == (weighing.replaces is none and weighing.finding?.verdict is some(:loss | :gain))
+      and if weighing.entry.products.any(piece => piece.place is :unweighed(_)) {
+        stored.status is :to_repeat | :to_finish
+      }
+  }
+
   job = weighing.reading.job
   state.jobs.put(job, (state.jobs.get(job) else Book()).post(weighing.entry))
   if weighing.finding is some(finding) and finding.stretch is :bench(visit) {
@@ -218,7 +249,13 @@ fn add(edit state: State, id: WeighingId, weighing: Weighing) {
 
   state.weighings.insert(id, weighing)
   state.weighing_count = id
-  update_repeat_list(edit state, job, [id] + weighing.entry.source_weighings())
+  ids = [id] + weighing.entry.source_weighings()
+  update_repeat_list(edit state, job, ids)
+  prove ids[0] == id
+  prove state.jobs.row(job) is some(book) and book.has_all(weighing.entry.products)
+  prove state.jobs.row(job) is some(book)
+    and state.weighings.row(id) is some(now)
+    and now.status == now.status_in(book)
 }
 
 // Undoes a weighing. Its pieces have to be as it left them, so later ones are voided first.
@@ -263,6 +300,20 @@ fn update_repeat_list(edit state: State, job: Name, ids: [WeighingId]) {
   claim every id: WeighingId {
     if (old state).weighings.row(id) is some(was) {
       state.weighings.row(id) is some(now) and now == Weighing { ..was, status: now.status }
+    }
+  }
+
+  claim every id: WeighingId {
+    if (old state).weighings.row(id) is some(was) {
+      state.weighings.row(id) is some(now) and if was.stands() { now.stands() } else { now == was }
+    }
+  }
+
+  claim if succeeds {
+    every id in ids {
+      state.jobs.row(job) is some(book)
+        and state.weighings.row(id) is some(now)
+        and now.status == now.status_in(book)
     }
   }
 

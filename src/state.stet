@@ -26,6 +26,14 @@ pub data WeighingIndexes {
 
 pub WeighingIndexes is store.Indexes<WeighingId, Weighing> {
   fn add_keys(edit self, id: WeighingId, weighing: Weighing) {
+    // FLAGS and REPEATS read these two.
+    claim @flagged.has(id)
+      == ((old @flagged).has(id)
+        or (weighing.status is :standing | :to_repeat | :to_finish
+          and weighing.finding?.verdict is some(:loss | :gain)))
+    claim @to_repeat.has(id)
+      == ((old @to_repeat).has(id) or weighing.status is :to_repeat | :to_finish)
+
     @ticket.add_unique((weighing.scale, weighing.reading.ticket))
     @job.add(weighing.reading.job)
     if weighing.stands() and weighing.is_flagged() {

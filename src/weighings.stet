@@ -1,5 +1,6 @@
 // A reading that was accepted, and what came of it.
 import ./book { Book, Entry, Piece, Visit }
+import ./metal
 import ./readings { Figures, Reading }
 import ./rejection { Rejection }
 import ./stretches { Finding }
@@ -42,6 +43,18 @@ pub fn Weighing.used_up(self) -> List<Name> {
 
 // The piece that it would have left open, if its line had ended with `name=?`.
 pub fn Weighing.missed_piece(self, id: WeighingId, name: Name) -> Piece {
+  claim if succeeds {
+    @stands()
+      and @finding is some(finding)
+      and result.name == name
+      and result.weighing == id
+      and result.weight == finding.difference
+      and result.tolerance == finding.tolerance
+      and result.place is :unweighed(stretch)
+      and stretch.allowance == finding.allowance
+      and metal.is_share(result.gold, result.weight, @entry.sources, @reading.figures)
+  }
+
   finding = @finding else fail Rejection.unknown_piece
   if not @stands() or finding.difference <= 0 { fail Rejection.unknown_piece }
   rest = finding.leave_open(name, @entry.sources, @reading.point)
@@ -65,9 +78,15 @@ pub fn Weighing.can_be_repeated(self, job: Book) -> Bool {
   @stands() and @is_doubted() and job.has_all(@entry.products)
 }
 
-// The status that a weighing which still counts should have.
+// The status that it should have, as its pieces come and go.
 pub fn Weighing.status_in(self, job: Book) -> Status {
-  if @status is :reopened { return :reopened }
+  claim if @stands() { result is :standing | :to_repeat | :to_finish } else { result == @status }
+  claim if @stands() and job.has_all(@entry.products) {
+    (result is :to_repeat) == (@replaces is none and @finding?.verdict is some(:loss | :gain))
+      and if @entry.products.any(piece => piece.place is :unweighed(_)) { result is not :standing }
+  }
+
+  if not @stands() { return @status }
   if @can_be_repeated(job) { return :to_repeat }
   is_open = @entry.products.any(piece => piece.place is :unweighed(_) and job.pieces.has(piece))
   if is_open { :to_finish } else { :standing }
