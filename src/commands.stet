@@ -33,6 +33,7 @@ pub fn run(edit state: State, command: Command) -> Text {
 
 // Records what a scale has sent, and returns the reply.
 pub fn record(edit state: State, scale: Name, submission: Submission, time: Moment) -> Text {
+  claim if succeeds { state.charges_fairly_since(old state) }
   spec id_if_new = old state.weighing_count + 1
 
   // A new weighing is stored as it was sent, and the reply has its number and its verdict.
@@ -203,6 +204,8 @@ fn add(edit state: State, id: WeighingId, weighing: Weighing) {
       weighing.entry.loss <= weighing.entry.products.size
     }
 
+  proved require weighing.stands()
+  claim if succeeds { state.charges_fairly_since(old state) }
   claim if succeeds {
     state.weighing_count == id
       and state.weighings.row(id) is some(stored)
@@ -260,6 +263,9 @@ fn add(edit state: State, id: WeighingId, weighing: Weighing) {
 
 // Undoes a weighing. Its pieces have to be as it left them, so later ones are voided first.
 fn undo(edit state: State, id: WeighingId, status: Status) {
+  proved require status is :voided | :replaced
+  claim if succeeds { state.charges_fairly_since(old state) }
+
   weighing = state.weighing(id)
   if not weighing.counts() { fail Rejection.voided }
   if not weighing.stands() { fail Rejection.moved_on }
@@ -272,20 +278,29 @@ fn undo(edit state: State, id: WeighingId, status: Status) {
 
 // The weighing that missed this piece didn't end its stretch after all, so no bench is to blame.
 fn reopen(edit state: State, job: Name, piece: Piece) {
+  claim if succeeds { state.charges_fairly_since(old state) }
+
   state.jobs.put(job, state.book(job).post(metal.recover(piece)))
   withdraw_finding(edit state, piece.weighing, :reopened)
 }
 
 // Undoes `reopen`, except that the visit isn't learned from again.
 fn close_again(edit state: State, job: Name, piece: Piece) {
+  claim if succeeds { state.charges_fairly_since(old state) }
+
   state.jobs.put(job, state.book(job).post(metal.recover(piece).reversed()))
   weighing = state.weighing(piece.weighing)
+  if weighing.status is not :reopened { panic("it stays reopened while its late part counts") }
   if weighing.pinned_visit() is some(visit) { add_to_bench(edit state, visit.bench, weighing, 1) }
   state.weighings.put(piece.weighing, Weighing { ..weighing, status: :standing })
 }
 
 fn withdraw_finding(edit state: State, id: WeighingId, status: Status) {
+  proved require status is :voided | :replaced | :reopened
+  claim if succeeds { state.charges_fairly_since(old state) }
+
   weighing = state.weighing(id)
+  if not weighing.stands() { panic("only a finding that stands is withdrawn") }
   if weighing.pinned_visit() is some(visit) {
     _ = state.operations.update(visit.operation, operation => operation.forget(id))
     add_to_bench(edit state, visit.bench, weighing, -1)
@@ -296,6 +311,7 @@ fn withdraw_finding(edit state: State, id: WeighingId, status: Status) {
 
 // Call this for the weighings whose pieces have just come or gone.
 fn update_repeat_list(edit state: State, job: Name, ids: [WeighingId]) {
+  claim if succeeds { state.charges_fairly_since(old state) }
   claim identical(state, State { ..old state, weighings: state.weighings })
   claim every id: WeighingId {
     if (old state).weighings.row(id) is some(was) {

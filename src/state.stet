@@ -71,17 +71,15 @@ pub State is saved_state.Stored {
 
     is_fair = after.weighings.totals_match(
       before.weighings,
-      key: weighing => weighing.pinned_visit()?.bench else "",
-      amount: weighing => if weighing.stands() and weighing.pinned_visit() is not none {
-        weighing.entry.loss
-      } else {
-        0
-      },
+      key: charged_bench,
+      amount: charge,
       totals: after.benches,
       totals_before: before.benches,
       total: bench => bench.loss,
     )
-    tx.guard_rule("a bench's loss is that of the visits weighed at both ends", is_fair)
+    kept_is_fair =
+      tx.keeps_rule("a bench's loss is that of the visits weighed at both ends", is_fair)
+    proved require kept_is_fair
 
     is_fixed = after.weighings.all_changes(
       before.weighings,
@@ -91,8 +89,27 @@ pub State is saved_state.Stored {
         (some(was), some(now)) => was.counts() and now == Weighing { ..was, status: now.status }
       },
     )
-    tx.guard_rule("a weighing is never removed, and only its status changes", is_fixed)
+    kept_is_fixed =
+      tx.keeps_rule("a weighing is never removed, and only its status changes", is_fixed)
+    proved require kept_is_fixed
   }
+}
+
+// Whether each bench's loss has moved by just as much as that of the weighings pinned on it.
+pub spec fn State.charges_fairly_since(self, before: State) -> Bool {
+  every bench: Text {
+    @weighings.sum_change(before.weighings, weighing => if charged_bench(weighing) == bench {
+      charge(weighing)
+    } else {
+      0
+    }) == (@benches.row(bench)?.loss else 0) - (before.benches.row(bench)?.loss else 0)
+  }
+}
+
+fn charged_bench(weighing: Weighing) -> Text { weighing.pinned_visit()?.bench else "" }
+
+fn charge(weighing: Weighing) -> Int {
+  if weighing.stands() and weighing.pinned_visit() is not none { weighing.entry.loss } else { 0 }
 }
 
 fn job_totals_match(

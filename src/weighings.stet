@@ -67,6 +67,10 @@ pub fn Weighing.is_flagged(self) -> Bool {
 
 // The visit that this weighing's loss is pinned on, if there is one.
 pub fn Weighing.pinned_visit(self) -> Visit? {
+  claim every visit: Visit {
+    (result == visit) == (@finding?.stretch == some(:bench(visit)))
+  }
+
   if @finding is some(finding) and finding.stretch is :bench(visit) { visit } else { none }
 }
 
