@@ -22,6 +22,16 @@ pub fn read_tokens() -> config.Tokens {
 
 // Takes a connection's first line, which has to be `HELLO token`.
 pub fn sign_in(socket: net.Conn, line: [u8], tokens: config.Tokens) -> Client {
+  // A client is whoever its token was given to.
+  claim if succeeds {
+    any auth_throttle.verify_token_text(_, _, _) returned verdict {
+      verdict is :valid(name) and match result {
+        :owner => name == "owner"
+        :scale(scale) => name == scale
+      }
+    }
+  }
+
   text = line.utf8() else fail SignInFailure.denied
   ["HELLO", token] = text.words().list()[..] else fail SignInFailure.denied
   match auth_throttle.verify_token_text(socket, token, tokens) {

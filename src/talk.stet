@@ -5,6 +5,7 @@ import net
 import server/config
 import server/listener
 import server/rules
+import server/saved_state
 import server/store
 import ./clients { Client }
 import ./commands
@@ -24,6 +25,13 @@ pub const options: listener.Options = listener.Options {
 }
 
 pub fn handle_connection(edit connection: listener.Connection, tokens: config.Tokens) {
+  // Every request is made as whoever signed in on this connection.
+  claim before respond(asker, _) {
+    last clients.sign_in(_, _, _) returned signed_in and signed_in == asker
+  }
+
+  claim never uses saved_state.Store except [respond]
+
   connection.mark_idle()
   greeting = connection.read_line(max_line_size)
   client = clients.sign_in(connection.socket, greeting, tokens) catch e {
@@ -61,6 +69,17 @@ pub fn send_goodbye(socket: net.Conn, reason: listener.EndReason) {
 }
 
 fn respond(client: Client, line: [u8]) -> Text {
+  // **Access.** Only the owner reads the books or gives commands, and a scale reports as itself.
+  claim before reports.run(_, _) { client is :owner }
+  claim before commands.run(_, _) { client is :owner }
+  claim before commands.record(_, scale, _, _) { client == :scale(scale) }
+
+  // A scale's reply is what `record` gave, in a change that was saved.
+  claim if succeeds and client is :scale(_) {
+    any commands.record(_, _, _, _) returned reply { reply == result }
+      and any saved_state.Database<State>.change<Text>(_, _, _) returned saved { saved == result }
+  }
+
   match (client, protocol.parse(line)) {
     (:scale(scale), :submission(submission)) => database.change(
       rules.no_caller(),
