@@ -153,6 +153,13 @@ test "any lines keep the stored rules, can be sent twice, and can be voided" (
       }
     }
 
+    // A weighing is reopened for just as long as one that counts has what it missed.
+    rows = state.weighings.all().to_list()
+    for (id, weighing) in rows {
+      late = rows.count(((_, later)) => later.counts() and later.turned_up?.weighing == id)
+      expect late == if weighing.status is :reopened { 1 } else { 0 }
+    }
+
     if not reply.starts_with("OK ") { continue }
     var draft = copy state
     expect send(edit draft, text) == reply and books(draft) == books(state)

@@ -183,3 +183,52 @@ test "when two scales repeat a weighing at once, only one replaces it" {
     expect replies.sorted() == ["ERR not_to_repeat", "OK 3"]
   })
 }
+
+// Dino has weighed out only the shank, so 4 g are pinned on him.
+fn miss_a_part() {
+  for request in ["SCALE safe 0.002", "SCALE shop 0.002", "OPERATION saw 1"] {
+    expect send("owner", request) == "OK"
+  }
+
+  expect send("shop", "ISSUE 1 P 750 bar=10\nIN 2 P dino saw 750 bar=10") == "OK 1\nOK 2"
+  expect send("shop", "OUT 3 P dino saw 750 shank=6 from=bar") == "OK 3 repeat"
+}
+
+const late_part = "CHECK 4 P 750 head=3.95 from=bar"
+
+const books_with_late_part = """
+  OK 1
+  P issued=7.500000 pieces=7.462500 scrap=0.000000 loss=0.037500
+  OK 1
+  dino visits=0 flagged=0 loss=0.000000
+  OK 0
+  """
+
+fn read_books(connection: Str) -> Text { send(connection, "JOBS\nBENCHES\nFLAGS") }
+
+test "whatever fails, a late part is recorded and clears its bench, or does neither" {
+  with_server(() => {
+    miss_a_part()
+    before = read_books("owner")
+    reply = simulate(() => send("safe", late_part))
+
+    sign_in("owner again", "owner")
+    sign_in("safe again", "safe")
+    after = read_books("owner again")
+    expect after == books_with_late_part or (after == before and reply != "OK 4")
+    expect send("safe again", late_part) == "OK 4"
+    expect read_books("owner again") == books_with_late_part
+  })
+}
+
+test "when two scales report a late part at once, it's taken out of the loss once" {
+  with_server(() => {
+    miss_a_part()
+    replies = simulate(
+      only: [],
+      () => tasks.map(["safe", "shop"], name => send(name, "CHECK 4 P 750 {name}=3.95 from=bar")),
+    )
+    expect replies.sorted() == ["ERR unknown_piece", "OK 4"]
+    expect read_books("owner") == books_with_late_part
+  })
+}
