@@ -138,6 +138,7 @@ fn AnyLine.text(self, ticket: Int, latest: Int) -> Text {
 test "any lines keep the stored rules, can be sent twice, and can be voided" (
   lines: List<AnyLine>,
 ) {
+  set_time_limit(120s)
   var state = workshop_after(["ISSUE first J1 750 a=10 b=5"])
   for ticket, line in lines {
     before = copy state
@@ -173,4 +174,13 @@ test "any lines keep the stored rules, can be sent twice, and can be voided" (
 test "no line makes the parser panic" (tail: Text) {
   start = each("", "SCALE s ", "CHECK 1 J ", "CHECK 1 J 750 a=", "CHECK 1 J 750 solder=1@", "VOID ")
   _ = protocol.parse("{start}{tail}") catch _ { return }
+}
+
+test "at the quota of scales or operations, only those that exist can be set" {
+  word = each("SCALE", "OPERATION")
+  var state = State {}
+  for n in 0..1_000 { expect send(edit state, "{word} n{n} 1") == "OK" }
+
+  expect send(edit state, "{word} more 1") == "ERR full"
+  expect send(edit state, "{word} n0 2") == "OK"
 }

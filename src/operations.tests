@@ -66,3 +66,10 @@ test "setting the ceiling starts the learning again" {
   expect send(edit state, "OPERATION file 3,5") == "OK"
   expect filing(state) == "file visits=0 usual=learning limit=3.500% ceiling=3.500%"
 }
+
+// This is one of NOTES.md's open questions.
+test "scales that keep hiding a loss teach too low a limit, but their tolerance is never flagged" {
+  var state = after_losses([0; 10])
+  expect not is_flagged(edit state, 4)
+  expect is_flagged(edit state, 5)
+}
