@@ -13,6 +13,14 @@ import ./weighings { Status, Weighing }
 
 // Carries out one of the owner's commands, and returns the reply.
 pub fn run(edit state: State, command: Command) -> Text {
+  claim if succeeds and command is :set_scale(name, tolerance) {
+    state.scales.row(name)?.tolerance == tolerance
+  }
+
+  claim if succeeds and command is :set_operation(name, ceiling) {
+    state.operations.row(name)?.ceiling == ceiling
+  }
+
   match command {
     :set_scale(name, tolerance) => {
       if state.scales.size() >= max_scales and not state.scales.has(name) { fail Rejection.full }
@@ -42,6 +50,17 @@ pub fn record(edit state: State, scale: Name, submission: Submission, time: Mome
       and stored.scale == scale
       and is_as_sent(stored, submission, old state)
       and result == receipt(id_if_new, stored)
+  }
+
+  // It's judged unless it's an issue or has a `?`, and by the tolerance that its scale had.
+  claim if succeeds and state.weighing_count == id_if_new {
+    state.weighings.row(id_if_new) is some(stored)
+      and (old state).scales.row(scale) is some(known)
+      and if stored.finding is some(finding) {
+        finding.answers_to(stored.entry, stored.reading, known.tolerance)
+      } else {
+        stored.reading.point is :issue or stored.reading.figures.rest is not none
+      }
   }
 
   // A line that gets no new number changes nothing.
