@@ -8,6 +8,9 @@ SPEC.md is a short brief, so these are decisions that the owner may want to chan
   the gold of what's issued and of solder, and from there the server follows the blend.
 - **What may an operation lose before its usual loss is known?** The owner gives each operation a
   ceiling. Learning only ever tightens it, so taking a little more each week can't raise it.
+- **What if the scales are too coarse to show an operation's loss?** It's learned from the weights
+  as shown, so small pieces can teach too low a limit, and honest work that loses more than the
+  tolerance may then be flagged. Setting the ceiling again starts the learning afresh.
 - **How do tolerances combine?** They're added, one for each figure at either end of a stretch.
   That's the worst case, and the only sum that never flags an honest difference.
 - **Is solder issued gold?** Yes. It counts as issued to the job when it's added.

@@ -125,22 +125,58 @@ of the latest fifty. The limit is then that plus five median deviations or plus 
 more, but never over the ceiling.
 
 ## What's proved, and what isn't
-Proved, for all inputs, of the functions that keep a job's book, judge a stretch and learn:
+These are proved for all inputs, of the requests that are accepted. The proofs start from a line
+that has been parsed, and take the store's word for its tables.
+
+**Gold**
 - The gold issued to a job equals the gold in its pieces, its scrap and its recorded loss, to the
-  microgram. Issued metal counts as its weight times its alloy.
+  microgram. Issued metal and solder count as their weight times their alloy.
+- The pieces that go into a weighing are those of its job that the line names. Each that comes out
+  has the weight on the line, and it and the scrap have their share of the gold, rounded down.
+- The recorded loss is the gold in the difference that was judged, plus under a microgram for each
+  piece and for the scrap.
+- A weighing takes its sources out of its own job's book, puts its products in, and leaves the other
+  pieces as they were. No two then have the same name.
+
+**Flags**
+- Every weighing but an issue or a line with a `?` is judged, by the tolerance of the scale that sent
+  it and the limits that the operations have then. That verdict is the one that's stored.
 - A difference within the combined tolerance is never flagged. A gain over it always is, and so is a
   loss over the tolerance and the allowance.
-- A visit is allowed no more than its operation's limit, and a handover nothing. A limit is never
-  over the owner's ceiling.
-- A loss is pinned on a bench exactly when it's weighed out there, and every piece that went into it
-  was last weighed in there, for that operation.
+- A visit is allowed its operation's limit, a handover nothing, and a gap just the visits that are
+  known on it. A limit is never over the owner's ceiling.
+- A `?` piece, or a part that turns up late, carries on all the missing weight, the tolerance and
+  the allowance. Weighing a `?` piece out of a visit that it has been allowed adds nothing to that.
+- A new weighing's reply says `repeat`, and it's marked `to_repeat`, exactly when it's flagged and
+  isn't itself a repeat. The indexes behind FLAGS and REPEATS are given just the weighings that
+  belong there.
 - Nothing is learned from a flagged weighing, a handover or a gap.
 
-Checked on every write, which isn't saved if one fails: a job's totals are the sums of its weighings,
-a bench's loss is the sum of those pinned on it, and a weighing is never removed or rewritten.
+**Blame**
+- A loss is pinned on a bench exactly when it's weighed out there with no `?`, and every piece that
+  went into it was last weighed in there, for that operation.
+- Every request moves a bench's loss by just as much as that of the weighings pinned on it, leaving
+  out those that are voided, replaced or reopened.
 
-The rest is only tested. That includes finding which pieces went into a weighing and which scale and
-operation apply, sharing a blend's gold among its pieces, telling a handover from a gap, a gap's
-allowance, what a `?` piece carries on, the usual loss itself, repeats and voids, reading lines and
-writing reports, who may do what, and that a confirmed weighing survives a crash and is counted
-once.
+**Records and access**
+- A weighing is never removed, and only its status changes. A reading that gets no new number
+  changes nothing, and a scale is told `OK` only after the store has reported the change saved.
+- Only a client that signed in with the owner's token reads a report or gives a command, and a scale
+  reports under its own token's name. Checking a token is left to the library.
+
+Checked on every write, which isn't saved if it fails: a job's totals are the sums of its weighings.
+
+The rest is only tested:
+- That a valid request is accepted, and which word a rejected one gets.
+- Recognizing a late part, finding the weighing that missed it, and reopening that one.
+- Which weighings may be repeated or voided, a repeat's figures, the pieces that a void brings back,
+  and keeping REPEATS up to date as pieces move on.
+- Telling a handover from a gap, a stretch's `since`, the usual loss itself, and a bench's counts of
+  visits and flags.
+- Reading lines and writing reports.
+- That a confirmed weighing survives a crash, and that one which is sent twice is recognized.
+
+src/honesty.tests has a made-up workshop, with scales that err, missed weighings, late parts, solder,
+two alloys, checks, repeats, voids and a learned limit. It expects that honest work leaves no flag,
+that a theft just over the limit does, and that each piece has the gold that it worked out itself.
+It leaves out the missed weighings that can't be seen, and learning from small pieces (NOTES.md).
