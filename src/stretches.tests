@@ -179,6 +179,14 @@ test "a `?` piece is still allowed another visit, and the same one for metal tha
   ]).contains("allowance=0.290")
 }
 
+test "a piece that's checked between its way in and its way out has made two visits" {
+  expect judged([
+    "IN 2 J1 anna saw 750 bar=10",
+    "CHECK 3 J1 750 bar=9.9",
+    "OUT 4 J1 anna saw 750 bar=9.8",
+  ]).starts_with("explained stretch=gap since=3 difference=0.100 tolerance=0.004 allowance=0.099")
+}
+
 test "a stretch stays open through a hundred visits at most" {
   var state = workshop_after(["ISSUE 0 J1 750 bar=200"])
   for n in 1..=100 {
