@@ -282,12 +282,7 @@ fn allowance_for(
       == (sources.sum(source => source.weight) + (figures.solder?.weight else 0))
         * limit_of(visit.operation) / whole_share
   } by {
-    if point is :leaving(visit) {
-      prove sources.sum(source => already_allowed(source, visit))
-        == sources.sum(source => source.weight)
-      prove sources.sum(source => work_so_far(source, limit_of))
-        == sources.sum(source => source.weight) * limit_of(visit.operation)
-    }
+    if point is :leaving(visit) { one_visit(sources, visit, limit_of) }
   }
 
   var total = 0
@@ -307,6 +302,23 @@ fn allowance_for(
   }
 
   total / whole_share
+}
+
+proof fn one_visit(sources: [Piece], visit: Visit, limit_of: fn(Name) -> Share) {
+  require every source in sources { source.place == :at_bench(visit) }
+
+  claim sources.sum(source => already_allowed(source, visit))
+    == sources.sum(source => source.weight)
+  claim sources.sum(source => work_so_far(source, limit_of))
+    == limit_of(visit.operation) * sources.sum(source => source.weight)
+
+  // Without this, the search is long enough to fail on some runs.
+  sum_scaled(
+    sources,
+    limit_of(visit.operation),
+    source => source.weight,
+    source => work_so_far(source, limit_of),
+  )
 }
 
 fn weight_through(sources: [Piece], visit: Visit) -> Int {
