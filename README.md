@@ -146,7 +146,8 @@ that has been parsed, and take the store's word for its tables.
 - A visit is allowed its operation's limit, a handover nothing, and a gap just the visits that are
   known on it. A limit is never over the owner's ceiling.
 - A `?` piece, or a part that turns up late, carries on all the missing weight, the tolerance and
-  the allowance. Weighing a `?` piece out of a visit that it has been allowed adds nothing to that.
+  the allowance. If all its metal has been allowed a visit, weighing it out of that visit, alone and
+  with no solder, adds nothing to the allowance.
 - A new weighing's reply says `repeat`, and it's marked `to_repeat`, exactly when it's flagged and
   isn't itself a repeat. The indexes behind FLAGS and REPEATS are given just the weighings that
   belong there.
@@ -160,7 +161,7 @@ that has been parsed, and take the store's word for its tables.
 
 **Records and access**
 - A weighing is never removed, and only its status changes. A reading that gets no new number
-  changes nothing, and a scale is told `OK` only after the store has reported the change saved.
+  changes nothing, and none is answered `OK` until the store has reported its change saved.
 - Only a client that signed in with the owner's token reads a report or gives a command, and a scale
   reports under its own token's name. Checking a token is left to the library.
 
