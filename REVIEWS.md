@@ -1,0 +1,51 @@
+# Reviews
+
+## 2027-01-07, independent review
+I read the spec, the claims and the code, and ran the built server on real sockets. I tried the edges
+of numbers and lines, a line that's cut off, 1,000-piece joins, 60,000 flags in one job, a second
+server on the same data, and a kill. I also sent 17,000 random readings, repeats and voids, comparing
+the reports with each other. Nothing panicked, was lost or was slow.
+
+The examples use README.md's settings, with `OPERATION file 2`.
+
+### Bugs
+1. **Late parts of two pieces are refused, so an honest bench keeps the blame.** Dino saws `bar=10`
+   and `rod=10`, and weighs out only `shank=8 wire=8 from=bar,rod`. Then
+   `CHECK 4 P 750 head=1.98 clasp=1.98 from=bar,rod` should clear him, since loss across a missed
+   weighing is never pinned on one bench. It got `ERR unknown_piece`, and 3 g of gold stayed on Dino.
+   Sent one at a time, `clasp=1.98 from=rod` was refused, and 1.515 g stayed flagged as lost.
+2. **Weighing two pieces together moves gold from one to the other.** Issue `750 ring=10 chain=20`,
+   set a stone with `ring=12 solder=2@0`, and then `CHECK 4 J 750 ring=12 chain=20`. Nobody touched
+   the chain, so it should still have 15 g of gold. It had 14.0625 g, and was later scrapped as that.
+3. **A late part can't be repeated or voided once its old name is used again.** After a flagged
+   `CHECK 4 P 750 head=3.59 from=bar`, issue a new `bar`. REPEATS asks for weighing 4, and neither
+   repeating nor voiding it brings back a piece, so both should work. Both got `ERR piece_exists`.
+
+### For the owner to decide
+Each of these was tried, and is as it was built.
+
+- **Should a heavy piece's allowance cover another's loss?** A line is judged as a whole. Filing
+  `a=6 big=100` down to `a=4 big=100` isn't flagged. Worse, a confirmed loss of 4 g left FLAGS, REPEATS
+  and BENCHES after `OUT … dino file 750 crumb=0.02 ingot=500 from=bar`. The same lines could be an
+  honest join, so judging each piece alone would flag some honest work. A milder way is to keep a
+  reopened flag listed until the owner has seen it.
+- **Should a repeat be free to change more than the weights?** A flag was cleared by adding a heavy
+  piece, by leaving out the solder, and by giving the same figure on a coarser scale. The last two
+  were then learned as usual. Only HISTORY shows it. The owner could approve such repeats instead.
+- **Should a repeat that leaves a piece out be refused?** After `a=5.09 b=4`, repeating just `a=5.9`
+  was answered `OK`, and confirmed all of `b` as lost at that bench.
+- **Should a piece that's never weighed in get an allowance each time?** Three `OUT` lines in a row
+  took 6% off a piece, with no flag and on no bench. No report lists gaps that were explained.
+- **Should a late part be looked for when the weighed part kept the old name?** After `bar=10` is
+  weighed out as `bar=6`, `head=3.95 from=bar` uses up the 6 g bar. That's a second flag, the first
+  stays on the bench, and `bar` is then unknown. It can't be told from a true loss, so the owner has
+  to void back to the cut. This is the likeliest way for an honest bench to be blamed.
+- **Should stones be kept apart from the metal?** A stone thins its whole piece, so 1 g of 750 scrap
+  from a 10 g ring with a 2 g stone counts as 0.625 g of gold. A line with solder or `from` is one
+  blend, even for a piece that only stood by, and so are the halves of a two-tone piece.
+- **Should small pieces teach a limit?** Ten visits by 0.05 g pieces taught a limit of 0%, and an
+  honest loss of 0.5% was then flagged. Flags teach nothing, so it stays until the ceiling is set again.
+- **Should a cut be repeatable once its source's name is used again?** It stays in REPEATS, but gets
+  `ERR piece_exists` until the new piece is renamed or used up.
+- **Is a missed way out and back in acceptable?** At one bench it looks like one visit, and is pinned
+  there. No line shows it, so only a rule of the workshop can prevent it.
