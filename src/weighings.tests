@@ -225,3 +225,18 @@ test "if the part that was weighed kept the name, the owner has to void back to 
   expect listed(state, "FLAGS") == []
   expect report(state, "BENCHES") == ["dino visits=0 flagged=0 loss=0.000000"]
 }
+
+test "a late part can be repeated and voided after its old name has been issued again" {
+  var state = after_a_missed_part()
+  expect send(edit state, "CHECK 5 P 750 head=3.59 from=bar") == "OK 5 repeat"
+  expect send(edit state, "ISSUE 6 P 750 bar=5") == "OK 6"
+  new_bar = "bar alloy=750 weight=5.000 gold=3.750000"
+
+  expect send(edit state, "REPEAT 7 5 750 head=3.95{each("", " from=bar")}") == "OK 7"
+  expect report(state, "BALANCE P")[..2]
+    == ["P issued=11.250000 pieces=11.212500 scrap=0.000000 loss=0.037500", new_bar]
+
+  expect send(edit state, "VOID 7") == "OK"
+  expect report(state, "BALANCE P")[1] == new_bar
+  expect report(state, "BENCHES") == ["dino visits=1 flagged=1 loss=3.000000"]
+}
