@@ -131,8 +131,9 @@ that has been parsed, and take the store's word for its tables.
 **Gold**
 - The gold issued to a job equals the gold in its pieces, its scrap and its recorded loss, to the
   microgram. Issued metal and solder count as their weight times their alloy.
-- The pieces that go into a weighing are those of its job that the line names. Each that comes out
-  has the weight on the line, and it and the scrap have their share of the gold, rounded down.
+- The pieces that go into a weighing are those of its job that the line names, and any late part.
+  Each that comes out has the weight on the line, and it and the scrap have their share of the gold,
+  rounded down.
 - The recorded loss is the gold in the difference that was judged, plus under a microgram for each
   piece and for the scrap.
 - A weighing takes its sources out of its own job's book, puts its products in, and leaves the other

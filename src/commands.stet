@@ -83,7 +83,9 @@ pub fn record(edit state: State, scale: Name, submission: Submission, time: Mome
 
   id = state.weighing_count + 1
   turned_up = find_missed_piece(state, reading, replaces)
-  if turned_up is some(piece) { reopen(edit state, reading.job, piece) }
+
+  // The weighing that missed it didn't end its stretch after all, so no bench is to blame.
+  if turned_up is some(piece) { withdraw_finding(edit state, piece.weighing, :reopened) }
   (entry, finding) = assess(state, reading, turned_up, id, tolerance)
   weighing = Weighing { scale, time, reading, replaces, entry, finding, turned_up }
   add(edit state, id, weighing)
@@ -135,7 +137,10 @@ fn assess(
   id: WeighingId,
   scale: Tolerance,
 ) -> (Entry, Finding?) {
-  claim if succeeds { is_assessed(state, reading, id, scale, result.0, result.1) }
+  claim if succeeds {
+    is_assessed(state, reading, turned_up, id, scale, result.0, result.1)
+  }
+
   claim if succeeds and result.1 is some(finding) { finding.answers_to(result.0, reading, scale) }
   claim if succeeds and result.1 is none { result.0.loss <= result.0.products.size }
 
@@ -143,7 +148,7 @@ fn assess(
   if point is :issue { return (metal.issue(figures, id, scale), none) }
   if point.visit() is some(visit) { _ = state.operation(visit.operation) }
 
-  sources = metal.find_sources(state.book(reading.job), figures)
+  sources = metal.find_sources(state.book(reading.job), figures, turned_up)
   finding = judge(state, sources, point, figures, scale)
   if turned_up is some(piece) and not finding.shows_part_of(piece) { fail Rejection.unknown_piece }
   rest = if figures.rest is some(name) {
@@ -163,6 +168,7 @@ fn assess(
 spec fn is_assessed(
   state: State,
   reading: Reading,
+  turned_up: Piece?,
   id: WeighingId,
   scale: Tolerance,
   entry: Entry,
@@ -174,7 +180,8 @@ spec fn is_assessed(
   }
 
   job = state.jobs.row(reading.job) else return false
-  if not (metal.find_sources(job, figures) returns sources and entry.sources == sources) {
+  if not (metal.find_sources(job, figures, turned_up) returns sources
+      and entry.sources == sources) {
     return false
   }
 
@@ -215,7 +222,10 @@ fn limit_of(state: State, name: Name) -> Share {
 fn add(edit state: State, id: WeighingId, weighing: Weighing) {
   // Nothing is stored unless it was assessed just now, by the tolerance of the scale that sent it.
   proved require state.scales.row(weighing.scale) is some(scale)
-    and is_assessed(state, weighing.reading, id, scale.tolerance, weighing.entry, weighing.finding)
+    and is_assessed(
+      state, weighing.reading, weighing.turned_up, id, scale.tolerance, weighing.entry,
+      weighing.finding,
+    )
   proved require state.scales.row(weighing.scale) is some(scale)
     and if weighing.finding is some(finding) {
       finding.answers_to(weighing.entry, weighing.reading, scale.tolerance)
@@ -235,7 +245,7 @@ fn add(edit state: State, id: WeighingId, weighing: Weighing) {
   claim if succeeds {
     state.jobs.differs_only_at(old state.jobs, weighing.reading.job)
       and ((old state).jobs.row(weighing.reading.job) else Book()).post(
-        weighing.entry
+        weighing.booked()
       ) returns posted
       and state.jobs.row(weighing.reading.job) == posted
   }
@@ -263,7 +273,7 @@ fn add(edit state: State, id: WeighingId, weighing: Weighing) {
   }
 
   job = weighing.reading.job
-  state.jobs.put(job, (state.jobs.get(job) else Book()).post(weighing.entry))
+  state.jobs.put(job, (state.jobs.get(job) else Book()).post(weighing.booked()))
   if weighing.finding is some(finding) and finding.stretch is :bench(visit) {
     _ = state.operations.update(visit.operation, operation => operation.learn(id, finding))
     add_to_bench(edit state, visit.bench, weighing, 1)
@@ -289,29 +299,20 @@ fn undo(edit state: State, id: WeighingId, status: Status) {
   if not weighing.counts() { fail Rejection.voided }
   if not weighing.stands() { fail Rejection.moved_on }
   job = weighing.reading.job
-  state.jobs.put(job, state.book(job).post(weighing.entry.reversed()))
+  state.jobs.put(job, state.book(job).post(weighing.booked().reversed()))
   withdraw_finding(edit state, id, status)
-  if weighing.turned_up is some(piece) { close_again(edit state, job, piece) }
+  if weighing.turned_up is some(piece) { close_again(edit state, piece.weighing) }
   update_repeat_list(edit state, job, weighing.entry.source_weighings())
 }
 
-// The weighing that missed this piece didn't end its stretch after all, so no bench is to blame.
-fn reopen(edit state: State, job: Name, piece: Piece) {
+// Gives a reopened weighing its finding back. Its visit isn't learned from again.
+fn close_again(edit state: State, id: WeighingId) {
   claim if succeeds { state.charges_fairly_since(old state) }
 
-  state.jobs.put(job, state.book(job).post(metal.recover(piece)))
-  withdraw_finding(edit state, piece.weighing, :reopened)
-}
-
-// Undoes `reopen`, except that the visit isn't learned from again.
-fn close_again(edit state: State, job: Name, piece: Piece) {
-  claim if succeeds { state.charges_fairly_since(old state) }
-
-  state.jobs.put(job, state.book(job).post(metal.recover(piece).reversed()))
-  weighing = state.weighing(piece.weighing)
+  weighing = state.weighing(id)
   if weighing.status is not :reopened { panic("it stays reopened while its late part counts") }
   if weighing.pinned_visit() is some(visit) { add_to_bench(edit state, visit.bench, weighing, 1) }
-  state.weighings.put(piece.weighing, Weighing { ..weighing, status: :standing })
+  state.weighings.put(id, Weighing { ..weighing, status: :standing })
 }
 
 fn withdraw_finding(edit state: State, id: WeighingId, status: Status) {

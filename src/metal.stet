@@ -42,20 +42,28 @@ pub spec fn is_named(figures: Figures, name: Name) -> Bool {
 
 // Returns the pieces that went into a weighing. They're those on the line that the job already
 // has, and those that it lists in `from`. Any other piece on the line was made out of them.
-pub fn find_sources(job: Book, figures: Figures) -> List<Piece> {
+//
+// What has `turned_up` isn't in the book, and its name in `from` means it and no other piece.
+pub fn find_sources(job: Book, figures: Figures, turned_up: Piece?) -> List<Piece> {
   claim if succeeds {
-    every source in result { job.pieces.has(source) and is_named(figures, source.name) }
+    every source in result {
+      source == turned_up or (job.pieces.has(source) and is_named(figures, source.name))
+    }
   }
 
   // None is left out, and all of those in `from` exist.
   claim if succeeds {
     every name: Name {
-      if is_named(figures, name) and job.piece(name) is some(piece) { result.has(piece) }
+      if is_named(figures, name) and turned_up?.name != name and job.piece(name) is some(piece) {
+        result.has(piece)
+      }
     }
   }
 
+  claim if succeeds and turned_up is some(piece) { result.has(piece) }
   claim if succeeds {
-    not result.is_empty() and figures.from.all(name => job.piece(name) is not none)
+    not result.is_empty()
+      and figures.from.all(name => turned_up?.name == name or job.piece(name) is not none)
   }
 
   var sources = figures.piece_names().filter_map(name => job.piece(name))
@@ -67,12 +75,14 @@ pub fn find_sources(job: Book, figures: Figures) -> List<Piece> {
     }
 
     invariant every named in figures.from[..done] {
-      job.piece(named) is some(piece) and sources.has(piece)
+      turned_up?.name == named or (job.piece(named) is some(piece) and sources.has(piece))
     }
 
+    if turned_up?.name == name { continue }
     sources.push_unique(job.piece(name) else fail Rejection.unknown_piece)
   }
 
+  if turned_up is some(piece) { sources.push(piece) }
   if sources.is_empty() { fail Rejection.unknown_piece }
   var alloys = sources.map(source => source.alloy)
   if figures.solder is some(solder) { alloys.push(solder.alloy) }
@@ -122,14 +132,6 @@ pub fn Rest.cut_from(self, sources: [Piece], figures: Figures, weighing: Weighin
     weighing,
     tolerance: @tolerance,
   }
-}
-
-// Takes a piece back out of the recorded loss.
-pub fn recover(piece: Piece) -> Entry {
-  claim result.sources.is_empty() and result.products == [piece]
-  claim result.issued == 0 and result.scrap == 0 and result.loss == -piece.gold
-
-  Entry([], [piece], issued: 0, scrap: 0)
 }
 
 // What comes out is as rich as what went in, whatever alloy the line states.

@@ -32,6 +32,19 @@ pub fn Weighing.counts(self) -> Bool { @stands() or @status is :reopened }
 // Whether its finding counts too.
 pub fn Weighing.stands(self) -> Bool { @status is :standing | :to_repeat | :to_finish }
 
+// What it does to its job's book. What has turned up comes out of the recorded loss, and is never
+// among the book's pieces, where its name may have been taken.
+pub fn Weighing.booked(self) -> Entry {
+  claim result.products == @entry.products
+  claim result.issued == @entry.issued and result.scrap == @entry.scrap
+  claim every piece: Piece {
+    result.sources.has(piece) == (@entry.sources.has(piece) and piece != @turned_up)
+  }
+
+  sources = @entry.sources.filter(piece => piece != @turned_up)
+  Entry(sources, @entry.products, @entry.issued, @entry.scrap)
+}
+
 // What it adds to its job's recorded loss.
 pub fn Weighing.net_loss(self) -> Int { @entry.loss - (@turned_up?.gold else 0) }
 
