@@ -240,3 +240,21 @@ test "a late part can be repeated and voided after its old name has been issued 
   expect report(state, "BALANCE P")[1] == new_bar
   expect report(state, "BENCHES") == ["dino visits=1 flagged=1 loss=3.000000"]
 }
+
+test "late parts of two pieces that were cut on one visit clear the bench" {
+  var state = workshop_after([
+    "ISSUE 1 P 750 bar=10 rod=10",
+    "IN 2 P dino saw 750 bar=10 rod=10",
+    "OUT 3 P dino saw 750 shank=8 wire=8 from=bar,rod",
+  ])
+  if each(true, false) {
+    expect send(edit state, "CHECK 4 P 750 head=1.98 clasp=1.98 from=bar,rod") == "OK 4"
+  } else {
+    expect send(edit state, "CHECK 4 P 750 head=1.98 from=bar") == "OK 4 repeat"
+    expect send(edit state, "CHECK 5 P 750 clasp=1.98 from=rod") == "OK 5"
+  }
+
+  expect report(state, "JOBS")
+    == ["P issued=15.000000 pieces=14.970000 scrap=0.000000 loss=0.030000"]
+  expect report(state, "BENCHES") == ["dino visits=0 flagged=0 loss=0.000000"]
+}
