@@ -1,6 +1,7 @@
 // Parts that missed their weighing turn up in any way, and the books are compared with those of a
 // workshop where things went more simply.
 import ./state { State }
+import ./units
 import ./workshop { listed, report, send, workshop_after }
 
 type PieceName = bar | rod | head | clasp
@@ -33,7 +34,7 @@ test "a late part can be voided or repeated, whatever has been issued since" (
   is_beside_shank: Bool,
   issued: List<PieceName>,
 ) {
-  from = each("bar", "rod")
+  from = each("bar", "rod", "bar,rod", "rod,bar")
   beside = if is_beside_shank { " shank=8" } else { "" }
   right = "{part.name}=3.95{beside} from={from}"
 
@@ -53,4 +54,42 @@ test "a late part can be voided or repeated, whatever has been issued since" (
 
   expect send(edit state, "REPEAT 5 4 750 {right}").starts_with("OK")
   expect books(state) == books(sent_right) and listed(state, "FLAGS") == []
+}
+
+type Origin = bar | rod | both
+data Part { origin: Origin, point: Point, is_with_next: Bool, is_voided_first: Bool }
+
+test "every part that was missed is accepted, whichever piece it's from and however it's weighed" (
+  first: Part,
+  others: List<Part>,
+) {
+  parts = [first] + others.first_items(7)
+  weight = 3_900 / parts.size
+  var state = after_a_cut(), figures = "", from = Set<Text>()
+  for n, part in parts {
+    figures.add("p{n}={units.weight_text(weight)} ")
+    if part.origin is not :rod { from.add("bar") }
+    if part.origin is not :bar { from.add("rod") }
+    if part.is_with_next and n < parts.size - 1 { continue }
+
+    figures.add("from={from.keys().join(",")}")
+    if part.is_voided_first {
+      before = books(state)
+      expect send(edit state, part.point.line("v{n}", figures)).starts_with("OK")
+      expect send(edit state, "VOID {state.weighing_count}") == "OK" and books(state) == before
+    }
+
+    expect send(edit state, part.point.line("t{n}", figures)).starts_with("OK")
+    figures = ""
+    from = Set()
+  }
+
+  loss = units.gold_text((4_000 - weight * parts.size) * 750)
+  expect report(state, "JOBS")[0].ends_with(" loss={loss}")
+  expect listed(state, "FLAGS") == [] and listed(state, "REPEATS") == []
+  expect report(state, "BENCHES") == ["dino visits=0 flagged=0 loss=0.000000"]
+
+  // The same metal doesn't turn up twice.
+  expect send(edit state, "CHECK again P 750 again=0.4 from={each("bar", "rod", "bar,rod")}")
+    == "ERR unknown_piece"
 }
