@@ -49,9 +49,10 @@ SPEC.md is a short brief, so these are decisions that the owner may want to chan
 - A repeat gives all its figures again, including scrap and solder. A piece that it leaves out is
   taken to have gone into the others. Voiding a repeat doesn't bring back the weighing it replaced.
 - A void or a repeat is refused if it would bring back a piece whose name is in use again.
-- A late part reopens the latest weighing that used up the name in `from`, and a line can reopen only
-  one. It's `unknown_piece` unless the line shows more metal than its other sources and the scales
-  explain, and no more than was missed.
+- A late part reopens the latest weighing that used up the name in `from`, or if that's reopened
+  already, the one that ends its stretch now. A line can reopen only one, by any of those names. It's
+  `unknown_piece` unless the line shows more metal than its other sources and the scales explain, and
+  no more than was missed.
 - A reopened weighing can't be repeated or voided. Voiding the late part closes it again, with its
   flag and its bench, but its visit isn't learned from again.
 - A ticket stays used after its weighing is voided or replaced. A rejected line uses none.

@@ -83,7 +83,7 @@ the same line again: it gets the same reply, and is counted once.
 | Figure | Means |
 |-|-|
 | `piece=grams` | A piece on the scale. A new name is made out of the other pieces on the line |
-| `from=piece,piece` | These pieces went into the ones on the line. One may be used up already, if a part of it has turned up late |
+| `from=piece,piece` | These pieces went into the ones on the line. They may be used up already, if parts of them have turned up late |
 | `scrap=grams` | Scrap that was recovered |
 | `solder=grams@alloy` | Solder that was added, of the line's alloy if there's no `@`. For a stone or base metal, write `@0` |
 | `piece=?` | The rest of the metal is in this piece, which isn't on the scale. It's for a cut that wasn't weighed out |

@@ -118,16 +118,22 @@ fn receipt(id: WeighingId, weighing: Weighing) -> Text {
   if weighing.is_doubted() { "OK {id} repeat" } else { "OK {id}" }
 }
 
-// If `from` names a piece that has been used up, this is a part of it that missed that weighing.
+// If `from` names pieces that have been used up, parts of them have turned up that missed that
+// weighing. All that it missed is one piece, which takes the first of those names.
 fn find_missed_piece(state: State, reading: Reading, replaces: WeighingId?) -> Piece? {
-  // A repeat is of the same part, even if another piece has had that name since.
-  if replaces is some(id) and state.weighing(id).turned_up is some(piece) { return piece }
-
   if reading.figures.from.is_empty() { return none }
   job = state.book(reading.job)
-  name = try reading.figures.from.first_where(name => job.piece(name) is none)
-  id = try state.last_use(reading.job, name)
-  state.weighing(id).missed_piece(id, name)
+
+  // A repeat is of the same part, even if another piece has had that name since.
+  var missed = if replaces is some(id) { state.weighing(id).turned_up } else { none }
+  for name in reading.figures.from {
+    if missed?.name == name or job.piece(name) is not none { continue }
+    id = state.last_use(reading.job, name) else fail Rejection.unknown_piece
+    if missed is none { missed = state.weighing(id).missed_piece(id, name) }
+    if missed?.weighing != id { fail Rejection.unknown_piece }
+  }
+
+  missed
 }
 
 fn assess(

@@ -43,7 +43,8 @@ pub spec fn is_named(figures: Figures, name: Name) -> Bool {
 // Returns the pieces that went into a weighing. They're those on the line that the job already
 // has, and those that it lists in `from`. Any other piece on the line was made out of them.
 //
-// What has `turned_up` isn't in the book, and its name in `from` means it and no other piece.
+// What has `turned_up` isn't in the book. In `from`, it goes by its own name and by any that the
+// book doesn't have.
 pub fn find_sources(job: Book, figures: Figures, turned_up: Piece?) -> List<Piece> {
   claim if succeeds {
     every source in result {
@@ -51,7 +52,7 @@ pub fn find_sources(job: Book, figures: Figures, turned_up: Piece?) -> List<Piec
     }
   }
 
-  // None is left out, and all of those in `from` exist.
+  // None is left out, and without a late part all of those in `from` exist.
   claim if succeeds {
     every name: Name {
       if is_named(figures, name) and turned_up?.name != name and job.piece(name) is some(piece) {
@@ -63,7 +64,7 @@ pub fn find_sources(job: Book, figures: Figures, turned_up: Piece?) -> List<Piec
   claim if succeeds and turned_up is some(piece) { result.has(piece) }
   claim if succeeds {
     not result.is_empty()
-      and figures.from.all(name => turned_up?.name == name or job.piece(name) is not none)
+      and if turned_up is none { figures.from.all(name => job.piece(name) is not none) }
   }
 
   var sources = figures.piece_names().filter_map(name => job.piece(name))
@@ -75,10 +76,14 @@ pub fn find_sources(job: Book, figures: Figures, turned_up: Piece?) -> List<Piec
     }
 
     invariant every named in figures.from[..done] {
-      turned_up?.name == named or (job.piece(named) is some(piece) and sources.has(piece))
+      if job.piece(named) is some(piece) {
+        turned_up?.name == named or sources.has(piece)
+      } else {
+        turned_up is not none
+      }
     }
 
-    if turned_up?.name == name { continue }
+    if turned_up is some(late) and (late.name == name or job.piece(name) is none) { continue }
     sources.push_unique(job.piece(name) else fail Rejection.unknown_piece)
   }
 

@@ -22,6 +22,7 @@ pub data WeighingIndexes {
   flagged_in_job: store.Index<Name>,
   to_repeat: store.Index<WeighingId>,
   used_up: store.Index<(Name, Name)>,  // by job and piece
+  reopens: store.Index<WeighingId>,
 }
 
 pub WeighingIndexes is store.Indexes<WeighingId, Weighing> {
@@ -44,6 +45,8 @@ pub WeighingIndexes is store.Indexes<WeighingId, Weighing> {
     if weighing.status is :to_repeat | :to_finish { @to_repeat.add(id) }
     if weighing.counts() {
       for name in weighing.used_up() { @used_up.add((weighing.reading.job, name)) }
+
+      if weighing.turned_up is some(piece) { @reopens.add_unique(piece.weighing) }
     }
   }
 }
@@ -138,7 +141,12 @@ pub fn State.weighing(self, id: WeighingId) -> Weighing {
   @weighings.get(id) else fail Rejection.unknown_weighing
 }
 
-// The latest weighing that this piece went into and didn't come out of.
+// The weighing whose loss has whatever is still missing of a piece. That's the latest one that used
+// the piece up, or if it was reopened, the one that ends its stretch now.
 pub fn State.last_use(self, job: Name, piece: Name) -> WeighingId? {
-  @weighings.all_with_key(it => it.used_up, (job, piece)).reversed().limit(1).keys().first()
+  uses = @weighings.all_with_key(it => it.used_up, (job, piece))
+  var id = try uses.reversed().limit(1).keys().first()
+  while @weighings.find(it => it.reopens, id) is some((later, _)) { id = later }
+
+  id
 }

@@ -113,6 +113,11 @@ pub fn Weighing.status_in(self, job: Book) -> Status {
 // metal, or a repeat could hide a loss by leaving a piece out.
 pub fn Weighing.reading_again(self, ticket: Name, take figures: Figures) -> Reading {
   var again = figures
+
+  // The other names that the late part went by may be those of new pieces by now.
+  again.from.retain(
+    name => not @reading.figures.from.has(name) or @entry.sources.any(piece => piece.name == name)
+  )
   for source in @entry.sources {
     if not again.has_piece(source.name) { again.from.push_unique(source.name) }
   }

@@ -166,6 +166,12 @@ test "what a weighing missed turns up only once" {
   expect send(edit state, "CHECK 4 P 750 clasp=4 from={each("bar", "rod")}") == "ERR unknown_piece"
 }
 
+test "a line can't have late parts that two weighings missed" {
+  var state = after_a_missed_part()
+  expect send(edit state, "OUT 5 P bruno file 750 ring=5 from=shank") == "OK 5 repeat"
+  expect send(edit state, "CHECK 6 P 750 head=3 pin=0.9 from=bar,shank") == "ERR unknown_piece"
+}
+
 test "voiding a part that turned up puts the loss back where it was" {
   var state = after_a_missed_part()
   expect send(edit state, "VOID 4") == "OK"
