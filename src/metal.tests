@@ -1,3 +1,4 @@
+import ./state { State }
 import ./workshop { report, send, workshop_after }
 
 test "a piece is followed to its bench" {
@@ -85,4 +86,27 @@ test "a piece that's on the line may be in `from` too, and counts once" {
     workshop_after(["ISSUE 1 J1 750 ring=4 head=2", "CHECK 2 J1 750 ring=6 from=ring,head,head"])
   expect report(state, "JOBS")
     == ["J1 issued=4.500000 pieces=4.500000 scrap=0.000000 loss=0.000000"]
+}
+
+// The ring has a stone, so it's poorer than the chain, though both are called 750.
+fn ring_and_chain() -> State {
+  workshop_after(["ISSUE 1 J1 750 ring=10 chain=20", "OUT 2 J1 anna join 750 ring=12 solder=2@0"])
+}
+
+test "weighing two pieces together moves no gold between them" {
+  var state = ring_and_chain()
+  before = report(state, "BALANCE J1")
+  expect send(edit state, "CHECK 3 J1 750 ring=12 chain=20") == "OK 3"
+  expect report(state, "BALANCE J1") == before
+}
+
+test "what's filed or cut off one of two pieces has that piece's gold" {
+  var state = ring_and_chain()
+  expect send(edit state, "OUT 3 J1 anna file 750 ring=12 chain=15 link=4 scrap=0.8") == "OK 3"
+  expect report(state, "BALANCE J1") == [
+    "J1 issued=22.500000 pieces=21.750000 scrap=0.600000 loss=0.150000",
+    "chain alloy=750 weight=15.000 gold=11.250000",
+    "link alloy=750 weight=4.000 gold=3.000000",
+    "ring alloy=750 weight=12.000 gold=7.500000",
+  ]
 }
