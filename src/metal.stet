@@ -181,6 +181,16 @@ pub fn rework(
 
   claim is_share(result.scrap, figures.scrap else 0, result.sources, figures)
 
+  // **Own gold.** Unless the line says that metal was joined, no piece gives gold to another just
+  // by sharing the scale with it.
+  claim if figures.from.is_empty() and figures.solder is none {
+    every i, weighed in figures.pieces {
+      if result.sources.first_where(source => source.name == weighed.name) is some(source) {
+        has_its_own_gold(result.products[i], source)
+      }
+    }
+  }
+
   // **Loss.** What's recorded is the missing metal's share, and under a microgram more for each
   // figure that was rounded.
   claim is_loss_of(
@@ -211,6 +221,12 @@ pub fn rework(
     == figures.pieces.sum(piece => piece.weight) + (rest?.weight else 0)
   proof loss_is_whats_missing(entry, figures)
   entry
+}
+
+// Whether it's as rich as it was, rounded down, or if it has grown, has at least the gold it had.
+spec fn has_its_own_gold(piece: Piece, was: Piece) -> Bool {
+  if piece.weight > was.weight { return piece.gold >= was.gold }
+  piece.gold * was.weight <= piece.weight * was.gold < (piece.gold + 1) * was.weight
 }
 
 // Whether the entry's loss is the gold in this many milligrams of what went in, but for rounding.
