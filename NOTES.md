@@ -40,8 +40,10 @@ SPEC.md is a short brief, so these are decisions that the owner may want to chan
 - Readings count in the order that they arrive, with the server's time. One that's late makes gaps.
 - A line is one metal, so pieces of different alloys go on separate lines unless they're joined. A
   piece keeps its alloy as long as it keeps its name, and a new one's has to lie between its parts'.
-- Everything that comes off a line has the same blend, even if a two-tone piece is cut apart again.
-  Each figure's gold is rounded down to a microgram, and what's left over is recorded as loss.
+- A line with `from` or solder is a join, and all that comes off it has one blend. So do the parts of
+  a two-tone piece that's cut apart again. On any other line each piece keeps its own gold, and
+  scrap, loss, new pieces and gains are as rich as what the pieces shed, or else as all of them.
+- Each figure's gold is rounded down to a microgram, and what's left over is recorded as loss.
 - A difference that's explained is still recorded, and a gain is a negative loss.
 - A weighing keeps the tolerance and the verdict that it had when it was made.
 - Only a flagged weighing can be repeated, only once, and only while its pieces are as it left them.

@@ -88,6 +88,9 @@ the same line again: it gets the same reply, and is counted once.
 | `solder=grams@alloy` | Solder that was added, of the line's alloy if there's no `@`. For a stone or base metal, write `@0` |
 | `piece=?` | The rest of the metal is in this piece, which isn't on the scale. It's for a cut that wasn't weighed out |
 
+A line with `from` or solder spreads its gold evenly over all its pieces, so weigh those that took no
+part on another line.
+
 | The owner sends | To |
 |-|-|
 | `SCALE name grams` | Say how far a scale's reading may be from the truth, either way |
@@ -134,6 +137,8 @@ that has been parsed, and take the store's word for its tables.
 - The pieces that go into a weighing are those of its job that the line names, and any late part.
   Each that comes out has the weight on the line, and it and the scrap have their share of the gold,
   rounded down.
+- Weighing pieces together moves no gold between them. On a line with no `from` and no solder, each
+  stays as rich as it was, or if it has grown, keeps at least the gold that it had.
 - The recorded loss is the gold in the difference that was judged, plus under a microgram for each
   piece and for the scrap.
 - A weighing takes its sources out of its own job's book, puts its products in, and leaves the other

@@ -171,10 +171,31 @@ fn World.weigh_all(
 ) -> List<TruePiece> {
   var weighed = List<TruePiece>()
   for same in pieces.chunks_by(piece => piece.alloy) {
-    weighed.append(@weigh(word, visit, Load { sources: same, pieces: same }, scale).pieces)
+    after = @weigh(word, visit, Load { sources: same, pieces: same }, scale).pieces
+    weighed.append(if same.size == 1 { after } else { side_by_side(same, scale) })
   }
 
   weighed
+}
+
+// Pieces that only share the scale keep their own gold. What one seems to have gained is as rich as
+// what the others seem to have lost, or else as all of them together.
+fn side_by_side(pieces: [TruePiece], scale: Scale) -> List<TruePiece> {
+  kept = pieces.map(piece => {
+    shown = min(piece.shown, scale.shows(piece.weight))
+    TruePiece { ..piece, shown, gold: shown * piece.gold / piece.shown }
+  })
+
+  var weight = pieces.sum(piece => piece.shown), gold = pieces.sum(piece => piece.gold)
+  if kept != pieces {
+    weight -= kept.sum(piece => piece.shown)
+    gold -= kept.sum(piece => piece.gold)
+  }
+
+  kept.map(piece => {
+    shown = scale.shows(piece.weight)
+    TruePiece { ..piece, shown, gold: piece.gold + (shown - piece.shown) * gold / weight }
+  })
 }
 
 // On a small piece, the scales' errors would hide what's usual (NOTES.md).

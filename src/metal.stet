@@ -113,10 +113,48 @@ pub spec fn gold_used(sources: [Piece], figures: Figures) -> Int {
     + if figures.solder is some(solder) { solder.weight * solder.alloy } else { 0 }
 }
 
-// Whether `gold` is the share that `weight` has of all that went in, rounded down.
+// What a piece on the scale has kept of its own metal, apart from the line's blend.
+data Kept { weight: Int = 0, gold: Int = 0 }
+
+// A join is one blend, and so is a single source. Otherwise a piece shares only what it has shed.
+fn kept_by(piece: Weighed, sources: [Piece], figures: Figures) -> Kept {
+  claim 0 <= result.weight <= piece.weight
+
+  if figures.is_join() or sources.size == 1 { return Kept {} }
+  was = sources.first_where(source => source.name == piece.name) else return Kept {}
+  weight = min(piece.weight, was.weight)
+  Kept { weight, gold: Int(i128(weight) * was.gold / was.weight) }
+}
+
+spec fn is_all_kept(sources: [Piece], figures: Figures) -> Bool {
+  metal_kept(sources, figures) == metal_used(sources, figures)
+    and gold_kept(sources, figures) == gold_used(sources, figures)
+}
+
+spec fn metal_kept(sources: [Piece], figures: Figures) -> Int {
+  figures.pieces.sum(piece => kept_by(piece, sources, figures).weight)
+}
+
+spec fn gold_kept(sources: [Piece], figures: Figures) -> Int {
+  figures.pieces.sum(piece => kept_by(piece, sources, figures).gold)
+}
+
+// A line's blend is what the pieces on the scale didn't keep, or if that's nothing, all that went
+// in.
+spec fn blend_weight(sources: [Piece], figures: Figures) -> Int {
+  metal_used(sources, figures)
+    - if is_all_kept(sources, figures) { 0 } else { metal_kept(sources, figures) }
+}
+
+spec fn blend_gold(sources: [Piece], figures: Figures) -> Int {
+  gold_used(sources, figures)
+    - if is_all_kept(sources, figures) { 0 } else { gold_kept(sources, figures) }
+}
+
+// Whether `gold` is the share that `weight` has of the line's blend, rounded down.
 pub spec fn is_share(gold: Int, weight: Int, sources: [Piece], figures: Figures) -> Bool {
-  whole = metal_used(sources, figures)
-  gold * whole <= weight * gold_used(sources, figures) < (gold + 1) * whole
+  whole = blend_weight(sources, figures)
+  gold * whole <= weight * blend_gold(sources, figures) < (gold + 1) * whole
 }
 
 // A piece that isn't on the scale, whose weight has been worked out from the others'.
@@ -175,20 +213,16 @@ pub fn rework(
   }
 
   // Each piece, and the scrap, has its share of the gold.
-  claim every piece in result.products {
-    is_share(piece.gold, piece.weight, result.sources, figures)
+  claim every i, weighed in figures.pieces {
+    has_its_share(result.products[i].gold, weighed, result.sources, figures)
   }
 
   claim is_share(result.scrap, figures.scrap else 0, result.sources, figures)
 
   // **Own gold.** Unless the line says that metal was joined, no piece gives gold to another just
   // by sharing the scale with it.
-  claim if figures.from.is_empty() and figures.solder is none {
-    every i, weighed in figures.pieces {
-      if result.sources.first_where(source => source.name == weighed.name) is some(source) {
-        has_its_own_gold(result.products[i], source)
-      }
-    }
+  claim every i, weighed in figures.pieces {
+    has_its_own_gold(result.products[i].gold, weighed, result.sources, figures)
   }
 
   // **Loss.** What's recorded is the missing metal's share, and under a microgram more for each
@@ -207,7 +241,7 @@ pub fn rework(
     name: piece.name,
     alloy: figures.alloy,
     weight: piece.weight,
-    gold: Gold(blend.gold_in(piece.weight)),
+    gold: Gold(blend.gold_of(piece, sources, figures)),
     place: place_after(point),
     weighing,
     tolerance: scale,
@@ -217,29 +251,46 @@ pub fn rework(
 
   scrap = blend.gold_in(figures.scrap_weight())
   entry = Entry(sources, products, issued: figures.solder_gold(), scrap)
-  prove entry.products.sum(piece => piece.weight)
-    == figures.pieces.sum(piece => piece.weight) + (rest?.weight else 0)
-  proof loss_is_whats_missing(entry, figures)
+  proof loss_is_whats_missing(entry, figures, rest?.weight else 0)
   entry
 }
 
-// Whether it's as rich as it was, rounded down, or if it has grown, has at least the gold it had.
-spec fn has_its_own_gold(piece: Piece, was: Piece) -> Bool {
-  if piece.weight > was.weight { return piece.gold >= was.gold }
-  piece.gold * was.weight <= piece.weight * was.gold < (piece.gold + 1) * was.weight
+// Whether `gold` is what the piece kept, and the share of the blend for the rest of its weight.
+spec fn has_its_share(gold: Int, piece: Weighed, sources: [Piece], figures: Figures) -> Bool {
+  kept = kept_by(piece, sources, figures)
+  is_share(gold - kept.gold, piece.weight - kept.weight, sources, figures)
 }
 
-// Whether the entry's loss is the gold in this many milligrams of what went in, but for rounding.
+// With no `from` and no solder, a piece is as rich as it was, rounded down. If it has grown, it has
+// at least the gold that it had.
+spec fn has_its_own_gold(gold: Int, piece: Weighed, sources: [Piece], figures: Figures) -> Bool {
+  if not figures.from.is_empty() or figures.solder is not none { return true }
+  was = sources.first_where(source => source.name == piece.name) else return true
+  if piece.weight > was.weight { return gold >= was.gold }
+  gold * was.weight <= piece.weight * was.gold < (gold + 1) * was.weight
+}
+
+// Whether the entry's loss is the gold in this many milligrams of the blend, but for rounding.
 pub spec fn is_loss_of(entry: Entry, figures: Figures, missing: Int) -> Bool {
-  whole = metal_used(entry.sources, figures)
-  rounding = entry.loss * whole - missing * gold_used(entry.sources, figures)
+  whole = blend_weight(entry.sources, figures)
+  rounding = entry.loss * whole - missing * blend_gold(entry.sources, figures)
   0 <= rounding < (entry.products.size + 1) * whole
 }
 
-proof fn loss_is_whats_missing(entry: Entry, figures: Figures) {
+proof fn loss_is_whats_missing(entry: Entry, figures: Figures, rest: Int) {
+  spec count = figures.pieces.size
+
   require entry.sources.sum(piece => piece.gold) + entry.issued == gold_used(entry.sources, figures)
-  require every piece in entry.products {
-    is_share(piece.gold, piece.weight, entry.sources, figures)
+  require blend_weight(entry.sources, figures) > 0
+  require if rest == 0 {
+    entry.products.size == count
+  } else {
+    entry.products.size == count + 1
+      and is_share(entry.products[count].gold, rest, entry.sources, figures)
+  }
+
+  require every i, weighed in figures.pieces {
+    has_its_share(entry.products[i].gold, weighed, entry.sources, figures)
   }
 
   require is_share(entry.scrap, figures.scrap else 0, entry.sources, figures)
@@ -248,27 +299,30 @@ proof fn loss_is_whats_missing(entry: Entry, figures: Figures) {
     entry,
     figures,
     metal_used(entry.sources, figures)
-      - entry.products.sum(piece => piece.weight)
-      - (figures.scrap else 0),
+      - figures.pieces.sum(piece => piece.weight)
+      - (figures.scrap else 0)
+      - rest,
   )
 
-  shares_add_up(
-    entry.products,
-    metal_used(entry.sources, figures),
-    gold_used(entry.sources, figures),
-  )
+  shares_add_up(entry.products[..count], figures.pieces, entry.sources, figures)
 }
 
-proof fn shares_add_up(pieces: [Piece], weight: Int, gold: Int) {
-  require every piece in pieces {
-    piece.gold * weight <= piece.weight * gold < (piece.gold + 1) * weight
+proof fn shares_add_up(products: [Piece], pieces: [Weighed], sources: [Piece], figures: Figures) {
+  spec whole = blend_weight(sources, figures)
+  spec weight =
+    pieces.sum(piece => piece.weight) - pieces.sum(piece => kept_by(piece, sources, figures).weight)
+  spec gold =
+    products.sum(piece => piece.gold) - pieces.sum(piece => kept_by(piece, sources, figures).gold)
+
+  require products.size == pieces.size
+  require every i, piece in pieces { has_its_share(products[i].gold, piece, sources, figures) }
+
+  claim 0 <= weight * blend_gold(sources, figures) - gold * whole <= pieces.size * whole
+
+  last = pieces.size - 1
+  if last >= 0 {
+    shares_add_up(products[..last], pieces[..last], sources, figures)
   }
-
-  claim 0
-    <= pieces.sum(piece => piece.weight) * gold - pieces.sum(piece => piece.gold) * weight
-    <= pieces.size * weight
-
-  if not pieces.is_empty() { shares_add_up(pieces[..pieces.size - 1], weight, gold) }
 }
 
 fn place_after(point: Point) -> Place {
@@ -281,9 +335,28 @@ fn place_after(point: Point) -> Place {
 data Blend { weight: Int, gold: Int } where weight > 0 and gold >= 0
 
 fn Blend.of(sources: [Piece], figures: Figures) -> Blend {
-  claim result.weight == metal_used(sources, figures) and result.gold == gold_used(sources, figures)
+  claim result.weight == blend_weight(sources, figures)
+  claim result.gold == blend_gold(sources, figures)
 
-  Blend { weight: weight_in(sources, figures), gold: book.gold_in(sources) + figures.solder_gold() }
+  weight = weight_in(sources, figures)
+  gold = book.gold_in(sources) + figures.solder_gold()
+  kept = figures.pieces.map(piece => kept_by(piece, sources, figures))
+  shed_weight = weight - kept.sum(part => part.weight)
+  shed_gold = gold - kept.sum(part => part.gold)
+
+  // With nothing shed, the blend is only needed to value a gain.
+  if shed_weight == 0 and shed_gold == 0 { return Blend { weight, gold } }
+  Blend { weight: shed_weight, gold: shed_gold }
+}
+
+fn Blend.gold_of(self, piece: Weighed, sources: [Piece], figures: Figures) -> Int {
+  claim if @weight == blend_weight(sources, figures) and @gold == blend_gold(sources, figures) {
+    has_its_share(result, piece, sources, figures)
+      and has_its_own_gold(result, piece, sources, figures)
+  }
+
+  kept = kept_by(piece, sources, figures)
+  kept.gold + @gold_in(piece.weight - kept.weight)
 }
 
 // Rounds down, so that rounding never makes gold. The fractions of a microgram are recorded as

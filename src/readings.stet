@@ -38,6 +38,9 @@ pub fn Figures.has_only_pieces(self) -> Bool {
   @rest is none and @from.is_empty() and @scrap is none and @solder is none
 }
 
+// Whether the line says that metal went into its pieces.
+pub fn Figures.is_join(self) -> Bool { not @from.is_empty() or @solder is not none }
+
 // These amounts are 0 if the line has no such figure.
 pub fn Figures.scrap_weight(self) -> Int { @scrap else 0 }
 pub fn Figures.solder_weight(self) -> Int { @solder?.weight else 0 }
