@@ -42,6 +42,7 @@ pub fn run(edit state: State, command: Command) -> Text {
 // Records what a scale has sent, and returns the reply.
 pub fn record(edit state: State, scale: Name, submission: Submission, time: Moment) -> Text {
   claim if succeeds { state.charges_fairly_since(old state) }
+  claim if succeeds { state.keeps_history_since(old state) }
   spec id_if_new = old state.weighing_count + 1
 
   // A new weighing is stored as it was sent, and the reply has its number and its verdict.
@@ -241,6 +242,7 @@ fn add(edit state: State, id: WeighingId, weighing: Weighing) {
 
   proved require weighing.stands()
   claim if succeeds { state.charges_fairly_since(old state) }
+  claim if succeeds { state.keeps_history_since(old state) }
   claim if succeeds {
     state.weighing_count == id
       and state.weighings.row(id) is some(stored)
@@ -300,6 +302,7 @@ fn add(edit state: State, id: WeighingId, weighing: Weighing) {
 fn undo(edit state: State, id: WeighingId, status: Status) {
   proved require status is :voided | :replaced
   claim if succeeds { state.charges_fairly_since(old state) }
+  claim if succeeds { state.keeps_history_since(old state) }
 
   weighing = state.weighing(id)
   if not weighing.counts() { fail Rejection.voided }
@@ -314,6 +317,7 @@ fn undo(edit state: State, id: WeighingId, status: Status) {
 // Gives a reopened weighing its finding back. Its visit isn't learned from again.
 fn close_again(edit state: State, id: WeighingId) {
   claim if succeeds { state.charges_fairly_since(old state) }
+  claim if succeeds { state.keeps_history_since(old state) }
 
   weighing = state.weighing(id)
   if weighing.status is not :reopened { panic("it stays reopened while its late part counts") }
@@ -324,6 +328,7 @@ fn close_again(edit state: State, id: WeighingId) {
 fn withdraw_finding(edit state: State, id: WeighingId, status: Status) {
   proved require status is :voided | :replaced | :reopened
   claim if succeeds { state.charges_fairly_since(old state) }
+  claim if succeeds { state.keeps_history_since(old state) }
 
   weighing = state.weighing(id)
   if not weighing.stands() { panic("only a finding that stands is withdrawn") }
@@ -338,6 +343,7 @@ fn withdraw_finding(edit state: State, id: WeighingId, status: Status) {
 // Call this for the weighings whose pieces have just come or gone.
 fn update_repeat_list(edit state: State, job: Name, ids: [WeighingId]) {
   claim if succeeds { state.charges_fairly_since(old state) }
+  claim if succeeds { state.keeps_history_since(old state) }
   claim identical(state, State { ..old state, weighings: state.weighings })
   claim every id: WeighingId {
     if (old state).weighings.row(id) is some(was) {

@@ -109,6 +109,17 @@ pub spec fn State.charges_fairly_since(self, before: State) -> Bool {
   }
 }
 
+// Whether every weighing is still there, and only the status has changed, of one that counted.
+pub spec fn State.keeps_history_since(self, before: State) -> Bool {
+  every id: WeighingId {
+    if before.weighings.row(id) is some(was) {
+      @weighings.row(id) is some(now)
+        and now == Weighing { ..was, status: now.status }
+        and (was.counts() or now.status == was.status)
+    }
+  }
+}
+
 fn charged_bench(weighing: Weighing) -> Text { weighing.pinned_visit()?.bench else "" }
 
 fn charge(weighing: Weighing) -> Int {
