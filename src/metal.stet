@@ -120,6 +120,13 @@ data Kept { weight: Int = 0, gold: Int = 0 }
 fn kept_by(piece: Weighed, sources: [Piece], figures: Figures) -> Kept {
   claim 0 <= result.weight <= piece.weight
 
+  // The claims on shares rest on this: a new piece keeps nothing, and nor does any in a join.
+  claim if result != (Kept {}) {
+    figures.from.is_empty()
+      and figures.solder is none
+      and sources.any(source => source.name == piece.name)
+  }
+
   if figures.is_join() or sources.size == 1 { return Kept {} }
   was = sources.first_where(source => source.name == piece.name) else return Kept {}
   weight = min(piece.weight, was.weight)
