@@ -1,8 +1,16 @@
 # Notes
 
 ## Open questions
-SPEC.md is a short brief, so these are decisions that the owner may want to change.
+SPEC.md is a short brief, so these are decisions that the owner may want to change. REVIEWS.md has
+examples of the harm that some of them can do.
 
+- **May one piece's allowance cover another's loss?** Yes. A line is judged as a whole, since metal
+  may have moved between its pieces. So a heavy piece on the line can hide a loss from a light one.
+- **What may a repeat change?** Any figure, on any scale, and it may add pieces. So it can clear a
+  flag with no new weight, by leaving out the solder, using a coarser scale or adding a heavy piece.
+- **Is work allowed a loss if it wasn't weighed in?** Yes, at every `OUT`, and that's on no bench.
+- **Is a stone kept apart from the metal?** No. It thins its piece's blend, so that piece's scrap and
+  losses count as less gold than they are.
 - **Which alloy does a joined piece have?** The one on a line can't be exact once solder or a second
   alloy has gone in, and believing it would let a wrong alloy hide a loss. So the stated alloy sets
   the gold of what's issued and of solder, and from there the server follows the blend.
@@ -22,7 +30,8 @@ SPEC.md is a short brief, so these are decisions that the owner may want to chan
   `from` means that part, so the owner has to void back to the cut and have it repeated with a `?`.
 - **May a late part clear a bench?** Yes, however small it is, since it shows that a weighing was
   missed. So a goldsmith can move a loss from the bench to a gap by handing in a crumb, as by leaving
-  a weighing out. What's still missing is flagged, or listed `to_finish` if the line has a `?`.
+  a weighing out. What's still missing is judged with the rest of that line, or listed `to_finish` if
+  the line has a `?`. So a heavy piece beside the crumb can clear even a confirmed flag.
 - **What ends a job?** Nothing does. A finished piece stays in its job's balance, since the brief has
   no term for gold that was delivered.
 

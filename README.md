@@ -123,6 +123,9 @@ it with the old piece in `from`, as in `IN 5 P bruno file 750 head=3.95 from=bar
 used up `bar` is then marked `reopened`, and loses its flag and its bench. The whole stretch is
 judged as a gap, just as if that line had had a `?` piece.
 
+That only works if the weighed part was given a new name. If it's still called `bar`, then `from=bar`
+would use it up. Void its later weighings, and repeat the cut with a `?` for the missed part.
+
 An operation's limit begins as its ceiling. After ten explained visits, its usual loss is the median
 of the latest fifty. The limit is then that plus five median deviations or plus half, whichever is
 more, but never over the ceiling.

@@ -4,11 +4,14 @@
 I read the spec, the claims and the code, and ran the built server on real sockets. I tried the edges
 of numbers and lines, a line that's cut off, 1,000-piece joins, 60,000 flags in one job, a second
 server on the same data, and a kill. I also sent 17,000 random readings, repeats and voids, comparing
-the reports with each other. Nothing panicked, was lost or was slow.
+the reports with each other. Nothing panicked, was lost or was slow. With `--coverage`, one generated
+call of JOBS still panics in the store's key code. I couldn't get the built server to do that.
 
 The examples use README.md's settings, with `OPERATION file 2`.
 
 ### Bugs
+All three have since been fixed.
+
 1. **Late parts of two pieces are refused, so an honest bench keeps the blame.** Dino saws `bar=10`
    and `rod=10`, and weighs out only `shank=8 wire=8 from=bar,rod`. Then
    `CHECK 4 P 750 head=1.98 clasp=1.98 from=bar,rod` should clear him, since loss across a missed
