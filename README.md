@@ -132,41 +132,40 @@ more, but never over the ceiling.
 
 ## What's proved, and what isn't
 These are proved for all inputs, of the requests that are accepted. The proofs start from a line
-that has been parsed, and take the store's word for its tables.
+that has been read, and trust the library that stores the books.
+
+They go by what the lines say. So a missed weighing that no line shows can still be pinned on a
+bench. And the pieces on a line are judged together, so a heavy one can hide a light one's loss.
 
 **Gold**
 - The gold issued to a job equals the gold in its pieces, its scrap and its recorded loss, to the
   microgram. Issued metal and solder count as their weight times their alloy.
-- The pieces that go into a weighing are those of its job that the line names, and any late part.
-  Each that comes out has the weight on the line, and it and the scrap have their share of the gold,
-  rounded down.
-- Weighing pieces together moves no gold between them. On a line with no `from` and no solder, each
-  stays as rich as it was, or if it has grown, keeps at least the gold that it had.
-- The recorded loss is the gold in the difference that was judged, plus under a microgram for each
-  piece and for the scrap.
-- A weighing takes its sources out of its own job's book, puts its products in, and leaves the other
-  pieces as they were. No two then have the same name.
+- A weighing uses the pieces of its job that the line names, and any late part. It puts the pieces on
+  the line in their place, with their weights, and leaves the others alone. No two have one name.
+- On a line with `from` or solder, each piece and the scrap get their share of all the gold, by weight.
+- On any other line, a piece that's weighed again stays as rich as it was. If it has grown, it keeps
+  at least the gold that it had.
+- The recorded loss is the gold in the missing weight, plus under a microgram for each piece and for
+  the scrap.
 
 **Flags**
 - Every weighing but an issue or a line with a `?` is judged, by the tolerance of the scale that sent
   it and the limits that the operations have then. That verdict is the one that's stored.
 - A difference within the combined tolerance is never flagged. A gain over it always is, and so is a
-  loss over the tolerance and the allowance.
+  loss over the tolerance and the allowance. A repeat, a void or a late part can later lift the flag.
 - A visit is allowed its operation's limit, a handover nothing, and a gap just the visits that are
   known on it. A limit is never over the owner's ceiling.
-- A `?` piece, or a part that turns up late, carries on all the missing weight, the tolerance and
-  the allowance. If all its metal has been allowed a visit, weighing it out of that visit, alone and
-  with no solder, adds nothing to the allowance.
-- A new weighing's reply says `repeat`, and it's marked `to_repeat`, exactly when it's flagged and
-  isn't itself a repeat. The indexes behind FLAGS and REPEATS are given just the weighings that
-  belong there.
+- A `?` piece or a late part carries on all the missing weight, the tolerance and the allowance.
+  Weighing it out of a visit that all of it has been allowed, alone and with no solder, allows no more.
+- A scale is told to `repeat`, and its weighing is marked `to_repeat`, exactly when that's flagged and
+  isn't itself a repeat.
 - Nothing is learned from a flagged weighing, a handover or a gap.
 
 **Blame**
 - A loss is pinned on a bench exactly when it's weighed out there with no `?`, and every piece that
   went into it was last weighed in there, for that operation.
-- Every request moves a bench's loss by just as much as that of the weighings pinned on it, leaving
-  out those that are voided, replaced or reopened.
+- A bench's loss is that of the weighings pinned on it, leaving out those that are voided, replaced
+  or reopened.
 
 **Records and access**
 - A weighing is never removed, and only its status changes. A reading that gets no new number
@@ -179,10 +178,10 @@ Checked on every write, which isn't saved if it fails: a job's totals are the su
 The rest is only tested:
 - That a valid request is accepted, and which word a rejected one gets.
 - Recognizing a late part, finding the weighing that missed it, and reopening that one.
-- Which weighings may be repeated or voided, a repeat's figures, the pieces that a void brings back,
-  and keeping REPEATS up to date as pieces move on.
-- Telling a handover from a gap, a stretch's `since`, the usual loss itself, and a bench's counts of
-  visits and flags.
+- Which weighings may be repeated or voided, a repeat's figures, and the pieces that a void brings back.
+- That FLAGS and REPEATS list all that they should, as pieces move on.
+- Telling a handover from a gap, a stretch's `since`, and a bench's counts of visits and flags.
+- Working out the usual loss, and forgetting a visit that's voided or reopened.
 - Reading lines and writing reports.
 - That a confirmed weighing survives a crash, and that one which is sent twice is recognized.
 
