@@ -1,37 +1,10 @@
 # Notes
 
 ## Open questions
-SPEC.md is a short brief, so these are decisions that the owner may want to change. REVIEWS.md has
-examples of the harm that some of them can do.
+SPEC.md is a short brief, so these are decisions that the owner may want to change.
 
-- **May one piece's allowance cover another's loss?** Yes. A line is judged as a whole, since metal
-  may have moved between its pieces. So a heavy piece on the line can hide a loss from a light one.
-- **What may a repeat change?** Any figure, on any scale, and it may add pieces. So it can clear a
-  flag with no new weight, by leaving out the solder, using a coarser scale or adding a heavy piece.
-- **Is work allowed a loss if it wasn't weighed in?** Yes, at every `OUT`, and that's on no bench.
 - **Is a stone kept apart from the metal?** No. It thins its piece's blend, so that piece's scrap and
-  losses count as less gold than they are.
-- **Which alloy does a joined piece have?** The one on a line can't be exact once solder or a second
-  alloy has gone in, and believing it would let a wrong alloy hide a loss. So the stated alloy sets
-  the gold of what's issued and of solder, and from there the server follows the blend.
-- **What may an operation lose before its usual loss is known?** The owner gives each operation a
-  ceiling. Learning only ever tightens it, so taking a little more each week can't raise it.
-- **What if the scales are too coarse to show an operation's loss?** It's learned from the weights
-  as shown, so small pieces can teach too low a limit, and honest work that loses more than the
-  tolerance may then be flagged. Setting the ceiling again starts the learning afresh.
-- **How do tolerances combine?** They're added, one for each figure at either end of a stretch.
-  That's the worst case, and the only sum that never flags an honest difference.
-- **Is solder issued gold?** Yes. It counts as issued to the job when it's added.
-- **Can every missed weighing be seen?** No. If a piece misses its way out and later its way back
-  in, at the same bench and for the same operation, the lines are those of one long visit, and it's
-  judged as one. A visit that's weighed at neither end looks like a handover, so its loss may be
-  flagged, though against no bench. A part of a cut that misses its weighing is a loss at that bench
-  until it turns up with the old piece in `from`. If the part that was weighed kept the old name,
-  `from` means that part, so the owner has to void back to the cut and have it repeated with a `?`.
-- **May a late part clear a bench?** Yes, however small it is, since it shows that a weighing was
-  missed. So a goldsmith can move a loss from the bench to a gap by handing in a crumb, as by leaving
-  a weighing out. What's still missing is judged with the rest of that line, or listed `to_finish` if
-  the line has a `?`. So a heavy piece beside the crumb can clear even a confirmed flag.
+  losses count as less gold than they are. REVIEWS.md has an example.
 - **What ends a job?** Nothing does. A finished piece stays in its job's balance, since the brief has
   no term for gold that was delivered.
 
@@ -44,9 +17,12 @@ examples of the harm that some of them can do.
    learned as usual.
 5. A weighing that was confirmed is never lost, and one that's sent twice is counted once.
 6. Only the owner reads the books, says what's tolerated, or voids a weighing.
+7. A weighing whose flag a late part has lifted is always in GAPS.
 
 ## Other rules
 - Readings count in the order that they arrive, with the server's time. One that's late makes gaps.
+- The alloy on a line sets the gold of what's issued and of solder. From there the server follows the
+  blend, since believing a joined piece's alloy would let a wrong one hide a loss.
 - A line is one metal, so pieces of different alloys go on separate lines unless they're joined. A
   piece keeps its alloy as long as it keeps its name, and a new one's has to lie between its parts'.
 - A line with `from` or solder is a join, and all that comes off it has one blend. So do the parts of
@@ -60,12 +36,15 @@ examples of the harm that some of them can do.
 - A repeat gives all its figures again, including scrap and solder. A piece that it leaves out is
   taken to have gone into the others. Voiding a repeat doesn't bring back the weighing it replaced.
 - A void or a repeat is refused if it would bring back a piece whose name is in use again.
-- A late part reopens the latest weighing that used up the name in `from`, or if that's reopened
-  already, the one that ends its stretch now. A line can reopen only one, by any of those names. It's
-  `unknown_piece` unless the line shows more metal than its other sources and the scales explain, and
-  no more than was missed.
+- A late part reopens the weighing that `from` gives as `#3`, or the latest one that used up a name in
+  `from`. If that's reopened already, it reopens the one that ends its stretch now. A line can reopen
+  only one, by any of those numbers and names. It's `unknown_piece` unless the line shows more metal
+  than its other sources and the scales explain, and no more than was missed.
+- What follows a `#` is read like any weighing's number, so `#03` is `#3`, and `#0` is `bad_number`.
 - A reopened weighing can't be repeated or voided. Voiding the late part closes it again, with its
   flag and its bench, but its visit isn't learned from again.
+- GAPS lists every weighing that's judged as a gap, has a `?` or is reopened, unless it's voided or
+  replaced. A line with a `?` stays there after that piece has been weighed.
 - A ticket stays used after its weighing is voided or replaced. A rejected line uses none.
 - A line may have one `?` piece, beside at least one that's weighed.
 - On one stretch, metal is allowed the loss of each bench and operation once, however many lines

@@ -116,7 +116,7 @@ A *stretch* runs from one weighing of some metal to the next. It's one of these:
 
 The `tolerance` is the sum of the scales' tolerances, one for each figure at either end. The
 `allowance` is the limit of each operation that's known on the stretch, times the weight. A loss over
-both together is flagged, and so is a gain over the tolerance.
+both together is flagged, and so is a gain over the tolerance. Solder counts as gold issued to the job.
 
 If a part of a cut was left off the scale with no `?`, it looks like a loss. When it turns up, weigh
 it with the old piece in `from`, as in `IN 5 P bruno file 750 head=3.95 from=bar`. The weighing that
@@ -128,7 +128,19 @@ would use it up. Void its later weighings, and repeat the cut with a `?` for the
 
 An operation's limit begins as its ceiling. After ten explained visits, its usual loss is the median
 of the latest fifty. The limit is then that plus five median deviations or plus half, whichever is
-more, but never over the ceiling.
+more, but never over the ceiling, so taking a little more each week can't raise it past that.
+
+## What it can't tell
+- **A line is judged as a whole,** since metal may have moved between its pieces. So a heavy piece's
+  allowance can hide a light one's loss.
+- **A join is one blend,** even for a piece that only stood by.
+- **Work that wasn't weighed in gets its allowance** at every `OUT`, and that's on no bench.
+- **Any late part clears its bench,** however small it is. What's still missing is judged with the
+  rest of that line, so a `?` or a heavy piece beside a crumb can lift even a confirmed flag.
+- **A reused name can block a repeat or a void** that would bring back the old piece of that name.
+  It's `ERR piece_exists` until the new piece is renamed or used up.
+- **A missed way out and back in is one visit,** if it's at one bench and for one operation. A visit
+  that's weighed at neither end looks like a handover, so its loss may be flagged, against no bench.
 
 ## What's proved, and what isn't
 These are proved for all inputs, of the requests that are accepted. The proofs start from a line
