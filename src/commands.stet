@@ -64,6 +64,22 @@ pub fn record(edit state: State, scale: Name, submission: Submission, time: Mome
       }
   }
 
+  // **Repeats.** No piece is left off the line. If a loss was flagged, no other metal comes in to
+  // share it, no solder is dropped from it, and no coarser scale blurs it.
+  claim if succeeds and state.weighing_count == id_if_new and submission is :repeat(_, doubted, _) {
+    (old state).weighings.row(doubted) is some(first)
+      and state.weighings.row(id_if_new) is some(again)
+      and again.entry.products.size >= first.entry.products.size
+      and if first.finding?.verdict is some(:loss) {
+        again.entry.sources.all(source => first.entry.sources.has(source))
+          and (again.reading.figures.solder?.weight else 0)
+            >= (first.reading.figures.solder?.weight else 0)
+          and (old state).scales.row(scale) is some(used)
+          and (old state).scales.row(first.scale) is some(first_used)
+          and used.tolerance <= first_used.tolerance
+      }
+  }
+
   // A line that gets no new number changes nothing.
   claim if succeeds and state.weighing_count != id_if_new { identical(state, old state) }
 

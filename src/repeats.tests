@@ -1,5 +1,6 @@
 // A repeat has to weigh the same metal as the weighing that it replaces.
 import ./state { State }
+import ./units { weight_text }
 import ./workshop { listed, report, send, workshop_after }
 
 test "a loss isn't cleared by repeating it beside a heavy piece, or on a coarser scale" {
@@ -45,4 +46,61 @@ test "a piece isn't confirmed as lost by being left out of a repeat" {
   expect send(edit state, "REPEAT 4 3 750 a=5.9 b=4") == "OK 4"
   expect listed(state, "FLAGS") == []
   expect report(state, "BENCHES") == ["dino visits=1 flagged=0 loss=0.075000"]
+}
+
+type Other = beside | joined | as_the_rest | late_part
+type Milligrams = Int where 0 <= it <= 400
+type ScaleName = shop | coarse
+
+// What's done differently the second time. No missing metal is found.
+data Change {
+  other: Other?,
+  leaves_out_b: Bool,
+  cuts_a: Bool,
+  solder: Milligrams?,
+  scale: ScaleName,
+  coarse_tolerance: Milligrams?,  // The owner sets this in between.
+}
+
+fn Change.figures(self) -> Text {
+  var figures: Text = if @cuts_a { "a=3 c=3" } else { "a=6" }
+  if not @leaves_out_b { figures.add(" b=2") }
+  solder = @solder else 300
+  if solder > 0 { figures.add(" solder={weight_text(solder)}") }
+  if @other is some(other) {
+    figures.add(match other {
+      :beside => " ingot=500"
+      :joined => " lump=500 from=ingot"
+      :as_the_rest => " ingot=?"
+      :late_part => " half=500 from=slab"
+    })
+  }
+
+  figures
+}
+
+test "metal that's really gone stays flagged, however its weighing is repeated" (
+  first_scale: ScaleName,
+  change: Change,
+) {
+  var state = workshop_after([
+    "ISSUE 1 P 750 a=6 b=4 ingot=500 slab=1000",
+    "CHECK 2 P 750 plate=500 from=slab",
+    "IN 3 P dino file 750 a=6 b=4",
+  ])
+  expect send(edit state, "OUT 4 P dino file 750 a=6 b=2 solder=0.3", first_scale.name)
+    == "OK 4 repeat"
+  coarse = change.coarse_tolerance else 50
+  expect send(edit state, "SCALE coarse {weight_text(coarse)}") == "OK"
+
+  reply = send(edit state, "REPEAT 5 4 750 {change.figures()}", change.scale.name)
+  is_coarser = change.scale != first_scale
+    and if change.scale is :coarse { coarse > 2 } else { coarse < 2 }
+  is_the_same = change.other is none
+    and (change.cuts_a or not change.leaves_out_b)
+    and (change.solder else 300) >= 300
+    and not is_coarser
+  expect reply == if is_the_same { "OK 5" } else { "ERR not_the_same" }
+  expect listed(state, "FLAGS") == [2, if is_the_same { 5 } else { 4 }]
+  expect report(state, "BENCHES")[0].starts_with("dino visits=1 flagged=1 ")
 }
