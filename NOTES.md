@@ -17,7 +17,9 @@ SPEC.md is a short brief, so these are decisions that the owner may want to chan
    learned as usual.
 5. A weighing that was confirmed is never lost, and one that's sent twice is counted once.
 6. Only the owner reads the books, says what's tolerated, or voids a weighing.
-7. A weighing whose flag a late part has lifted is always in GAPS.
+7. A flagged loss is never cleared by repeating it with another of the job's pieces, less solder or a
+   coarser scale.
+8. A weighing whose flag a late part has lifted is always in GAPS.
 
 ## Other rules
 - Readings count in the order that they arrive, with the server's time. One that's late makes gaps.
@@ -33,8 +35,10 @@ SPEC.md is a short brief, so these are decisions that the owner may want to chan
 - A weighing keeps the tolerance and the verdict that it had when it was made.
 - Only a flagged weighing can be repeated, only once, and only while its pieces are as it left them.
   After that it leaves REPEATS, but stays in FLAGS unless the repeat explained it.
-- A repeat gives all its figures again, including scrap and solder. A piece that it leaves out is
-  taken to have gone into the others. Voiding a repeat doesn't bring back the weighing it replaced.
+- A repeat gives all its figures again, including scrap and solder. Its pieces are counted, and not
+  matched by name, so one that gives way to a new name is taken to have gone into the others.
+- A repeat is `not_the_same` only if nothing else is wrong with it.
+- Voiding a repeat doesn't bring back the weighing it replaced.
 - A void or a repeat is refused if it would bring back a piece whose name is in use again.
 - A late part reopens the weighing that `from` gives as `#3`, or the latest one that used up a name in
   `from`. If that's reopened already, it reopens the one that ends its stretch now. A line can reopen

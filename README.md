@@ -91,6 +91,14 @@ the same line again: it gets the same reply, and is counted once.
 A line with `from` or solder spreads its gold evenly over all its pieces, so weigh those that took no
 part on another line.
 
+A repeat has to weigh the same metal. It's `ERR not_the_same` if it has fewer pieces, weighed or `?`,
+than the first weighing. The repeat of a *loss* is also refused if it:
+- uses a piece of the job, or a late part, that the first didn't;
+- has less solder, by weight; or
+- comes from a scale whose tolerance is now larger than the first scale's is now.
+
+It may add new pieces, a `?` and scrap. For anything else, the owner voids the weighing.
+
 | The owner sends | To |
 |-|-|
 | `SCALE name grams` | Say how far a scale's reading may be from the truth, either way |
@@ -171,6 +179,8 @@ bench. And the pieces on a line are judged together, so a heavy one can hide a l
   Weighing it out of a visit that all of it has been allowed, alone and with no solder, allows no more.
 - A scale is told to `repeat`, and its weighing is marked `to_repeat`, exactly when that's flagged and
   isn't itself a repeat.
+- A repeat leaves at least as many pieces as the weighing that it replaces. The repeat of a loss uses
+  no piece or late part that the first didn't, no less solder and no coarser a scale.
 - Nothing is learned from a flagged weighing, a handover or a gap.
 
 **Blame**

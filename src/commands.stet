@@ -89,7 +89,7 @@ pub fn record(edit state: State, scale: Name, submission: Submission, time: Mome
     return receipt(id, earlier)
   }
 
-  tolerance = state.scales.get(scale)?.tolerance else fail Rejection.unknown_scale
+  tolerance = state.tolerance(scale)
   if replaces is some(doubted) {
     if not state.weighing(doubted).can_be_repeated(state.book(reading.job)) {
       fail Rejection.not_to_repeat
@@ -106,7 +106,22 @@ pub fn record(edit state: State, scale: Name, submission: Submission, time: Mome
   (entry, finding) = assess(state, reading, turned_up, id, tolerance)
   weighing = Weighing { scale, time, reading, replaces, entry, finding, turned_up }
   add(edit state, id, weighing)
+
+  // This comes last, so that a repeat which can't be made at all is told why.
+  if replaces is some(doubted) and not is_true_repeat(state, weighing, state.weighing(doubted)) {
+    fail Rejection.not_the_same
+  }
+
   receipt(id, weighing)
+}
+
+// A gain may be a piece or some solder that was forgotten, so its repeat is freer than a loss's.
+fn is_true_repeat(state: State, again: Weighing, first: Weighing) -> Bool {
+  if again.entry.products.size < first.entry.products.size { return false }
+  if first.finding?.verdict is not some(:loss) { return true }
+  again.entry.sources.all(source => first.entry.sources.has(source))
+    and again.reading.figures.solder_weight() >= first.reading.figures.solder_weight()
+    and state.tolerance(again.scale) <= state.tolerance(first.scale)
 }
 
 spec fn is_as_sent(weighing: Weighing, submission: Submission, state: State) -> Bool {

@@ -48,6 +48,44 @@ test "a piece isn't confirmed as lost by being left out of a repeat" {
   expect report(state, "BENCHES") == ["dino visits=1 flagged=0 loss=0.075000"]
 }
 
+test "the repeat of a gain may change its scale and its solder, but may not have fewer pieces" {
+  var state = before_a_join()
+  expect send(edit state, "OUT 3 P dino join 750 a=6.5 b=4 solder=0.1") == "OK 3 repeat"
+  expect send(edit state, "REPEAT 4 3 750 a=10") == "ERR not_the_same"
+  expect send(edit state, "REPEAT 4 3 750 a=6 {each("b=4", "b=?")}", scale: "coarse") == "OK 4"
+}
+
+test "a repeat that can't be made anyway is told that reason" {
+  var state = before_a_join()
+  expect send(edit state, "OUT 3 P dino join 750 a=5 b=4") == "OK 3 repeat"
+  for (repeated, rejection) in [
+    ("2 750 a=6", "not_to_repeat"),
+    ("3 585 a=6", "wrong_alloy"),
+    ("3 750 a=6 from=ghost", "unknown_piece"),
+    ("3 750 a=10 b=?", "impossible_rest"),
+  ] {
+    expect send(edit state, "REPEAT 4 {repeated}", scale: "coarse") == "ERR {rejection}"
+  }
+}
+
+test "a repeat that was accepted gets its reply again, though its scale has become coarser" {
+  var state = before_a_join()
+  expect send(edit state, "OUT 3 P dino join 750 a=5 b=4", scale: "coarse") == "OK 3 repeat"
+  expect send(edit state, "REPEAT 4 3 750 a=6 b=4") == "OK 4"
+  expect send(edit state, "SCALE shop 1") == "OK"
+  expect send(edit state, "REPEAT 4 3 750 a=6 b=4") == "OK 4"
+}
+
+test "a new piece with a late part's old name is another of the job's pieces" {
+  var state = workshop_after([
+    "ISSUE 1 P 750 bar=10",
+    "CHECK 2 P 750 shank=6 from=bar",
+    "OUT 3 P dino saw 750 head=3 from=bar",
+    "ISSUE 4 P 750 bar=500",
+  ])
+  expect send(edit state, "REPEAT 5 3 750 head=3 bar=500") == "ERR not_the_same"
+}
+
 type Other = beside | joined | as_the_rest | late_part
 type Milligrams = Int where 0 <= it <= 400
 type ScaleName = shop | coarse

@@ -144,6 +144,10 @@ fn job_totals_match(
 
 pub fn State.book(self, job: Name) -> Book { @jobs.get(job) else fail Rejection.unknown_job }
 
+pub fn State.tolerance(self, scale: Name) -> Tolerance {
+  @scales.get(scale)?.tolerance else fail Rejection.unknown_scale
+}
+
 pub fn State.operation(self, name: Name) -> Operation {
   @operations.get(name) else fail Rejection.unknown_operation
 }

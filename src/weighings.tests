@@ -32,8 +32,12 @@ test "a repeat that agrees confirms the flag, and can't be repeated in turn" {
 
 test "a repeat can't hide a loss by leaving the light piece out" {
   var state = after_a_flag()
-  expect send(edit state, "REPEAT 4 3 750 b=4") == "OK 4"
-  expect report(state, "BENCHES") == ["anna visits=1 flagged=1 loss=4.500000"]
+  expect send(edit state, "REPEAT 4 3 750 b=4") == "ERR not_the_same"
+  expect report(state, "BENCHES") == ["anna visits=1 flagged=1 loss=0.750000"]
+
+  // A new name makes up the count, but the piece that's left out has then gone into the others.
+  expect send(edit state, "REPEAT 4 3 750 b=4 c=0.5") == "OK 4"
+  expect report(state, "BENCHES") == ["anna visits=1 flagged=1 loss=4.125000"]
 }
 
 test "a weighing that isn't flagged can't be repeated, so an issue can't be made smaller" {
