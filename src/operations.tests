@@ -73,3 +73,28 @@ test "scales that keep hiding a loss teach too low a limit, but their tolerance 
   expect not is_flagged(edit state, 4)
   expect is_flagged(edit state, 5)
 }
+
+// Takes a new piece through a visit that changes nothing, and that isn't flagged.
+fn file_nothing_off(edit state: State, weight: Int, scale: Str = "shop") {
+  job = "J{state.weighing_count}"
+  for (word, visit) in [("ISSUE", ""), ("IN", "dino file"), ("OUT", "dino file")] {
+    line = "{word} {word}{job} {job} {visit} 750 pin={units.weight_text(weight)}"
+    reply = send(edit state, line, scale)
+    expect reply == "OK {state.weighing_count}"
+  }
+}
+
+test "tiny pieces don't teach a limit of nothing" {
+  var state = workshop_after([])
+  for _ in 0..10 { file_nothing_off(edit state, 50) }
+
+  expect filing(state) == "file visits=0 usual=learning limit=2.000% ceiling=2.000%"
+  expect report(state, "BENCHES") == ["dino visits=10 flagged=0 loss=0.000000"]
+  expect not is_flagged(edit state, 50)
+  expect filing(state).starts_with("file visits=1 ")
+
+  file_nothing_off(edit state, 249)
+  expect filing(state).starts_with("file visits=1 ")
+  file_nothing_off(edit state, 250)
+  expect filing(state).starts_with("file visits=2 ")
+}
