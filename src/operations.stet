@@ -50,6 +50,18 @@ pub fn Operation.learn(edit self, weighing: WeighingId, finding: Finding) {
     @samples == old @samples
   }
 
+  // Nor from a visit whose scales could hide all that it's allowed, even at the ceiling.
+  claim if finding.weight_in * @ceiling < (finding.tolerance + 1) * whole_share {
+    @samples == old @samples
+  }
+
+  // Every other visit is learned from.
+  claim if finding.verdict is :explained
+      and finding.stretch is :bench(_)
+      and finding.weight_in * @ceiling >= (finding.tolerance + 1) * whole_share {
+    @samples.last()?.weighing == weighing
+  }
+
   claim @ceiling == old @ceiling
 
   if finding.verdict is not :explained or finding.stretch is not :bench(_) { return }

@@ -98,3 +98,23 @@ test "tiny pieces don't teach a limit of nothing" {
   file_nothing_off(edit state, 250)
   expect filing(state).starts_with("file visits=2 ")
 }
+
+// At 2%, this is the most that can be filed without losing more than two fine readings may err.
+type SmallWeight = Int where 1 <= it <= 249
+
+test "visits whose scales couldn't show the loss never change what's been learned" (
+  is_learned: Bool,
+  visits: List<(SmallWeight, Bool)>,
+) {
+  var state = after_losses(List.filled(if is_learned { 10 } else { 9 }, 40))
+  before = filing(state)
+  for (weight, is_coarse) in visits {
+    if is_coarse {
+      file_nothing_off(edit state, weight * 20, "coarse")
+    } else {
+      file_nothing_off(edit state, weight)
+    }
+  }
+
+  expect filing(state) == before and not is_flagged(edit state, 50)
+}
