@@ -32,6 +32,8 @@ SPEC.md is a short brief, so these are decisions that the owner may want to chan
   scrap, loss, new pieces and gains are as rich as what the pieces shed, or else as all of them.
 - Each figure's gold is rounded down to a microgram, and what's left over is recorded as loss.
 - A difference that's explained is still recorded, and a gain is a negative loss.
+- A visit teaches only if the operation's ceiling would allow it more whole milligrams than its
+  tolerance. What was learned from smaller ones in the past stays.
 - A weighing keeps the tolerance and the verdict that it had when it was made.
 - Only a flagged weighing can be repeated, only once, and only while its pieces are as it left them.
   After that it leaves REPEATS, but stays in FLAGS unless the repeat explained it.

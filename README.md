@@ -137,6 +137,8 @@ would use it up. Void its later weighings, and repeat the cut with a `?` for the
 An operation's limit begins as its ceiling. After ten explained visits, its usual loss is the median
 of the latest fifty. The limit is then that plus five median deviations or plus half, whichever is
 more, but never over the ceiling, so taking a little more each week can't raise it past that.
+A visit teaches only if the ceiling would allow it more than its tolerance, in whole milligrams. A
+smaller one is still judged, and counted for its bench.
 
 ## What it can't tell
 - **A line is judged as a whole,** since metal may have moved between its pieces. So a heavy piece's
@@ -149,6 +151,8 @@ more, but never over the ceiling, so taking a little more each week can't raise 
   It's `ERR piece_exists` until the new piece is renamed or used up.
 - **A missed way out and back in is one visit,** if it's at one bench and for one operation. A visit
   that's weighed at neither end looks like a handover, so its loss may be flagged, against no bench.
+- **The usual loss is learned from the weights as shown.** Scales that keep hiding it can teach too
+  low a limit. Setting the ceiling again starts the learning afresh.
 
 ## What's proved, and what isn't
 These are proved for all inputs, of the requests that are accepted. The proofs start from a line
@@ -181,7 +185,8 @@ bench. And the pieces on a line are judged together, so a heavy one can hide a l
   isn't itself a repeat.
 - A repeat leaves at least as many pieces as the weighing that it replaces. The repeat of a loss uses
   no piece or late part that the first didn't, no less solder and no coarser a scale.
-- Nothing is learned from a flagged weighing, a handover or a gap.
+- Nothing is learned from a flagged weighing, a handover or a gap, or from a visit whose tolerance is
+  as much as the ceiling would allow it.
 
 **Blame**
 - A loss is pinned on a bench exactly when it's weighed out there with no `?`, and every piece that
@@ -210,4 +215,4 @@ The rest is only tested:
 src/honesty.tests has a made-up workshop, with scales that err, missed weighings, late parts, solder,
 two alloys, checks, repeats, voids and a learned limit. It expects that honest work leaves no flag,
 that a theft just over the limit does, and that each piece has the gold that it worked out itself.
-It leaves out the missed weighings that can't be seen, and learning from small pieces (NOTES.md).
+It leaves out the missed weighings that can't be seen, and learning from small pieces.

@@ -198,10 +198,10 @@ fn side_by_side(pieces: [TruePiece], scale: Scale) -> List<TruePiece> {
   })
 }
 
-// On a small piece, the scales' errors would hide what's usual (NOTES.md).
+// On a small piece, the scales' errors would hide what's usual (README.md).
 //
 // A forgotten way out and then a forgotten way in, at one bench and for one operation, can't be
-// told from one long visit (NOTES.md). So a forgotten way in is always for another operation.
+// told from one long visit (README.md). So a forgotten way in is always for another operation.
 fn Step.operation(self, piece: TruePiece) -> Text {
   if @forgotten is :the_way_in { return "polish" }
   if @is_steady and piece.weight >= 100_000 { "saw" } else { "file" }

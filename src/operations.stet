@@ -66,6 +66,9 @@ pub fn Operation.learn(edit self, weighing: WeighingId, finding: Finding) {
 
   if finding.verdict is not :explained or finding.stretch is not :bench(_) { return }
 
+  // This goes by the ceiling, or a limit that had been learned too low would stop the learning.
+  if finding.weight_in * @ceiling / whole_share <= finding.tolerance { return }
+
   // An explained gain is the scales' doing, so it counts as no loss.
   loss = (max(finding.difference, 0) * whole_share).ceil_div(finding.weight_in)
   @samples.push(Sample { weighing, loss: Share(loss) })

@@ -67,11 +67,14 @@ test "setting the ceiling starts the learning again" {
   expect filing(state) == "file visits=0 usual=learning limit=3.500% ceiling=3.500%"
 }
 
-// This is one of NOTES.md's open questions.
+// README.md lists this limit.
 test "scales that keep hiding a loss teach too low a limit, but their tolerance is never flagged" {
   var state = after_losses([0; 10])
   expect not is_flagged(edit state, 4)
   expect is_flagged(edit state, 5)
+
+  // It's the ceiling that decides whether a visit teaches, so the explained one still did.
+  expect filing(state).starts_with("file visits=11 ")
 }
 
 // Takes a new piece through a visit that changes nothing, and that isn't flagged.
