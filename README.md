@@ -84,6 +84,7 @@ the same line again: it gets the same reply, and is counted once.
 |-|-|
 | `piece=grams` | A piece on the scale. A new name is made out of the other pieces on the line |
 | `from=piece,piece` | These pieces went into the ones on the line. They may be used up already, if parts of them have turned up late |
+| `from=#3` | The metal that weighing 3 missed went into them. Numbers and names can be mixed |
 | `scrap=grams` | Scrap that was recovered |
 | `solder=grams@alloy` | Solder that was added, of the line's alloy if there's no `@`. For a stone or base metal, write `@0` |
 | `piece=?` | The rest of the metal is in this piece, which isn't on the scale. It's for a cut that wasn't weighed out |
@@ -131,8 +132,11 @@ it with the old piece in `from`, as in `IN 5 P bruno file 750 head=3.95 from=bar
 used up `bar` is then marked `reopened`, and loses its flag and its bench. The whole stretch is
 judged as a gap, just as if that line had had a `?` piece.
 
-That only works if the weighed part was given a new name. If it's still called `bar`, then `from=bar`
-would use it up. Void its later weighings, and repeat the cut with a `?` for the missed part.
+If the part that was weighed is still called `bar`, then `from=bar` means that part. Give the number
+of the weighing instead, as in `head=3.95 from=#3`. That works whatever has become of the pieces
+that were weighed, and if 3 is reopened already, it leads on to the weighing that ends its stretch
+now. It's `unknown_piece` if that weighing doesn't exist, is another job's, is voided or replaced,
+or missed nothing.
 
 An operation's limit begins as its ceiling. After ten explained visits, its usual loss is the median
 of the latest fifty. The limit is then that plus five median deviations or plus half, whichever is

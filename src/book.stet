@@ -1,7 +1,7 @@
 // One job's gold. Only an Entry that balances can change it.
 import server/store
 import ./rejection { Rejection }
-import ./units { Alloy, Gold, Name, WeighingId, Weight }
+import ./units { Alloy, Gold, Label, Name, WeighingId, Weight }
 
 pub const max_pieces = 1_000
 
@@ -22,7 +22,7 @@ pub type Place = idle | at_bench(Visit) | unweighed(OpenStretch)
 
 // A piece of metal, as of its latest weighing.
 pub data Piece {
-  name: Name,
+  name: Label,  // Only a late part goes by a number.
   alloy: Alloy,
   weight: Weight,
   gold: Gold,
@@ -104,7 +104,7 @@ pub Book is store.Row
 
 pub fn Book.new() -> Book { Book {} }
 
-pub fn Book.piece(self, name: Name) -> Piece? {
+pub fn Book.piece(self, name: Label) -> Piece? {
   claim (result is none) == every piece in @pieces { piece.name != name }
   claim if result is some(piece) { piece.name == name and @pieces.has(piece) }
 

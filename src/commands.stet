@@ -150,8 +150,8 @@ fn receipt(id: WeighingId, weighing: Weighing) -> Text {
   if weighing.is_doubted() { "OK {id} repeat" } else { "OK {id}" }
 }
 
-// If `from` names pieces that have been used up, parts of them have turned up that missed that
-// weighing. All that it missed is one piece, which takes the first of those names.
+// If `from` has a weighing's number, or pieces that it used up, parts have turned up that missed
+// that weighing. All that it missed is one piece, which takes the first of those labels.
 fn find_missed_piece(state: State, reading: Reading, replaces: WeighingId?) -> Piece? {
   if reading.figures.from.is_empty() { return none }
   job = state.book(reading.job)

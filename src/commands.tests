@@ -110,6 +110,7 @@ data AnyLine {
   alloy: Metal?,
   has_rest: Bool,
   from: PieceName?,
+  missed_by: u8?,  // how many weighings before the latest
   scrap: Milligrams?,
   solder: (Milligrams, Metal)?,
 }
@@ -123,7 +124,10 @@ fn AnyLine.text(self, ticket: Int, latest: Int) -> Text {
 
   if @word is :issue { return "ISSUE {ticket} J1 {figures}" }
 
-  if @from is some(name) { figures.add(" from={name.name}") }
+  var from = List<Text>()
+  if @from is some(name) { from.push(name.name) }
+  if @missed_by is some(back) { from.push("#{latest - back % latest}") }
+  if not from.is_empty() { figures.add(" from={from.join(",")}") }
   if @scrap is some(scrap) { figures.add(" scrap={units.weight_text(scrap)}") }
   if @solder is some((solder, alloy)) { figures.add(" solder={units.weight_text(solder)}@{alloy}") }
   match @word {
@@ -172,7 +176,15 @@ test "any lines keep the stored rules, can be sent twice, and can be voided" (
 }
 
 test "no line makes the parser panic" (tail: Text) {
-  start = each("", "SCALE s ", "CHECK 1 J ", "CHECK 1 J 750 a=", "CHECK 1 J 750 solder=1@", "VOID ")
+  start = each(
+    "",
+    "SCALE s ",
+    "CHECK 1 J ",
+    "CHECK 1 J 750 a=",
+    "CHECK 1 J 750 solder=1@",
+    "CHECK 1 J 750 from=#",
+    "VOID ",
+  )
   _ = protocol.parse("{start}{tail}") catch _ { return }
 }
 

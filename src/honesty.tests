@@ -9,8 +9,9 @@ data Scale { is_coarse: Bool, error: Error }
 type Work = file | cut | join | solder | set_stone
 type Forgotten = nothing | the_way_in | the_way_out
 
-// The second part of a cut is weighed with the first, or later: after a `?`, or with no warning.
-type SecondPart = together | marked | late
+// The second part of a cut is weighed with the first, or later: after a `?`, or with no warning. It
+// then names the piece that was cut, or if the first part kept that name, the weighing.
+type SecondPart = together | marked | late | numbered
 
 // A wrong line is sent first, and is put right in this way.
 type Slip = repeated | voided
@@ -260,7 +261,8 @@ fn World.visit(edit self, step: Step, stolen: Int = 0) {
     part = load.pieces.remove(1)
     if step.second_part is :marked { load.rest = part.name }
     first = @weigh("OUT", visit, load, step.way_out, step.slip)
-    rest = Load { sources: [first.missing], pieces: [part] }
+    var rest = Load { sources: [first.missing], pieces: [part] }
+    if step.second_part is :numbered { rest.sources[0].name = "#{@state.weighing_count}" }
     second = if step.is_part_weighed_out {
       @weigh("OUT", visit, rest, step.way_out, step.slip)
     } else {

@@ -34,7 +34,7 @@ test "a late part can be voided or repeated, whatever has been issued since" (
   is_beside_shank: Bool,
   issued: List<PieceName>,
 ) {
-  from = each("bar", "rod", "bar,rod", "rod,bar")
+  from = each("bar", "rod", "bar,rod", "rod,bar", "#3", "#3,bar", "rod,#3")
   beside = if is_beside_shank { " shank=8" } else { "" }
   right = "{part.name}=3.95{beside} from={from}"
 
@@ -56,7 +56,7 @@ test "a late part can be voided or repeated, whatever has been issued since" (
   expect books(state) == books(sent_right) and listed(state, "FLAGS") == []
 }
 
-type Origin = bar | rod | both
+type Origin = bar | rod | both | the_cut | the_latest_line
 data Part { origin: Origin, point: Point, is_with_next: Bool, is_voided_first: Bool }
 
 test "every part that was missed is accepted, whichever piece it's from and however it's weighed" (
@@ -65,11 +65,13 @@ test "every part that was missed is accepted, whichever piece it's from and howe
 ) {
   parts = [first] + others.first_items(7)
   weight = 3_900 / parts.size
-  var state = after_a_cut(), figures = "", from = Set<Text>()
+  var state = after_a_cut(), figures = "", from = Set<Text>(), latest = 3
   for n, part in parts {
     figures.add("p{n}={units.weight_text(weight)} ")
-    if part.origin is not :rod { from.add("bar") }
-    if part.origin is not :bar { from.add("rod") }
+    if part.origin is :bar | :both { from.add("bar") }
+    if part.origin is :rod | :both { from.add("rod") }
+    if part.origin is :the_cut { from.add("#3") }
+    if part.origin is :the_latest_line { from.add("#{latest}") }
     if part.is_with_next and n < parts.size - 1 { continue }
 
     figures.add("from={from.keys().join(",")}")
@@ -80,6 +82,7 @@ test "every part that was missed is accepted, whichever piece it's from and howe
     }
 
     expect send(edit state, part.point.line("t{n}", figures)).starts_with("OK")
+    latest = state.weighing_count
     figures = ""
     from = Set()
   }
@@ -90,6 +93,6 @@ test "every part that was missed is accepted, whichever piece it's from and howe
   expect report(state, "BENCHES") == ["dino visits=0 flagged=0 loss=0.000000"]
 
   // The same metal doesn't turn up twice.
-  expect send(edit state, "CHECK again P 750 again=0.4 from={each("bar", "rod", "bar,rod")}")
+  expect send(edit state, "CHECK again P 750 again=0.4 from={each("bar", "rod", "bar,rod", "#3")}")
     == "ERR unknown_piece"
 }

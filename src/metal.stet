@@ -2,7 +2,7 @@
 import ./book { Book, Entry, OpenStretch, Piece, Place, Visit }
 import ./readings { Figures, Point, Weighed }
 import ./rejection { Rejection }
-import ./units { Alloy, Gold, Name, Tolerance, WeighingId, Weight }
+import ./units { Alloy, Gold, Label, Tolerance, WeighingId, Weight }
 
 // New metal has the gold that its alloy says.
 pub fn issue(figures: Figures, weighing: WeighingId, scale: Tolerance) -> Entry {
@@ -36,7 +36,7 @@ spec fn is_as_weighed(piece: Piece, weighed: Weighed, alloy: Alloy, weighing: We
 }
 
 // Whether a line names this piece, with a weight, with a `?` or in `from`.
-pub spec fn is_named(figures: Figures, name: Name) -> Bool {
+pub spec fn is_named(figures: Figures, name: Label) -> Bool {
   figures.pieces.any(piece => piece.name == name) or figures.rest == name or figures.from.has(name)
 }
 
@@ -54,7 +54,7 @@ pub fn find_sources(job: Book, figures: Figures, turned_up: Piece?) -> List<Piec
 
   // None is left out, and without a late part all of those in `from` exist.
   claim if succeeds {
-    every name: Name {
+    every name: Label {
       if is_named(figures, name) and turned_up?.name != name and job.piece(name) is some(piece) {
         result.has(piece)
       }
@@ -165,7 +165,7 @@ pub spec fn is_share(gold: Int, weight: Int, sources: [Piece], figures: Figures)
 }
 
 // A piece that isn't on the scale, whose weight has been worked out from the others'.
-pub data Rest { name: Name, weight: Weight, tolerance: Size, stretch: OpenStretch }
+pub data Rest { name: Label, weight: Weight, tolerance: Size, stretch: OpenStretch }
 
 // The piece that it is, as a product of the weighing that it was left out of.
 pub fn Rest.cut_from(self, sources: [Piece], figures: Figures, weighing: WeighingId) -> Piece {

@@ -2,7 +2,7 @@
 import ./book { Visit }
 import ./readings { Figures, Point, Reading, Solder, Weighed }
 import ./rejection { Rejection }
-import ./units { Alloy, Name, Share, Tolerance, weight_text, WeighingId, Weight }
+import ./units { Alloy, Label, Name, Share, Tolerance, weight_text, WeighingId, Weight }
 
 // Submissions come from scales, and the rest from the owner.
 pub type Request = submission(Submission) | command(Command) | query(Query)
@@ -81,7 +81,7 @@ fn parse_figures(words: [Str]) -> Figures {
     value = rest else fail Rejection.bad_arguments
     if not keys.add(key) { fail Rejection.bad_arguments }
     match key {
-      "from" => figures.from = value.split(',').map(name => parse_name(name))
+      "from" => figures.from = value.split(',').map(label => parse_label(label))
       "scrap" => figures.scrap = parse_weight(value)
       "solder" => figures.solder = parse_solder(value, figures.alloy)
       _ if value == "?" => {
@@ -106,6 +106,11 @@ fn parse_solder(word: Str, line_alloy: Alloy) -> Solder {
 }
 
 fn parse_name(word: Str) -> Name { Name.of(word) else fail Rejection.bad_name }
+
+fn parse_label(word: Str) -> Label {
+  number = word.strip_prefix("#") else return parse_name(word)
+  Label("#{parse_id(number)}")
+}
 
 fn parse_thousandths(word: Str) -> Int {
   units.read_thousandths(word) else fail Rejection.bad_number

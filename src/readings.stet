@@ -1,6 +1,6 @@
 // What a scale says on one line.
 import ./book { Visit }
-import ./units { Alloy, Name, Weight }
+import ./units { Alloy, Label, Name, Weight }
 
 // Where a weighing is made. A check is made away from the benches, as at the safe.
 pub type Point = issue | entering(Visit) | leaving(Visit) | check
@@ -13,8 +13,8 @@ pub data Solder { weight: Weight, alloy: Alloy }
 pub data Figures {
   alloy: Alloy,
   pieces: List<Weighed> = [],
-  rest: Name? = none,     // the piece that has the rest of the metal, and isn't on the scale
-  from: List<Name> = [],  // the pieces that went into these
+  rest: Name? = none,      // the piece that has the rest of the metal, and isn't on the scale
+  from: List<Label> = [],  // the pieces that went into these
   scrap: Weight? = none,
   solder: Solder? = none,
 }
@@ -32,7 +32,7 @@ pub fn Figures.piece_names(self) -> List<Name> {
   names
 }
 
-pub fn Figures.has_piece(self, name: Name) -> Bool { @piece_names().has(name) }
+pub fn Figures.has_piece(self, label: Label) -> Bool { @piece_names().any(name => name == label) }
 
 pub fn Figures.has_only_pieces(self) -> Bool {
   @rest is none and @from.is_empty() and @scrap is none and @solder is none

@@ -9,7 +9,7 @@ pub type Rejection =
   | unknown_weighing
   | unknown_scale  // The owner hasn't given this scale's tolerance.
   | unknown_operation  // The owner hasn't given this operation's ceiling.
-  | unknown_piece  // Nothing on the line exists, or a piece in `from` doesn't and hasn't turned up.
+  | unknown_piece  // Nothing on the line exists, or some of `from` doesn't and hasn't turned up.
   | wrong_alloy  // A piece has changed its alloy, or has one that its parts couldn't make.
   | impossible_rest  // The piece that isn't on the scale would weigh nothing, or over 100 kg.
   | ticket_used  // This scale has sent a different reading with that ticket.

@@ -4,7 +4,7 @@ import server/store
 import ./book { Book }
 import ./operations { Operation }
 import ./rejection { Rejection }
-import ./units { Name, Tolerance, WeighingId }
+import ./units { Label, Name, Tolerance, WeighingId }
 import ./weighings { Weighing }
 
 pub const max_scales = 1_000
@@ -21,7 +21,7 @@ pub data WeighingIndexes {
   flagged: store.Index<WeighingId>,
   flagged_in_job: store.Index<Name>,
   to_repeat: store.Index<WeighingId>,
-  used_up: store.Index<(Name, Name)>,  // by job and piece
+  used_up: store.Index<(Name, Label)>,  // by job and piece
   reopens: store.Index<WeighingId>,
 }
 
@@ -157,10 +157,12 @@ pub fn State.weighing(self, id: WeighingId) -> Weighing {
 }
 
 // The weighing whose loss has whatever is still missing of a piece. That's the latest one that used
-// the piece up, or if it was reopened, the one that ends its stretch now.
-pub fn State.last_use(self, job: Name, piece: Name) -> WeighingId? {
+// the piece up, or else the one that its label numbers, or if that was reopened, the one that ends
+// its stretch now.
+pub fn State.last_use(self, job: Name, piece: Label) -> WeighingId? {
   uses = @weighings.all_with_key(it => it.used_up, (job, piece))
-  var id = try uses.reversed().limit(1).keys().first()
+  var id = try (uses.reversed().limit(1).keys().first() else units.number_in(piece))
+  if @weighings.get(id)?.reading.job != job { return none }
   while @weighings.find(it => it.reopens, id) is some((later, _)) { id = later }
 
   id

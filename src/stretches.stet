@@ -4,7 +4,7 @@ import ./book { Entry, OpenStretch, Piece, Visit, Work }
 import ./metal
 import ./readings { Figures, Point, Reading }
 import ./rejection { Rejection }
-import ./units { Name, Share, Tolerance, WeighingId, Weight, whole_share }
+import ./units { Label, Name, Share, Tolerance, WeighingId, Weight, whole_share }
 
 const max_open_visits = 100
 
@@ -156,7 +156,7 @@ spec fn already_allowed(piece: Piece, visit: Visit) -> Int {
 
 // Carries a stretch on in the piece that isn't on the scale. That piece is taken to hold all the
 // metal that's missing, so nothing is lost until it's weighed.
-pub fn Finding.leave_open(self, name: Name, sources: [Piece], point: Point) -> metal.Rest {
+pub fn Finding.leave_open(self, name: Label, sources: [Piece], point: Point) -> metal.Rest {
   // The next weighing is judged against all that's missing, the whole tolerance, and the same work.
   claim if succeeds {
     result.name == name
@@ -267,7 +267,8 @@ fn classify(sources: [Piece], point: Point, figures: Figures) -> Stretch {
 fn shows_work(sources: [Piece], figures: Figures) -> Bool {
   figures.scrap is not none
     or figures.solder is not none
-    or Set.of(sources.map(source => source.name)) != Set.of(figures.pieces.map(piece => piece.name))
+    or Set.of(sources.map(source => source.name))
+      != Set.of(figures.pieces.map(piece => Label(piece.name)))
 }
 
 // Metal is allowed the loss of every visit that it's known to have made on this stretch, once each.

@@ -27,6 +27,14 @@ pub type Share = Int where 0 <= it <= whole_share
 // Weighings count from 1, in the order that they arrived.
 pub type WeighingId = Int where 1 <= it
 
+// What a piece goes by. That's its name, or `#3` for the metal that weighing 3 missed.
+pub type Label = Text where is_name(it) or number_in(it) is not none
+
+pub fn number_in(label: Str) -> WeighingId? {
+  digits = try label.strip_prefix("#")
+  WeighingId.of(try digits.parse_digits(10))
+}
+
 // How far one reading of a scale may be from the truth, either way, in milligrams.
 pub type Tolerance = Int where 0 <= it <= max_weight
 

@@ -4,7 +4,7 @@ import ./metal
 import ./readings { Figures, Reading }
 import ./rejection { Rejection }
 import ./stretches { Finding }
-import ./units { Name, WeighingId }
+import ./units { Label, Name, WeighingId }
 
 // One that's voided or replaced stays in its job's history, but counts for nothing.
 pub type Status =
@@ -49,13 +49,13 @@ pub fn Weighing.booked(self) -> Entry {
 pub fn Weighing.net_loss(self) -> Int { @entry.loss - (@turned_up?.gold else 0) }
 
 // The names of the pieces that went into it and didn't come out.
-pub fn Weighing.used_up(self) -> List<Name> {
+pub fn Weighing.used_up(self) -> List<Label> {
   kept = Set.of(@entry.products.map(piece => piece.name))
   @entry.sources.map(piece => piece.name).filter(name => not kept.has(name))
 }
 
 // The piece that it would have left open, if its line had ended with `name=?`.
-pub fn Weighing.missed_piece(self, id: WeighingId, name: Name) -> Piece {
+pub fn Weighing.missed_piece(self, id: WeighingId, name: Label) -> Piece {
   claim if succeeds {
     @stands()
       and @finding is some(finding)

@@ -212,8 +212,7 @@ test "a name that's used up twice means the later piece, except in a repeat" {
   expect history[0].ends_with("| reopens=7") and history[1].ends_with("| reopens=3")
 }
 
-// This is one of NOTES.md's open questions.
-test "if the part that was weighed kept the name, the owner has to void back to the cut" {
+test "if the part that was weighed kept the name, that name in `from` means that part" {
   var state = workshop_after([
     "ISSUE 1 P 750 bar=10",
     "IN 2 P dino saw 750 bar=10",
