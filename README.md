@@ -109,6 +109,7 @@ It may add new pieces, a `?` and scrap. For anything else, the owner voids the w
 | `JOBS [after]` | Read every job's gold |
 | `REPEATS [after]` | List the weighings `to_repeat`, and those `to_finish` by weighing their `?` piece |
 | `FLAGS [after]` | List all flagged weighings, including the confirmed ones |
+| `GAPS [after]` | List the weighings that are judged as a gap, have a `?` or are `reopened`, unless they're voided or replaced |
 | `HISTORY job [after]` | List all of a job's weighings |
 | `OPERATIONS` | Read each operation's usual loss and limit |
 | `BENCHES [after]` | Read the loss that's pinned on each bench |
@@ -148,9 +149,11 @@ smaller one is still judged, and counted for its bench.
 - **A line is judged as a whole,** since metal may have moved between its pieces. So a heavy piece's
   allowance can hide a light one's loss.
 - **A join is one blend,** even for a piece that only stood by.
-- **Work that wasn't weighed in gets its allowance** at every `OUT`, and that's on no bench.
+- **Work that wasn't weighed in gets its allowance** at every `OUT`, and that's on no bench. It's
+  in GAPS.
 - **Any late part clears its bench,** however small it is. What's still missing is judged with the
   rest of that line, so a `?` or a heavy piece beside a crumb can lift even a confirmed flag.
+  The weighing that had the flag is then in GAPS.
 - **A reused name can block a repeat or a void** that would bring back the old piece of that name.
   It's `ERR piece_exists` until the new piece is renamed or used up.
 - **A missed way out and back in is one visit,** if it's at one bench and for one operation. A visit
@@ -210,7 +213,7 @@ The rest is only tested:
 - That a valid request is accepted, and which word a rejected one gets.
 - Recognizing a late part, finding the weighing that missed it, and reopening that one.
 - Which weighings may be repeated or voided, a repeat's figures, and the pieces that a void brings back.
-- That FLAGS and REPEATS list all that they should, as pieces move on.
+- That FLAGS, REPEATS and GAPS list all that they should, as pieces move on.
 - Telling a handover from a gap, a stretch's `since`, and a bench's counts of visits and flags.
 - Working out the usual loss, and forgetting a visit that's voided or reopened.
 - Reading lines and writing reports.

@@ -1,5 +1,5 @@
 import server/saved_state
-import ./workshop { report, send, workshop_after }
+import ./workshop { listed, report, send, workshop_after }
 
 test "what's issued is counted as pure gold" {
   var state = workshop_after([])
@@ -59,7 +59,7 @@ test "a rejected request is told why" {
 }
 
 fn books(state: State) -> List<Text> {
-  ["BALANCE J1", "FLAGS", "OPERATIONS", "BENCHES"].flat_map(query => report(state, query))
+  ["BALANCE J1", "FLAGS", "GAPS", "OPERATIONS", "BENCHES"].flat_map(query => report(state, query))
 }
 
 test "a void undoes all that a weighing did, but stays in the history" {
@@ -163,6 +163,12 @@ test "any lines keep the stored rules, can be sent twice, and can be voided" (
     for (id, weighing) in rows {
       late = rows.count(((_, later)) => later.counts() and later.turned_up?.weighing == id)
       expect late == if weighing.status is :reopened { 1 } else { 0 }
+    }
+
+    // A flag that leaves FLAGS has been voided or replaced, or else it's in GAPS.
+    still_shown = listed(state, "FLAGS") + listed(state, "GAPS")
+    for id in listed(before, "FLAGS") {
+      expect still_shown.has(id) or state.weighing(id).status is :voided | :replaced
     }
 
     if not reply.starts_with("OK ") { continue }

@@ -79,6 +79,7 @@ test "a scale can't do what's for the owner" {
   with_server(() => {
     for request in [
       "SCALE safe 5", "OPERATION file 90", "VOID 1", "BALANCE J1", "JOBS", "FLAGS", "REPEATS",
+      "GAPS",
     ] {
       expect send("safe", request) == "ERR not_allowed"
     }
@@ -92,7 +93,7 @@ test "a scale gets the same refusal whatever the books hold, and the owner can't
     before = send("owner", "HISTORY J1")
     for request in [
       "BALANCE J1", "BALANCE J2", "HISTORY J1", "HISTORY J2", "HISTORY J1 1", "JOBS J1", "FLAGS 1",
-      "REPEATS 1", "OPERATIONS", "BENCHES", "BENCHES anna", "VOID 2", "VOID 3",
+      "REPEATS 1", "GAPS 1", "OPERATIONS", "BENCHES", "BENCHES anna", "VOID 2", "VOID 3",
     ] {
       expect send("safe", request) == "ERR not_allowed"
     }
@@ -230,5 +231,37 @@ test "when two scales report a late part at once, it's taken out of the loss onc
     )
     expect replies.sorted() == ["ERR unknown_piece", "OK 4"]
     expect read_books("owner") == books_with_late_part
+  })
+}
+
+fn listed(connection: Str, query: Str) -> List<Text> {
+  send(connection, query).lines()[1..].map(line => "{line.cut(' ').0}")
+}
+
+test "a confirmed loss that a crumb has lifted stays in GAPS, as does work that wasn't weighed in" {
+  with_server(() => {
+    for request in ["SCALE shop 0.002", "OPERATION saw 1", "OPERATION file 2"] {
+      expect send("owner", request) == "OK"
+    }
+
+    for (line, reply) in [
+      ("ISSUE 1 P 750 bar=10", "OK 1"),
+      ("IN 2 P dino saw 750 bar=10", "OK 2"),
+      ("OUT 3 P dino saw 750 bar=6", "OK 3 repeat"),
+      ("REPEAT 4 3 750 bar=6", "OK 4"),
+      ("CHECK 5 P 750 crumb=0.01 x=? from=#4", "OK 5"),
+      ("ISSUE 6 Q 750 a=100", "OK 6"),
+      ("OUT 7 Q dino file 750 a=98", "OK 7"),
+    ] {
+      expect send("shop", line) == reply
+    }
+
+    expect send("owner", "FLAGS") == "OK 0" and listed("owner", "GAPS") == ["4", "5", "7"]
+
+    power_loss()
+    start([])
+    sign_in("owner again", "owner")
+    expect listed("owner again", "GAPS") == ["4", "5", "7"]
+    expect listed("owner again", "GAPS 5") == ["7"]
   })
 }

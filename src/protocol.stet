@@ -15,6 +15,7 @@ pub type Query =
   | history(job: Name, after: WeighingId?)
   | flags(after: WeighingId?)
   | repeats(after: WeighingId?)
+  | gaps(after: WeighingId?)
   | operations
   | benches(after: Name?)
 
@@ -49,6 +50,8 @@ pub fn parse(line: [u8]) -> Request {
     ["FLAGS", after] => :query(:flags(parse_id(after)))
     ["REPEATS"] => :query(:repeats(none))
     ["REPEATS", after] => :query(:repeats(parse_id(after)))
+    ["GAPS"] => :query(:gaps(none))
+    ["GAPS", after] => :query(:gaps(parse_id(after)))
     ["OPERATIONS"] => :query(:operations)
     ["BENCHES"] => :query(:benches(none))
     ["BENCHES", after] => :query(:benches(parse_name(after)))
@@ -59,7 +62,7 @@ pub fn parse(line: [u8]) -> Request {
 
 fn is_command(word: Str) -> Bool {
   word is "ISSUE" | "IN" | "OUT" | "CHECK" | "REPEAT" | "SCALE" | "OPERATION" | "VOID" | "BALANCE"
-    | "JOBS" | "HISTORY" | "FLAGS" | "REPEATS" | "OPERATIONS" | "BENCHES"
+    | "JOBS" | "HISTORY" | "FLAGS" | "REPEATS" | "GAPS" | "OPERATIONS" | "BENCHES"
 }
 
 fn parse_reading(ticket: Str, job: Str, take point: Point, words: [Str]) -> Request {

@@ -24,6 +24,7 @@ pub fn run(state: State, query: Query) -> Text {
     }
     :flags(after) => page_of_weighings(state.weighings.all_by(it => it.flagged).after(after))
     :repeats(after) => page_of_weighings(state.weighings.all_by(it => it.to_repeat).after(after))
+    :gaps(after) => page_of_weighings(state.weighings.all_by(it => it.gap).after(after))
     :operations => state.operations.all().map(row => operation_line(row.key(), row.value()))
     :benches(after) => state.benches.all()
       .after(after)

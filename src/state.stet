@@ -21,19 +21,26 @@ pub data WeighingIndexes {
   flagged: store.Index<WeighingId>,
   flagged_in_job: store.Index<Name>,
   to_repeat: store.Index<WeighingId>,
+  gap: store.Index<WeighingId>,
   used_up: store.Index<(Name, Label)>,  // by job and piece
   reopens: store.Index<WeighingId>,
 }
 
 pub WeighingIndexes is store.Indexes<WeighingId, Weighing> {
   fn add_keys(edit self, id: WeighingId, weighing: Weighing) {
-    // FLAGS and REPEATS read these two.
+    // FLAGS, REPEATS and GAPS read these three.
     claim @flagged.has(id)
       == ((old @flagged).has(id)
         or (weighing.status is :standing | :to_repeat | :to_finish
           and weighing.finding?.verdict is some(:loss | :gain)))
     claim @to_repeat.has(id)
       == ((old @to_repeat).has(id) or weighing.status is :to_repeat | :to_finish)
+    claim @gap.has(id)
+      == ((old @gap).has(id)
+        or (weighing.status is not :voided | :replaced
+          and (weighing.finding?.stretch is some(:gap)
+            or weighing.reading.figures.rest is not none
+            or weighing.status is :reopened)))
 
     @ticket.add_unique((weighing.scale, weighing.reading.ticket))
     @job.add(weighing.reading.job)
@@ -44,6 +51,7 @@ pub WeighingIndexes is store.Indexes<WeighingId, Weighing> {
 
     if weighing.status is :to_repeat | :to_finish { @to_repeat.add(id) }
     if weighing.counts() {
+      if weighing.shows_gap() { @gap.add(id) }
       for name in weighing.used_up() { @used_up.add((weighing.reading.job, name)) }
 
       if weighing.turned_up is some(piece) { @reopens.add_unique(piece.weighing) }

@@ -78,6 +78,11 @@ pub fn Weighing.is_flagged(self) -> Bool {
   @finding is some(finding) and finding.verdict is not :explained
 }
 
+// Whether some of its metal is known to have missed a weighing: an earlier one, or this one.
+pub fn Weighing.shows_gap(self) -> Bool {
+  @finding?.stretch is some(:gap) or @reading.figures.rest is not none or @status is :reopened
+}
+
 // The visit that this weighing's loss is pinned on, if there is one.
 pub fn Weighing.pinned_visit(self) -> Visit? {
   claim every visit: Visit {

@@ -70,6 +70,10 @@ pieces=$(printf ' %s=1' {a..z}{a..z} {A..E}{a..z})
 expect_reply "ISSUE many many 750$pieces" "OK $((++id))"
 for n in $(seq 100); do expect_reply "IN many$n many anna file 750$pieces" "OK $((++id))"; done
 
+# So has the longest page of gaps, on which the same pieces leave a bench that they never entered.
+expect_reply "ISSUE gaps gaps 750$pieces" "OK $((++id))"
+for n in $(seq 101); do expect_reply "OUT gaps$n gaps anna file 750$pieces" "OK $((++id))"; done
+
 # All that was confirmed survives a kill.
 kill -9 "$pid"
 wait "$pid" 2> /dev/null || true
@@ -87,6 +91,8 @@ expect_report BENCHES 20 20 'visits=50 flagged=0 loss=1.875000$'
 expect_report OPERATIONS 1 1 '^file visits=50 usual=0.500% limit=0.750%'
 expect_report 'BALANCE heavy' 1001 1 '^heavy issued=100000000.000000 pieces=100000000.000000 '
 expect_report 'HISTORY many' 100 99 '| explained'
+expect_report GAPS 100 100 ' stretch=gap '
+expect_report "GAPS $((id - 1))" 1 1 "^$id "
 expect_reply REPEATS 'OK 0'
 
 kill "$pid"
