@@ -173,6 +173,9 @@ bench. And the pieces on a line are judged together, so a heavy one can hide a l
   microgram. Issued metal and solder count as their weight times their alloy.
 - A weighing uses the pieces of its job that the line names, and any late part. It puts the pieces on
   the line in their place, with their weights, and leaves the others alone. No two have one name.
+- Each entry in `from` is a piece of the job, or stands for the late part that the line takes. It's
+  then the number of a weighing on that part's stretch in the same job, or a piece that one used up,
+  or in a repeat, what the first weighing called the part.
 - On a line with `from` or solder, each piece and the scrap get their share of all the gold, by weight.
 - On any other line, a piece that's weighed again stays as rich as it was. If it has grown, it keeps
   at least the gold that it had.
@@ -199,7 +202,7 @@ bench. And the pieces on a line are judged together, so a heavy one can hide a l
 - A loss is pinned on a bench exactly when it's weighed out there with no `?`, and every piece that
   went into it was last weighed in there, for that operation.
 - A bench's loss is that of the weighings pinned on it, leaving out those that are voided, replaced
-  or reopened.
+  or reopened. The weighing that a late part is taken from is reopened.
 
 **Records and access**
 - A weighing is never removed, and only its status changes. A reading that gets no new number
@@ -207,12 +210,13 @@ bench. And the pieces on a line are judged together, so a heavy one can hide a l
 - Only a client that signed in with the owner's token reads a report or gives a command, and a scale
   reports under its own token's name. Checking a token is left to the library.
 
-Checked on every write, which isn't saved if it fails: a job's totals are the sums of its weighings.
+Checked on every write, which isn't saved if it fails: a job's totals are the sums of its weighings,
+and the weighings that the indexes give for a late part are on its stretch.
 
 The rest is only tested:
 - That a valid request is accepted, and which word a rejected one gets.
-- Recognizing a late part, finding the weighing that missed it, and reopening that one.
-- Which weighings may be repeated or voided, a repeat's figures, and the pieces that a void brings back.
+- That a late part is found whenever there is one, and is taken from the latest use of its name.
+- Which weighings may be repeated or voided, a repeat's `from`, and the pieces that a void brings back.
 - That FLAGS, REPEATS and GAPS list all that they should, as pieces move on.
 - Telling a handover from a gap, a stretch's `since`, and a bench's counts of visits and flags.
 - Working out the usual loss, and forgetting a visit that's voided or reopened.

@@ -8,7 +8,7 @@ import ./readings { Figures, Point, Reading }
 import ./rejection { Rejection }
 import ./state { Bench, max_operations, max_scales, Scale, State }
 import ./stretches { Finding }
-import ./units { Name, Share, Tolerance, WeighingId }
+import ./units { Label, Name, Share, Tolerance, WeighingId }
 import ./weighings { Status, Weighing }
 
 // Carries out one of the owner's commands, and returns the reply.
@@ -100,9 +100,11 @@ pub fn record(edit state: State, scale: Name, submission: Submission, time: Mome
 
   id = state.weighing_count + 1
   turned_up = find_missed_piece(state, reading, replaces)
+  spec as_found = state
 
   // The weighing that missed it didn't end its stretch after all, so no bench is to blame.
   if turned_up is some(piece) { withdraw_finding(edit state, piece.weighing, :reopened) }
+  proof from_stays_accounted_for(as_found, state, reading, replaces, turned_up)
   (entry, finding) = assess(state, reading, turned_up, id, tolerance)
   weighing = Weighing { scale, time, reading, replaces, entry, finding, turned_up }
   add(edit state, id, weighing)
@@ -153,12 +155,23 @@ fn receipt(id: WeighingId, weighing: Weighing) -> Text {
 // If `from` has a weighing's number, or pieces that it used up, parts have turned up that missed
 // that weighing. All that it missed is one piece, which takes the first of those labels.
 fn find_missed_piece(state: State, reading: Reading, replaces: WeighingId?) -> Piece? {
+  claim if succeeds { accounts_for_from(state, reading, replaces, result) }
+
   if reading.figures.from.is_empty() { return none }
   job = state.book(reading.job)
 
   // A repeat is of the same part, even if another piece has had that name since.
   var missed = if replaces is some(id) { state.weighing(id).turned_up } else { none }
-  for name in reading.figures.from {
+  for done, name in reading.figures.from {
+    invariant if missed is some(late) {
+      stands_for(state, reading.job, replaces, late.name, missed)
+    }
+
+    invariant every label in reading.figures.from[..done] {
+      is_in_job(state, reading.job, label)
+        or stands_for(state, reading.job, replaces, label, missed)
+    }
+
     if missed?.name == name or job.piece(name) is not none { continue }
     id = state.last_use(reading.job, name) else fail Rejection.unknown_piece
     if missed is none { missed = state.weighing(id).missed_piece(id, name) }
@@ -166,6 +179,66 @@ fn find_missed_piece(state: State, reading: Reading, replaces: WeighingId?) -> P
   }
 
   missed
+}
+
+// Whether each entry in `from` is a piece of the job, or stands for the late part that's taken.
+spec fn accounts_for_from(
+  state: State,
+  reading: Reading,
+  replaces: WeighingId?,
+  turned_up: Piece?,
+) -> Bool {
+  every label in reading.figures.from {
+    is_in_job(state, reading.job, label)
+      or stands_for(state, reading.job, replaces, label, turned_up)
+  }
+}
+
+spec fn is_in_job(state: State, job: Name, label: Label) -> Bool {
+  state.jobs.row(job) is some(book) and book.pieces.any(piece => piece.name == label)
+}
+
+// A repeat takes the first weighing's late part, by the label that it had there.
+spec fn stands_for(
+  state: State,
+  job: Name,
+  replaces: WeighingId?,
+  label: Label,
+  turned_up: Piece?,
+) -> Bool {
+  late = turned_up else return false
+  state.is_label_of(late.weighing, job, label)
+    or (replaces is some(id) and state.weighings.row(id)?.turned_up == late and late.name == label)
+}
+
+proof fn from_stays_accounted_for(
+  before: State,
+  after: State,
+  reading: Reading,
+  replaces: WeighingId?,
+  turned_up: Piece?,
+) {
+  require accounts_for_from(before, reading, replaces, turned_up)
+  require after.keeps_history_since(before) and identical(after.jobs, before.jobs)
+
+  claim accounts_for_from(after, reading, replaces, turned_up)
+
+  if turned_up is some(late) { labels_stay(before, after, late.weighing) }
+}
+
+proof fn labels_stay(before: State, after: State, id: WeighingId) {
+  require after.keeps_history_since(before)
+  decreases id
+
+  claim every job: Name {
+    every label: Label {
+      if before.is_label_of(id, job, label) { after.is_label_of(id, job, label) }
+    }
+  }
+
+  if before.weighings.row(id)?.turned_up is some(late) and late.weighing < id {
+    labels_stay(before, after, late.weighing)
+  }
 }
 
 fn assess(
@@ -270,6 +343,13 @@ fn add(edit state: State, id: WeighingId, weighing: Weighing) {
     } else {
       weighing.entry.loss <= weighing.entry.products.size
     }
+
+  // **From.** Nothing in `from` is passed over, and the weighing that missed a late part is
+  // reopened.
+  proved require accounts_for_from(state, weighing.reading, weighing.replaces, weighing.turned_up)
+  proved require if weighing.turned_up is some(late) {
+    state.weighings.row(late.weighing)?.status is some(:reopened)
+  }
 
   proved require weighing.stands()
   claim if succeeds { state.charges_fairly_since(old state) }

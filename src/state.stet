@@ -164,14 +164,44 @@ pub fn State.weighing(self, id: WeighingId) -> Weighing {
   @weighings.get(id) else fail Rejection.unknown_weighing
 }
 
+// Whether what weighing `id` missed may go by this label in a line of `job`. The label is its
+// number or a piece that it used up, or stands for an earlier weighing whose stretch it carried on.
+pub spec fn State.is_label_of(self, id: WeighingId, job: Name, label: Label) -> Bool {
+  decreases id
+
+  weighing = @weighings.row(id) else return false
+  weighing.reading.job == job
+    and (units.number_in(label) == id
+      or (weighing.entry.sources.any(piece => piece.name == label)
+        and weighing.entry.products.all(piece => piece.name != label))
+      or (weighing.turned_up is some(late)
+        and late.weighing < id
+        and @is_label_of(late.weighing, job, label)))
+}
+
 // The weighing whose loss has whatever is still missing of a piece. That's the latest one that used
 // the piece up, or else the one that its label numbers, or if that was reopened, the one that ends
 // its stretch now.
 pub fn State.last_use(self, job: Name, piece: Label) -> WeighingId? {
+  claim if result is some(id) { @is_label_of(id, job, piece) }
+
   uses = @weighings.all_with_key(it => it.used_up, (job, piece))
   var id = try (uses.reversed().limit(1).keys().first() else units.number_in(piece))
-  if @weighings.get(id)?.reading.job != job { return none }
-  while @weighings.find(it => it.reopens, id) is some((later, _)) { id = later }
+  first = try @weighings.get(id)
+  if first.reading.job != job { return none }
+  if units.number_in(piece) != id and not first.used_up().has(piece) {
+    panic("the index has only the pieces that a weighing used up")
+  }
+
+  while @weighings.find(it => it.reopens, id) is some((later, weighing)) {
+    invariant @is_label_of(id, job, piece)
+
+    if later <= id or weighing.reading.job != job or weighing.turned_up?.weighing != id {
+      panic("a weighing is reopened only by a later one of its job")
+    }
+
+    id = later
+  }
 
   id
 }
