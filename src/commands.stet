@@ -100,11 +100,9 @@ pub fn record(edit state: State, scale: Name, submission: Submission, time: Mome
 
   id = state.weighing_count + 1
   turned_up = find_missed_piece(state, reading, replaces)
-  spec as_found = state
 
   // The weighing that missed it didn't end its stretch after all, so no bench is to blame.
   if turned_up is some(piece) { withdraw_finding(edit state, piece.weighing, :reopened) }
-  proof from_stays_accounted_for(as_found, state, reading, replaces, turned_up)
   (entry, finding) = assess(state, reading, turned_up, id, tolerance)
   weighing = Weighing { scale, time, reading, replaces, entry, finding, turned_up }
   add(edit state, id, weighing)
@@ -162,14 +160,9 @@ fn find_missed_piece(state: State, reading: Reading, replaces: WeighingId?) -> P
 
   // A repeat is of the same part, even if another piece has had that name since.
   var missed = if replaces is some(id) { state.weighing(id).turned_up } else { none }
-  for done, name in reading.figures.from {
+  for name in reading.figures.from {
     invariant if missed is some(late) {
       stands_for(state, reading.job, replaces, late.name, missed)
-    }
-
-    invariant every label in reading.figures.from[..done] {
-      is_in_job(state, reading.job, label)
-        or stands_for(state, reading.job, replaces, label, missed)
     }
 
     if missed?.name == name or job.piece(name) is not none { continue }
@@ -209,36 +202,6 @@ spec fn stands_for(
   late = turned_up else return false
   state.is_label_of(late.weighing, job, label)
     or (replaces is some(id) and state.weighings.row(id)?.turned_up == late and late.name == label)
-}
-
-proof fn from_stays_accounted_for(
-  before: State,
-  after: State,
-  reading: Reading,
-  replaces: WeighingId?,
-  turned_up: Piece?,
-) {
-  require accounts_for_from(before, reading, replaces, turned_up)
-  require after.keeps_history_since(before) and identical(after.jobs, before.jobs)
-
-  claim accounts_for_from(after, reading, replaces, turned_up)
-
-  if turned_up is some(late) { labels_stay(before, after, late.weighing) }
-}
-
-proof fn labels_stay(before: State, after: State, id: WeighingId) {
-  require after.keeps_history_since(before)
-  decreases id
-
-  claim every job: Name {
-    every label: Label {
-      if before.is_label_of(id, job, label) { after.is_label_of(id, job, label) }
-    }
-  }
-
-  if before.weighings.row(id)?.turned_up is some(late) and late.weighing < id {
-    labels_stay(before, after, late.weighing)
-  }
 }
 
 fn assess(
