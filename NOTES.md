@@ -32,8 +32,7 @@ SPEC.md is a short brief, so these are decisions that the owner may want to chan
   scrap, loss, new pieces and gains are as rich as what the pieces shed, or else as all of them.
 - Each figure's gold is rounded down to a microgram, and what's left over is recorded as loss.
 - A difference that's explained is still recorded, and a gain is a negative loss.
-- A visit teaches only if the operation's ceiling would allow it more whole milligrams than its
-  tolerance. What was learned from smaller ones in the past stays.
+- What a visit has taught stays, even if it would be too small to teach today.
 - A weighing keeps the tolerance and the verdict that it had when it was made.
 - Only a flagged weighing can be repeated, only once, and only while its pieces are as it left them.
   After that it leaves REPEATS, but stays in FLAGS unless the repeat explained it.
@@ -49,8 +48,7 @@ SPEC.md is a short brief, so these are decisions that the owner may want to chan
 - What follows a `#` is read like any weighing's number, so `#03` is `#3`, and `#0` is `bad_number`.
 - A reopened weighing can't be repeated or voided. Voiding the late part closes it again, with its
   flag and its bench, but its visit isn't learned from again.
-- GAPS lists every weighing that's judged as a gap, has a `?` or is reopened, unless it's voided or
-  replaced. A line with a `?` stays there after that piece has been weighed.
+- A line with a `?` stays in GAPS after that piece has been weighed.
 - A ticket stays used after its weighing is voided or replaced. A rejected line uses none.
 - A line may have one `?` piece, beside at least one that's weighed.
 - On one stretch, metal is allowed the loss of each bench and operation once, however many lines

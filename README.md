@@ -139,11 +139,10 @@ that were weighed, and if 3 is reopened already, it leads on to the weighing tha
 now. It's `unknown_piece` if that weighing doesn't exist, is another job's, is voided or replaced,
 or missed nothing.
 
-An operation's limit begins as its ceiling. After ten explained visits, its usual loss is the median
-of the latest fifty. The limit is then that plus five median deviations or plus half, whichever is
-more, but never over the ceiling, so taking a little more each week can't raise it past that.
-A visit teaches only if the ceiling would allow it more than its tolerance, in whole milligrams. A
-smaller one is still judged, and counted for its bench.
+An operation's limit begins as its ceiling. Once ten explained visits have taught it, its usual loss
+is the median of the latest fifty. The limit is then that plus five median deviations or plus half,
+whichever is more, but never over the ceiling. A visit teaches only if the ceiling would allow it
+more than its tolerance, in whole milligrams. A smaller one is still judged, and counted for its bench.
 
 ## What it can't tell
 - **A line is judged as a whole,** since metal may have moved between its pieces. So a heavy piece's
