@@ -1,25 +1,22 @@
 # Notes
 
 ## Open questions
-SPEC.md is a short brief, so these are decisions that the owner may want to change.
-
-- **Is a stone kept apart from the metal?** No. It thins its piece's blend, so that piece's scrap and
-  losses count as less gold than they are. REVIEWS.md has an example.
-- **What ends a job?** Nothing does. A finished piece stays in its job's balance, since the brief has
-  no term for gold that was delivered.
+None. The owner has settled how a job ends, and that a stone is part of its piece's blend.
 
 ## Rules that must always hold
-1. The gold issued to a job equals the gold in its pieces, its scrap and its recorded loss, to the
-   microgram.
+1. The gold issued equals the gold that's held, delivered, returned, in scrap and in recorded loss, to
+   the microgram, in each job and in STOCK.
 2. A difference within the scales' combined tolerance is never flagged.
 3. Loss across a missed weighing belongs to the whole stretch, and is never pinned on one bench.
 4. A loss that's larger than the work and the scales can explain is always flagged, and is never
    learned as usual.
 5. A weighing that was confirmed is never lost, and one that's sent twice is counted once.
-6. Only the owner reads the books, says what's tolerated, or voids a weighing.
+6. Only the owner reads the books, says what's tolerated, voids a weighing, or closes or opens a job.
 7. A flagged loss is never cleared by repeating it with another of the job's pieces, less solder or a
    coarser scale.
 8. A weighing whose flag a late part has lifted is always in GAPS.
+9. A closed job holds no piece, and nothing changes its balance while it's closed.
+10. Every held piece is in HELD exactly once, and their gold is STOCK's `held`.
 
 ## Other rules
 - Readings count in the order that they arrive, with the server's time. One that's late makes gaps.
@@ -34,13 +31,21 @@ SPEC.md is a short brief, so these are decisions that the owner may want to chan
 - A difference that's explained is still recorded, and a gain is a negative loss.
 - What a visit has taught stays, even if it would be too small to teach today.
 - A weighing keeps the tolerance and the verdict that it had when it was made.
-- Only a flagged weighing can be repeated, only once, and only while its pieces are as it left them.
-  After that it leaves REPEATS, but stays in FLAGS unless the repeat explained it.
+- Only a flagged weighing can be repeated, only once, and only while its job is open and its pieces
+  are as it left them, which those of a delivery or a return always are. After that it leaves
+  REPEATS, but stays in FLAGS unless the repeat explained it.
 - A repeat gives all its figures again, including scrap and solder. Its pieces are counted, and not
   matched by name, so one that gives way to a new name is taken to have gone into the others.
+  The repeat of a delivery or a return does match them by name, in any order.
 - A repeat is `not_the_same` only if nothing else is wrong with it.
 - Voiding a repeat doesn't bring back the weighing it replaced.
 - A void or a repeat is refused if it would bring back a piece whose name is in use again.
+- Voiding a delivery or a return is `full` if the job would then hold over 1,000 pieces. Repeating one
+  needs no room, since its pieces leave again.
+- A delivery or a return that was flagged as a gain may be repeated on a coarser scale, like any gain.
+- Pieces with no gold in them can leave, but that alone doesn't put `held=` in their job's totals.
+- A line for a closed job gets `closed` whatever else is wrong with it, unless it's malformed or its
+  ticket is used. So does the void of a weighing that's voided already.
 - A late part reopens the weighing that `from` gives as `#3`, or the latest one that used up a name in
   `from`. If that's reopened already, it reopens the one that ends its stretch now. A line can reopen
   only one, by any of those numbers and names. It's `unknown_piece` unless the line shows more metal
