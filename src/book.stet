@@ -1,4 +1,4 @@
-// One job's gold. Only an Entry that balances can change it.
+// One job's gold. Only an Entry that balances can change it, or pieces that leave or come back.
 import server/store
 import ./rejection { Rejection }
 import ./units { Alloy, Gold, Label, Name, WeighingId, Weight }
@@ -91,14 +91,20 @@ pub fn Entry.source_weighings(self) -> List<WeighingId> {
 
 pub fn gold_in(pieces: [Piece]) -> Int { pieces.sum(piece => piece.gold) }
 
+// Where pieces go when they leave a job: they're delivered to the one, or returned to the other.
+pub type Destination = customer | store
+
 pub type Book {
-  pub readonly pieces: List<Piece> = [],
+  pub readonly pieces: List<Piece> = [],  // those that it still holds
   pub readonly issued: Int = 0,
   pub readonly scrap: Int = 0,
   pub readonly loss: Int = 0,
+  pub readonly delivered: Int = 0,
+  pub readonly returned: Int = 0,
 }
-  // **Conservation.** Gold issued equals gold in pieces, scrap and recorded loss.
-  claim @issued == @pieces.sum(piece => piece.gold) + @scrap + @loss
+  // **Conservation.** Gold issued equals gold held, delivered, returned, in scrap and in recorded
+  // loss.
+  claim @issued == @pieces.sum(piece => piece.gold) + @delivered + @returned + @scrap + @loss
 
 pub Book is store.Row
 
@@ -119,6 +125,8 @@ pub fn Book.post(self, entry: Entry) -> Book {
     result.issued == @issued + entry.issued
       and result.scrap == @scrap + entry.scrap
       and result.loss == @loss + entry.loss
+      and result.delivered == @delivered
+      and result.returned == @returned
   }
 
   // The sources go, the products come, and every other piece stays as it was.
@@ -141,20 +149,69 @@ pub fn Book.post(self, entry: Entry) -> Book {
     }
   }
 
-  var pieces = copy @pieces
-  for done, source in entry.sources {
-    invariant is_permutation(pieces + entry.sources[..done], @pieces)
-
-    _ = pieces.remove(pieces.find(source) else fail Rejection.moved_on)
-  }
-
+  var pieces = without(@pieces, entry.sources)
   pieces.extend(entry.products)
-  if pieces.size > max_pieces { fail Rejection.full }
+
+  // Pieces that were brought back may have put the job over its quota already.
+  if pieces.size > max(max_pieces, @pieces.size) { fail Rejection.full }
   if Set.of(pieces.map(piece => piece.name)).size < pieces.size { fail Rejection.piece_exists }
   Book {
+    ..self,
     pieces,
     issued: @issued + entry.issued,
     scrap: @scrap + entry.scrap,
     loss: @loss + entry.loss,
   }
+}
+
+// Returns the book after these pieces have left it, with their gold.
+pub fn Book.send_out(self, gone: [Piece], destination: Destination) -> Book {
+  claim if succeeds { result.is_after_sending(self, gone, destination) }
+
+  pieces = without(@pieces, gone)
+  match destination {
+    :customer => Book { ..self, pieces, delivered: @delivered + gold_in(gone) }
+    :store => Book { ..self, pieces, returned: @returned + gold_in(gone) }
+  }
+}
+
+// Undoes `send_out`. It leaves the quota to the caller, who may be about to send them out again.
+pub fn Book.bring_back(self, gone: [Piece], destination: Destination) -> Book {
+  claim if succeeds { @is_after_sending(result, gone, destination) }
+
+  if gone.any(piece => @piece(piece.name) is not none) { fail Rejection.piece_exists }
+  pieces = @pieces + gone
+  match destination {
+    :customer => Book { ..self, pieces, delivered: @delivered - gold_in(gone) }
+    :store => Book { ..self, pieces, returned: @returned - gold_in(gone) }
+  }
+}
+
+// Whether just these pieces have left since `before`, and all their gold went to this destination.
+pub spec fn Book.is_after_sending(
+  self,
+  before: Book,
+  gone: [Piece],
+  destination: Destination,
+) -> Bool {
+  gold = gone.sum(piece => piece.gold)
+  is_permutation(@pieces + gone, before.pieces)
+    and @delivered == before.delivered + (if destination is :customer { gold } else { 0 })
+    and @returned == before.returned + (if destination is :store { gold } else { 0 })
+    and @issued == before.issued
+    and @scrap == before.scrap
+    and @loss == before.loss
+}
+
+fn without(pieces: [Piece], gone: [Piece]) -> List<Piece> {
+  claim if succeeds { is_permutation(result + gone, pieces) }
+
+  var left = copy pieces
+  for done, piece in gone {
+    invariant is_permutation(left + gone[..done], pieces)
+
+    _ = left.remove(left.find(piece) else fail Rejection.moved_on)
+  }
+
+  left
 }

@@ -1,6 +1,6 @@
 // The requests that write. Each edits a draft of the State, which is discarded if the request is
 // rejected, so none has to undo its earlier edits.
-import ./book { Book, Entry, Piece }
+import ./book { Book, Entry, max_pieces, Piece }
 import ./metal
 import ./operations { Operation }
 import ./protocol { Command, Submission }
@@ -222,7 +222,12 @@ fn assess(
   if point is :issue { return (metal.issue(figures, id, scale), none) }
   if point.visit() is some(visit) { _ = state.operation(visit.operation) }
 
-  sources = metal.find_sources(state.book(reading.job), figures, turned_up)
+  job = state.book(reading.job)
+  if point is :departure(_) and figures.pieces.any(piece => job.piece(piece.name) is none) {
+    fail Rejection.unknown_piece
+  }
+
+  sources = metal.find_sources(job, figures, turned_up)
   finding = judge(state, sources, point, figures, scale)
   if turned_up is some(piece) and not finding.shows_part_of(piece) { fail Rejection.unknown_piece }
   rest = if figures.rest is some(name) {
@@ -326,9 +331,7 @@ fn add(edit state: State, id: WeighingId, weighing: Weighing) {
   // Its entry goes into its own job's book, and no other.
   claim if succeeds {
     state.jobs.differs_only_at(old state.jobs, weighing.reading.job)
-      and ((old state).jobs.row(weighing.reading.job) else Book()).post(
-        weighing.booked()
-      ) returns posted
+      and weighing.added_to((old state).jobs.row(weighing.reading.job) else Book()) returns posted
       and state.jobs.row(weighing.reading.job) == posted
   }
 
@@ -355,7 +358,7 @@ fn add(edit state: State, id: WeighingId, weighing: Weighing) {
   }
 
   job = weighing.reading.job
-  state.jobs.put(job, (state.jobs.get(job) else Book()).post(weighing.booked()))
+  state.jobs.put(job, weighing.added_to(state.jobs.get(job) else Book()))
   if weighing.finding is some(finding) and finding.stretch is :bench(visit) {
     _ = state.operations.update(visit.operation, operation => operation.learn(id, finding))
     add_to_bench(edit state, visit.bench, weighing, 1)
@@ -382,7 +385,11 @@ fn undo(edit state: State, id: WeighingId, status: Status) {
   if not weighing.counts() { fail Rejection.voided }
   if not weighing.stands() { fail Rejection.moved_on }
   job = weighing.reading.job
-  state.jobs.put(job, state.book(job).post(weighing.booked().reversed()))
+  job_book = weighing.taken_out_of(state.book(job))
+
+  // Pieces that had left need their places again, unless it's for a repeat, which sends them out.
+  if status is :voided and job_book.pieces.size > max_pieces { fail Rejection.full }
+  state.jobs.put(job, job_book)
   withdraw_finding(edit state, id, status)
   if weighing.turned_up is some(piece) { close_again(edit state, piece.weighing) }
   update_repeat_list(edit state, job, weighing.entry.source_weighings())

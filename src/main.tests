@@ -98,7 +98,13 @@ test "a scale gets the same refusal whatever the books hold, and the owner can't
       expect send("safe", request) == "ERR not_allowed"
     }
 
-    for request in ["ISSUE 3 J1 750 rod=1", "CHECK 3 J1 750 bar=9", "REPEAT 3 2 750 bar=10"] {
+    for request in [
+      "ISSUE 3 J1 750 rod=1",
+      "CHECK 3 J1 750 bar=9",
+      "REPEAT 3 2 750 bar=10",
+      "DELIVER 3 J1 750 bar=9",
+      "RETURN 3 J1 750 bar=9",
+    ] {
       expect send("owner", request) == "ERR not_allowed"
     }
 

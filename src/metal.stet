@@ -335,7 +335,7 @@ proof fn shares_add_up(products: [Piece], pieces: [Weighed], sources: [Piece], f
 fn place_after(point: Point) -> Place {
   match point {
     :entering(visit) => :at_bench(visit)
-    :issue | :leaving(_) | :check => :idle
+    :issue | :leaving(_) | :check | :departure(_) => :idle
   }
 }
 

@@ -34,6 +34,8 @@ pub fn parse(line: [u8]) -> Request {
     ["OUT", ticket, job, bench, operation, ..] =>
       parse_reading(ticket, job, :leaving(parse_visit(bench, operation)), words[5..])
     ["CHECK", ticket, job, ..] => parse_reading(ticket, job, :check, words[3..])
+    ["DELIVER", ticket, job, ..] => parse_reading(ticket, job, :departure(:customer), words[3..])
+    ["RETURN", ticket, job, ..] => parse_reading(ticket, job, :departure(:store), words[3..])
     ["REPEAT", ticket, id, ..] =>
       :submission(:repeat(parse_name(ticket), parse_id(id), parse_figures(words[3..])))
     ["SCALE", scale, tolerance] =>
@@ -61,13 +63,17 @@ pub fn parse(line: [u8]) -> Request {
 }
 
 fn is_command(word: Str) -> Bool {
-  word is "ISSUE" | "IN" | "OUT" | "CHECK" | "REPEAT" | "SCALE" | "OPERATION" | "VOID" | "BALANCE"
-    | "JOBS" | "HISTORY" | "FLAGS" | "REPEATS" | "GAPS" | "OPERATIONS" | "BENCHES"
+  word is "ISSUE" | "IN" | "OUT" | "CHECK" | "DELIVER" | "RETURN" | "REPEAT" | "SCALE" | "OPERATION"
+    | "VOID" | "BALANCE" | "JOBS" | "HISTORY" | "FLAGS" | "REPEATS" | "GAPS" | "OPERATIONS"
+    | "BENCHES"
 }
 
 fn parse_reading(ticket: Str, job: Str, take point: Point, words: [Str]) -> Request {
   figures = parse_figures(words)
-  if point is :issue and not figures.has_only_pieces() { fail Rejection.bad_arguments }
+  if point is :issue | :departure(_) and not figures.has_only_pieces() {
+    fail Rejection.bad_arguments
+  }
+
   :submission(:first(Reading { ticket: parse_name(ticket), job: parse_name(job), point, figures }))
 }
 
@@ -147,6 +153,8 @@ pub fn reading_text(reading: Reading) -> Text {
     :entering(visit) => "IN {ticket} {job} {visit.bench} {visit.operation}"
     :leaving(visit) => "OUT {ticket} {job} {visit.bench} {visit.operation}"
     :check => "CHECK {ticket} {job}"
+    :departure(:customer) => "DELIVER {ticket} {job}"
+    :departure(:store) => "RETURN {ticket} {job}"
   }
 
   text.add(" {figures.alloy}")

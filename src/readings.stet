@@ -1,9 +1,10 @@
 // What a scale says on one line.
-import ./book { Visit }
+import ./book { Destination, Visit }
 import ./units { Alloy, Label, Name, Weight }
 
-// Where a weighing is made. A check is made away from the benches, as at the safe.
-pub type Point = issue | entering(Visit) | leaving(Visit) | check
+// Where a weighing is made. A check is made away from the benches, as at the safe. A departure
+// is a check after which the pieces leave the job.
+pub type Point = issue | entering(Visit) | leaving(Visit) | check | departure(Destination)
 
 pub data Weighed { name: Name, weight: Weight }
 
@@ -59,6 +60,6 @@ pub fn Figures.count(self) -> Int {
 pub fn Point.visit(self) -> Visit? {
   match self {
     :entering(visit) | :leaving(visit) => visit
-    :issue | :check => none
+    :issue | :check | :departure(_) => none
   }
 }

@@ -7,15 +7,17 @@ pub type Rejection =
   | bad_number  // It's malformed or out of range.
   | unknown_job
   | unknown_weighing
-  | unknown_scale  // The owner hasn't given this scale's tolerance.
+  | unknown_scale      // The owner hasn't given this scale's tolerance.
   | unknown_operation  // The owner hasn't given this operation's ceiling.
-  | unknown_piece  // Nothing on the line exists, or some of `from` doesn't and hasn't turned up.
-  | wrong_alloy  // A piece has changed its alloy, or has one that its parts couldn't make.
+  // Nothing on the line exists, some of `from` doesn't and hasn't turned up, or a piece that's to
+  // leave isn't in the job.
+  | unknown_piece
+  | wrong_alloy      // A piece has changed its alloy, or has one that its parts couldn't make.
   | impossible_rest  // The piece that isn't on the scale would weigh nothing, or over 100 kg.
-  | ticket_used  // This scale has sent a different reading with that ticket.
-  | piece_exists  // The job already has a piece of that name.
-  | moved_on  // A piece is no longer as that weighing left it.
-  | voided  // The weighing has already been voided or replaced.
-  | not_to_repeat  // The weighing isn't flagged, has been repeated, or its pieces have moved on.
-  | not_the_same  // A repeat has fewer pieces, or could clear a loss without finding any metal.
-  | full  // A quota has been reached.
+  | ticket_used      // This scale has sent a different reading with that ticket.
+  | piece_exists     // The job already has a piece of that name.
+  | moved_on         // A piece is no longer as that weighing left it.
+  | voided           // The weighing has already been voided or replaced.
+  | not_to_repeat    // The weighing isn't flagged, has been repeated, or its pieces have moved on.
+  | not_the_same     // A repeat has fewer pieces, or could clear a loss without finding any metal.
+  | full             // A quota has been reached.

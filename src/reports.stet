@@ -53,8 +53,17 @@ fn totals_line(state: State, job: Name, job_book: Book) -> Text {
     " flags={flagged.size} flagged_loss={gold_text(flagged.sum())}"
   }
 
-  "{job} issued={gold_text(job_book.issued)} pieces={gold_text(book.gold_in(job_book.pieces))}"
-    + " scrap={gold_text(job_book.scrap)} loss={gold_text(job_book.loss)}{flags}"
+  held = book.gold_in(job_book.pieces)
+  gone = job_book.delivered + job_book.returned
+  parts: Text = if gone == 0 {
+    ""
+  } else {
+    " held={gold_text(held)} delivered={gold_text(job_book.delivered)}"
+      + " returned={gold_text(job_book.returned)}"
+  }
+
+  "{job} issued={gold_text(job_book.issued)} pieces={gold_text(held + gone)}"
+    + " scrap={gold_text(job_book.scrap)} loss={gold_text(job_book.loss)}{parts}{flags}"
 }
 
 fn piece_line(piece: Piece) -> Text {

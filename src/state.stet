@@ -78,6 +78,8 @@ pub State is saved_state.Stored {
     adds_up = job_totals_match(before, after, it => it.entry.issued, job => job.issued)
       and job_totals_match(before, after, it => it.entry.scrap, job => job.scrap)
       and job_totals_match(before, after, it => it.net_loss(), job => job.loss)
+      and job_totals_match(before, after, it => it.gold_sent(:customer), job => job.delivered)
+      and job_totals_match(before, after, it => it.gold_sent(:store), job => job.returned)
     tx.guard_rule("a job's totals are the sums of its weighings", adds_up)
 
     is_fair = after.weighings.totals_match(

@@ -25,6 +25,15 @@ test "a job's gold can't change without a weighing" {
   })
 }
 
+test "a job's gold can't leave without a weighing" {
+  expect is_allowed(state => { _ = send(edit state, "DELIVER 5 J1 750 bar=9.8") })
+  destination: book.Destination = each(:customer, :store)
+  expect not is_allowed(state => {
+    job = state.book("J1")
+    state.jobs.put("J1", job.send_out(job.pieces, destination))
+  })
+}
+
 test "a gap's loss can't be charged to a bench" {
   expect not is_allowed(state => state.benches.put("bruno", Bench { visits: 1, loss: 75_000 }))
 }

@@ -1,5 +1,5 @@
 // A reading that was accepted, and what came of it.
-import ./book { Book, Entry, Piece, Visit }
+import ./book { Book, Destination, Entry, Piece, Visit }
 import ./metal
 import ./readings { Figures, Reading }
 import ./rejection { Rejection }
@@ -43,6 +43,35 @@ pub fn Weighing.booked(self) -> Entry {
 
   sources = @entry.sources.filter(piece => piece != @turned_up)
   Entry(sources, @entry.products, @entry.issued, @entry.scrap)
+}
+
+// Returns its job's book with this weighing in it.
+pub fn Weighing.added_to(self, job: Book) -> Book {
+  // The pieces of a delivery or a return leave, whatever its verdict. No others do.
+  claim if succeeds {
+    job.post(@booked()) returns posted
+      and if @reading.point is :departure(destination) {
+        result.is_after_sending(posted, @entry.products, destination)
+      } else {
+        result == posted
+      }
+  }
+
+  posted = job.post(@booked())
+  :departure(destination) = @reading.point else return posted
+  posted.send_out(@entry.products, destination)
+}
+
+// Returns its job's book without it.
+pub fn Weighing.taken_out_of(self, job: Book) -> Book {
+  undoing = @booked().reversed()
+  :departure(destination) = @reading.point else return job.post(undoing)
+  job.bring_back(@entry.products, destination).post(undoing)
+}
+
+// The gold that it takes out of its job to this destination.
+pub fn Weighing.gold_sent(self, destination: Destination) -> Int {
+  if @reading.point == :departure(destination) { book.gold_in(@entry.products) } else { 0 }
 }
 
 // What it adds to its job's recorded loss.

@@ -47,3 +47,13 @@ pub fn workshop_after(lines: [Str]) -> State {
 
   state
 }
+
+// Dino has sawn job P's bar into a ring and an offcut, in weighings 1 to 3. The lines follow that.
+pub fn after_sawing(lines: [Str]) -> State {
+  sawing: [Str] = [
+    "ISSUE 1 P 750 bar=10",
+    "IN 2 P dino saw 750 bar=10",
+    "OUT 3 P dino saw 750 ring=6 offcut=3.8 scrap=0.15 from=bar",
+  ]
+  workshop_after(sawing + lines)
+}
