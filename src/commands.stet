@@ -80,6 +80,19 @@ pub fn record(edit state: State, scale: Name, submission: Submission, time: Mome
       }
   }
 
+  // The repeat of a delivery or a return has exactly the same pieces, and no other figures.
+  claim if succeeds
+      and state.weighing_count == id_if_new
+      and submission is :repeat(_, doubted, figures) {
+    (old state).weighings.row(doubted) is some(first)
+      and if first.reading.point is :departure(_) {
+        figures.has_only_pieces() and every name: Name {
+          figures.pieces.any(piece => piece.name == name)
+            == first.reading.figures.pieces.any(piece => piece.name == name)
+        }
+      }
+  }
+
   // A line that gets no new number changes nothing.
   claim if succeeds and state.weighing_count != id_if_new { identical(state, old state) }
 
@@ -118,6 +131,11 @@ pub fn record(edit state: State, scale: Name, submission: Submission, time: Mome
 // A gain may be a piece or some solder that was forgotten, so its repeat is freer than a loss's.
 fn is_true_repeat(state: State, again: Weighing, first: Weighing) -> Bool {
   if again.entry.products.size < first.entry.products.size { return false }
+  if first.is_departure()
+      and not again.reading.figures.weighs_the_same_pieces(first.reading.figures) {
+    return false
+  }
+
   if first.finding?.verdict is not some(:loss) { return true }
   again.entry.sources.all(source => first.entry.sources.has(source))
     and again.reading.figures.solder_weight() >= first.reading.figures.solder_weight()
@@ -137,7 +155,11 @@ spec fn is_as_sent(weighing: Weighing, submission: Submission, state: State) -> 
 fn resolve(state: State, submission: Submission) -> (Reading, WeighingId?) {
   match submission {
     :first(reading) => (reading, none)
-    :repeat(ticket, id, figures) => (state.weighing(id).reading_again(ticket, figures), id)
+    :repeat(ticket, id, figures) => {
+      first = state.weighing(id)
+      if first.is_departure() and not figures.has_only_pieces() { fail Rejection.bad_arguments }
+      (first.reading_again(ticket, figures), id)
+    }
   }
 }
 

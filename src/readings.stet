@@ -39,6 +39,10 @@ pub fn Figures.has_only_pieces(self) -> Bool {
   @rest is none and @from.is_empty() and @scrap is none and @solder is none
 }
 
+pub fn Figures.weighs_the_same_pieces(self, other: Figures) -> Bool {
+  Set.of(@pieces.map(piece => piece.name)) == Set.of(other.pieces.map(piece => piece.name))
+}
+
 // Whether the line says that metal went into its pieces.
 pub fn Figures.is_join(self) -> Bool { not @from.is_empty() or @solder is not none }
 

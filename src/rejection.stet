@@ -19,5 +19,7 @@ pub type Rejection =
   | moved_on         // A piece is no longer as that weighing left it.
   | voided           // The weighing has already been voided or replaced.
   | not_to_repeat    // The weighing isn't flagged, has been repeated, or its pieces have moved on.
-  | not_the_same     // A repeat has fewer pieces, or could clear a loss without finding any metal.
-  | full             // A quota has been reached.
+  // A repeat has fewer pieces, would send other pieces out of the job, or could clear a loss
+  // without finding any metal.
+  | not_the_same
+  | full  // A quota has been reached.

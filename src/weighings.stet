@@ -124,17 +124,22 @@ pub fn Weighing.pinned_visit(self) -> Visit? {
 // A flag may be a slip at the scale, until a second weighing confirms it.
 pub fn Weighing.is_doubted(self) -> Bool { @is_flagged() and @replaces is none }
 
-// Whether it's doubted, and its pieces are still as it left them.
+pub fn Weighing.is_departure(self) -> Bool { @reading.point is :departure(_) }
+
+// Whether it's doubted, and its pieces are still as it left them. Those that have left always are.
 pub fn Weighing.can_be_repeated(self, job: Book) -> Bool {
-  @stands() and @is_doubted() and job.has_all(@entry.products)
+  @stands() and @is_doubted() and (@is_departure() or job.has_all(@entry.products))
 }
 
 // The status that it should have, as its pieces come and go.
 pub fn Weighing.status_in(self, job: Book) -> Status {
   claim if @stands() { result is :standing | :to_repeat | :to_finish } else { result == @status }
-  claim if @stands() and job.has_all(@entry.products) {
+  claim if @stands() and (@reading.point is :departure(_) or job.has_all(@entry.products)) {
     (result is :to_repeat) == (@replaces is none and @finding?.verdict is some(:loss | :gain))
-      and if @entry.products.any(piece => piece.place is :unweighed(_)) { result is not :standing }
+  }
+
+  claim if @stands() and job.has_all(@entry.products) {
+    if @entry.products.any(piece => piece.place is :unweighed(_)) { result is not :standing }
   }
 
   if not @stands() { return @status }
@@ -146,6 +151,9 @@ pub fn Weighing.status_in(self, job: Book) -> Status {
 // The reading that repeats this weighing with new figures. It has to account for all the same
 // metal, or a repeat could hide a loss by leaving a piece out.
 pub fn Weighing.reading_again(self, ticket: Name, take figures: Figures) -> Reading {
+  // A delivery or a return has no `from`, so its repeat has to name all of its pieces.
+  if @is_departure() { return Reading { ..@reading, ticket, figures } }
+
   var again = figures
 
   // The other names that the late part went by may be those of new pieces by now.
