@@ -101,10 +101,14 @@ pub type Book {
   pub readonly loss: Int = 0,
   pub readonly delivered: Int = 0,
   pub readonly returned: Int = 0,
+  pub readonly is_closed: Bool = false,
 }
   // **Conservation.** Gold issued equals gold held, delivered, returned, in scrap and in recorded
   // loss.
   claim @issued == @pieces.sum(piece => piece.gold) + @delivered + @returned + @scrap + @loss
+
+  // **Closed.** A closed job holds no piece.
+  claim if @is_closed { @pieces.is_empty() }
 
 pub Book is store.Row
 
@@ -119,8 +123,27 @@ pub fn Book.piece(self, name: Label) -> Piece? {
 
 pub fn Book.has_all(self, pieces: [Piece]) -> Bool { pieces.all(piece => @pieces.has(piece)) }
 
+pub fn Book.set_closed(edit self, is_closed: Bool) {
+  claim fails == (is_closed and not (old @pieces).is_empty())
+  claim if succeeds { @is_closed == is_closed and @has_the_gold_of(old self) }
+
+  if is_closed and not @pieces.is_empty() { fail Rejection.not_empty }
+  @is_closed = is_closed
+}
+
+// Whether the two have the same pieces and the same totals.
+pub spec fn Book.has_the_gold_of(self, other: Book) -> Bool {
+  @pieces == other.pieces
+    and @issued == other.issued
+    and @delivered == other.delivered
+    and @returned == other.returned
+    and @scrap == other.scrap
+    and @loss == other.loss
+}
+
 // Returns the book after the entry.
 pub fn Book.post(self, entry: Entry) -> Book {
+  claim if succeeds { not @is_closed and not result.is_closed }
   claim if succeeds {
     result.issued == @issued + entry.issued
       and result.scrap == @scrap + entry.scrap
@@ -149,6 +172,7 @@ pub fn Book.post(self, entry: Entry) -> Book {
     }
   }
 
+  if @is_closed { fail Rejection.closed }
   var pieces = without(@pieces, entry.sources)
   pieces.extend(entry.products)
 
@@ -179,6 +203,7 @@ pub fn Book.send_out(self, gone: [Piece], destination: Destination) -> Book {
 pub fn Book.bring_back(self, gone: [Piece], destination: Destination) -> Book {
   claim if succeeds { @is_after_sending(result, gone, destination) }
 
+  if @is_closed { fail Rejection.closed }
   if gone.any(piece => @piece(piece.name) is not none) { fail Rejection.piece_exists }
   pieces = @pieces + gone
   match destination {
@@ -201,6 +226,7 @@ pub spec fn Book.is_after_sending(
     and @issued == before.issued
     and @scrap == before.scrap
     and @loss == before.loss
+    and @is_closed == before.is_closed
 }
 
 fn without(pieces: [Piece], gone: [Piece]) -> List<Piece> {

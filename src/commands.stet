@@ -21,6 +21,26 @@ pub fn run(edit state: State, command: Command) -> Text {
     state.operations.row(name)?.ceiling == ceiling
   }
 
+  // **Closing.** It changes nothing else in the job's book, and a closed job has nothing voided.
+  claim if succeeds and command is :close(job) {
+    (old state).jobs.row(job) is some(was)
+      and state.jobs.row(job) is some(now)
+      and now.is_closed
+      and now.has_the_gold_of(was)
+  }
+
+  claim if succeeds and command is :open(job) {
+    (old state).jobs.row(job) is some(was)
+      and state.jobs.row(job) is some(now)
+      and not now.is_closed
+      and now.has_the_gold_of(was)
+  }
+
+  claim if succeeds and command is :void(id) {
+    (old state).weighings.row(id) is some(weighing)
+      and (old state).jobs.row(weighing.reading.job)?.is_closed == false
+  }
+
   match command {
     :set_scale(name, tolerance) => {
       if state.scales.size() >= max_scales and not state.scales.has(name) { fail Rejection.full }
@@ -34,9 +54,25 @@ pub fn run(edit state: State, command: Command) -> Text {
       state.operations.put(name, Operation(ceiling))
     }
     :void(id) => undo(edit state, id, :voided)
+    :close(job) => set_closed(edit state, job, true)
+    :open(job) => set_closed(edit state, job, false)
   }
 
   "OK"
+}
+
+fn set_closed(edit state: State, job: Name, is_closed: Bool) {
+  claim if succeeds { state.charges_fairly_since(old state) }
+  claim if succeeds { state.keeps_history_since(old state) }
+
+  var job_book = state.book(job)
+  if job_book.is_closed == is_closed { return }
+  job_book.set_closed(is_closed)
+  state.jobs.put(job, job_book)
+
+  // With no pieces in the job, only its flagged weighings can be in REPEATS.
+  flagged = state.weighings.all_with_key(it => it.flagged_in_job, job).keys()
+  update_repeat_list(edit state, job, flagged)
 }
 
 // Records what a scale has sent, and returns the reply.
@@ -93,6 +129,12 @@ pub fn record(edit state: State, scale: Name, submission: Submission, time: Mome
       }
   }
 
+  // A closed job gets no new weighing.
+  claim if succeeds and state.weighing_count == id_if_new {
+    state.weighings.row(id_if_new) is some(stored)
+      and (old state).jobs.row(stored.reading.job)?.is_closed != true
+  }
+
   // A line that gets no new number changes nothing.
   claim if succeeds and state.weighing_count != id_if_new { identical(state, old state) }
 
@@ -102,6 +144,7 @@ pub fn record(edit state: State, scale: Name, submission: Submission, time: Mome
     return receipt(id, earlier)
   }
 
+  if state.is_closed(reading.job) { fail Rejection.closed }
   tolerance = state.tolerance(scale)
   if replaces is some(doubted) {
     if not state.weighing(doubted).can_be_repeated(state.book(reading.job)) {
@@ -404,9 +447,10 @@ fn undo(edit state: State, id: WeighingId, status: Status) {
   claim if succeeds { state.keeps_history_since(old state) }
 
   weighing = state.weighing(id)
+  job = weighing.reading.job
+  if state.is_closed(job) { fail Rejection.closed }
   if not weighing.counts() { fail Rejection.voided }
   if not weighing.stands() { fail Rejection.moved_on }
-  job = weighing.reading.job
   job_book = weighing.taken_out_of(state.book(job))
 
   // Pieces that had left need their places again, unless it's for a repeat, which sends them out.
@@ -443,7 +487,8 @@ fn withdraw_finding(edit state: State, id: WeighingId, status: Status) {
   state.weighings.put(id, Weighing { ..weighing, status })
 }
 
-// Call this for the weighings whose pieces have just come or gone.
+// Call this for the weighings whose pieces have just come or gone, or whose job has just been
+// closed or opened.
 fn update_repeat_list(edit state: State, job: Name, ids: [WeighingId]) {
   claim if succeeds { state.charges_fairly_since(old state) }
   claim if succeeds { state.keeps_history_since(old state) }

@@ -79,7 +79,7 @@ test "a scale can't do what's for the owner" {
   with_server(() => {
     for request in [
       "SCALE safe 5", "OPERATION file 90", "VOID 1", "BALANCE J1", "JOBS", "FLAGS", "REPEATS",
-      "GAPS",
+      "GAPS", "CLOSE J1", "OPEN J1", "CLOSED",
     ] {
       expect send("safe", request) == "ERR not_allowed"
     }
@@ -237,6 +237,59 @@ test "when two scales report a late part at once, it's taken out of the loss onc
     )
     expect replies.sorted() == ["ERR unknown_piece", "OK 4"]
     expect read_books("owner") == books_with_late_part
+  })
+}
+
+// Job P has delivered its ring and returned its offcut, in weighings 4 and 5.
+fn finish_a_job() {
+  for request in ["SCALE shop 0.002", "OPERATION saw 1"] { expect send("owner", request) == "OK" }
+
+  for n, line in [
+    "ISSUE 1 P 750 bar=10",
+    "IN 2 P dino saw 750 bar=10",
+    "OUT 3 P dino saw 750 ring=6 offcut=3.8 scrap=0.15 from=bar",
+    "DELIVER 4 P 750 ring=5.998",
+    "RETURN 5 P 750 offcut=3.8",
+  ] {
+    expect send("shop", line) == "OK {n + 1}"
+  }
+}
+
+test "a job stays closed after a restart, until the owner opens it" {
+  with_server(() => {
+    finish_a_job()
+    expect send("owner", "CLOSE P") == "OK"
+
+    power_loss()
+    start([])
+    sign_in("owner again", "owner")
+    sign_in("shop again", "shop")
+    for line in ["ISSUE 6 P 750 bar=1", "CHECK 6 P 750 chip=0.04 from=#3"] {
+      expect send("shop again", line) == "ERR closed"
+    }
+
+    expect send("owner again", "VOID 5") == "ERR closed"
+    expect send("shop again", "RETURN 5 P 750 offcut=3.8") == "OK 5"
+    expect send("owner again", "CLOSE Z") == "ERR unknown_job"
+    expect send("owner again", "OPEN P\nVOID 5") == "OK\nOK"
+    expect send("owner again", "VOID 3") == "ERR moved_on"
+    expect send("owner again", "VOID 4") == "OK"
+    expect send("owner again", "BALANCE P").lines() == [
+      "OK 3",
+      "P issued=7.500000 pieces=7.350000 scrap=0.112500 loss=0.037500",
+      "offcut alloy=750 weight=3.800 gold=2.850000",
+      "ring alloy=750 weight=6.000 gold=4.500000",
+    ]
+  })
+}
+
+test "when a job is closed just as metal is issued to it, only one of the two happens" {
+  with_server(() => {
+    finish_a_job()
+    requests: [(Str, Str)] = [("owner", "CLOSE P"), ("shop", "ISSUE 6 P 750 bar=1")]
+    replies = simulate(only: [], () => tasks.map(requests, ((name, line)) => send(name, line)))
+    is_closed = listed("owner", "CLOSED") == ["P"]
+    expect replies == if is_closed { ["OK", "ERR closed"] } else { ["ERR not_empty", "OK 6"] }
   })
 }
 

@@ -12,6 +12,7 @@ pub type Submission = first(Reading) | repeat(ticket: Name, weighing: WeighingId
 pub type Query =
   | balance(job: Name)
   | jobs(after: Name?)
+  | closed(after: Name?)
   | history(job: Name, after: WeighingId?)
   | flags(after: WeighingId?)
   | repeats(after: WeighingId?)
@@ -23,6 +24,8 @@ pub type Command =
   | set_scale(scale: Name, tolerance: Tolerance)
   | set_operation(operation: Name, ceiling: Share)
   | void(WeighingId)
+  | close(job: Name)
+  | open(job: Name)
 
 pub fn parse(line: [u8]) -> Request {
   text = line.utf8() else fail Rejection.unknown_command
@@ -43,9 +46,13 @@ pub fn parse(line: [u8]) -> Request {
     ["OPERATION", operation, ceiling] =>
       :command(:set_operation(parse_name(operation), parse_share(ceiling)))
     ["VOID", id] => :command(:void(parse_id(id)))
+    ["CLOSE", job] => :command(:close(parse_name(job)))
+    ["OPEN", job] => :command(:open(parse_name(job)))
     ["BALANCE", job] => :query(:balance(parse_name(job)))
     ["JOBS"] => :query(:jobs(none))
     ["JOBS", after] => :query(:jobs(parse_name(after)))
+    ["CLOSED"] => :query(:closed(none))
+    ["CLOSED", after] => :query(:closed(parse_name(after)))
     ["HISTORY", job] => :query(:history(parse_name(job), none))
     ["HISTORY", job, after] => :query(:history(parse_name(job), parse_id(after)))
     ["FLAGS"] => :query(:flags(none))
@@ -64,8 +71,8 @@ pub fn parse(line: [u8]) -> Request {
 
 fn is_command(word: Str) -> Bool {
   word is "ISSUE" | "IN" | "OUT" | "CHECK" | "DELIVER" | "RETURN" | "REPEAT" | "SCALE" | "OPERATION"
-    | "VOID" | "BALANCE" | "JOBS" | "HISTORY" | "FLAGS" | "REPEATS" | "GAPS" | "OPERATIONS"
-    | "BENCHES"
+    | "VOID" | "CLOSE" | "OPEN" | "BALANCE" | "JOBS" | "CLOSED" | "HISTORY" | "FLAGS" | "REPEATS"
+    | "GAPS" | "OPERATIONS" | "BENCHES"
 }
 
 fn parse_reading(ticket: Str, job: Str, take point: Point, words: [Str]) -> Request {

@@ -22,4 +22,6 @@ pub type Rejection =
   // A repeat has fewer pieces, would send other pieces out of the job, or could clear a loss
   // without finding any metal.
   | not_the_same
-  | full  // A quota has been reached.
+  | not_empty  // The job still holds a piece, so it can't be closed.
+  | closed     // The job is closed.
+  | full       // A quota has been reached.

@@ -14,10 +14,8 @@ const page_size = 100
 pub fn run(state: State, query: Query) -> Text {
   lines = match query {
     :balance(job) => balance(state, job, state.book(job))
-    :jobs(after) => state.jobs.all()
-      .after(after)
-      .limit(page_size)
-      .map(row => totals_line(state, row.key(), row.value()))
+    :jobs(after) => page_of_jobs(state, state.jobs.all_by(it => it.open).after(after))
+    :closed(after) => page_of_jobs(state, state.jobs.all_by(it => it.closed).after(after))
     :history(job, after) => {
       if not state.jobs.has(job) { fail Rejection.unknown_job }
       page_of_weighings(state.weighings.all_with_key(it => it.job, job).after(after))
@@ -44,6 +42,12 @@ fn balance(state: State, job: Name, job_book: Book) -> List<Text> {
   lines
 }
 
+type JobWalk = store.Iter<Name, Book, store.OnDisk, store.ByIndex<Name>>
+
+fn page_of_jobs(state: State, take walk: JobWalk) -> List<Text> {
+  walk.limit(page_size).map(row => totals_line(state, row.key(), row.value()))
+}
+
 fn totals_line(state: State, job: Name, job_book: Book) -> Text {
   flagged =
     state.weighings.all_with_key(it => it.flagged_in_job, job).map(row => row.value().entry.loss)
@@ -62,8 +66,9 @@ fn totals_line(state: State, job: Name, job_book: Book) -> Text {
       + " returned={gold_text(job_book.returned)}"
   }
 
+  closed = if job_book.is_closed { " closed" } else { "" }
   "{job} issued={gold_text(job_book.issued)} pieces={gold_text(held + gone)}"
-    + " scrap={gold_text(job_book.scrap)} loss={gold_text(job_book.loss)}{parts}{flags}"
+    + " scrap={gold_text(job_book.scrap)} loss={gold_text(job_book.loss)}{parts}{flags}{closed}"
 }
 
 fn piece_line(piece: Piece) -> Text {

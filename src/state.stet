@@ -15,6 +15,19 @@ pub data Scale { tolerance: Tolerance }
 // The sums of the visits that were weighed at both ends. `loss` is in micrograms of pure gold.
 pub data Bench { visits: Size = 0, flagged: Size = 0, loss: Int = 0 }
 
+// With these, a report of open jobs never has to pass over the closed ones.
+pub data JobIndexes { open: store.Index<Name>, closed: store.Index<Name> }
+
+pub JobIndexes is store.Indexes<Name, Book> {
+  fn add_keys(edit self, job: Name, job_book: Book) {
+    // JOBS and CLOSED read these.
+    claim @open.has(job) == ((old @open).has(job) or not job_book.is_closed)
+    claim @closed.has(job) == ((old @closed).has(job) or job_book.is_closed)
+
+    if job_book.is_closed { @closed.add(job) } else { @open.add(job) }
+  }
+}
+
 pub data WeighingIndexes {
   ticket: store.Index<(Name, Name)>,
   job: store.Index<Name>,
@@ -62,7 +75,7 @@ pub WeighingIndexes is store.Indexes<WeighingId, Weighing> {
 pub type State {
   pub scales: store.Table<Name, Scale> = store.Table(max_rows: max_scales),
   pub operations: store.Table<Name, Operation> = store.Table(max_rows: max_operations),
-  pub jobs: store.Table<Name, Book, store.OnDisk> = store.Table(),
+  pub jobs: store.Table<Name, Book, store.OnDisk, JobIndexes> = store.Table(),
   pub benches: store.Table<Text, Bench, store.OnDisk> = store.Table(),
   pub weighings: store.Table<WeighingId, Weighing, store.OnDisk, WeighingIndexes> = store.Table(),
   pub weighing_count: Size = 0,
@@ -153,6 +166,8 @@ fn job_totals_match(
 }
 
 pub fn State.book(self, job: Name) -> Book { @jobs.get(job) else fail Rejection.unknown_job }
+
+pub fn State.is_closed(self, job: Name) -> Bool { @jobs.read(job, it => it.is_closed) == true }
 
 pub fn State.tolerance(self, scale: Name) -> Tolerance {
   @scales.get(scale)?.tolerance else fail Rejection.unknown_scale

@@ -126,16 +126,22 @@ pub fn Weighing.is_doubted(self) -> Bool { @is_flagged() and @replaces is none }
 
 pub fn Weighing.is_departure(self) -> Bool { @reading.point is :departure(_) }
 
-// Whether it's doubted, and its pieces are still as it left them. Those that have left always are.
+// Whether it's doubted, its job is open, and its pieces are still as it left them. Those that have
+// left the job always are.
 pub fn Weighing.can_be_repeated(self, job: Book) -> Bool {
-  @stands() and @is_doubted() and (@is_departure() or job.has_all(@entry.products))
+  @stands()
+    and @is_doubted()
+    and not job.is_closed
+    and (@is_departure() or job.has_all(@entry.products))
 }
 
 // The status that it should have, as its pieces come and go.
 pub fn Weighing.status_in(self, job: Book) -> Status {
   claim if @stands() { result is :standing | :to_repeat | :to_finish } else { result == @status }
+  claim if @stands() and job.is_closed { result is :standing }
   claim if @stands() and (@reading.point is :departure(_) or job.has_all(@entry.products)) {
-    (result is :to_repeat) == (@replaces is none and @finding?.verdict is some(:loss | :gain))
+    (result is :to_repeat)
+      == (not job.is_closed and @replaces is none and @finding?.verdict is some(:loss | :gain))
   }
 
   claim if @stands() and job.has_all(@entry.products) {
