@@ -84,9 +84,13 @@ pub fn Entry.reversed(self) -> Entry {
   Entry { sources: @products, products: @sources, issued: -@issued, scrap: -@scrap, loss: -@loss }
 }
 
-// The weighings that the sources come from, each once.
-pub fn Entry.source_weighings(self) -> List<WeighingId> {
-  Set.of(@sources.map(piece => piece.weighing)).keys()
+pub fn Entry.source_weighings(self) -> List<WeighingId> { weighings_of(@sources) }
+
+// The weighings that the pieces come from, each once.
+pub fn weighings_of(pieces: [Piece]) -> List<WeighingId> {
+  claim every id: WeighingId { result.has(id) == pieces.any(piece => piece.weighing == id) }
+
+  Set.of(pieces.map(piece => piece.weighing)).keys()
 }
 
 pub fn gold_in(pieces: [Piece]) -> Int { pieces.sum(piece => piece.gold) }

@@ -9,7 +9,7 @@ test "a job is closed once it holds nothing, and moves from JOBS to CLOSED" {
   for _ in 0..2 {
     expect send(edit state, "CLOSE P") == "OK"
     expect report(state, "JOBS") == [] and report(state, "CLOSED") == ["{totals} closed"]
-    expect report(state, "BALANCE P") == ["{totals} closed"]
+    expect report(state, "BALANCE P") == ["{totals} closed"] and report(state, "HELD") == []
   }
 
   for _ in 0..2 {

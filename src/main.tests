@@ -79,7 +79,7 @@ test "a scale can't do what's for the owner" {
   with_server(() => {
     for request in [
       "SCALE safe 5", "OPERATION file 90", "VOID 1", "BALANCE J1", "JOBS", "FLAGS", "REPEATS",
-      "GAPS", "CLOSE J1", "OPEN J1", "CLOSED",
+      "GAPS", "CLOSE J1", "OPEN J1", "CLOSED", "HELD",
     ] {
       expect send("safe", request) == "ERR not_allowed"
     }
@@ -272,6 +272,9 @@ test "a job stays closed after a restart, until the owner opens it" {
     expect send("shop again", "RETURN 5 P 750 offcut=3.8") == "OK 5"
     expect send("owner again", "CLOSE Z") == "ERR unknown_job"
     expect send("owner again", "OPEN P\nVOID 5") == "OK\nOK"
+    history = send("owner again", "HISTORY P 2")
+    time = history.lines()[1].words().list()[1]
+    expect send("owner again", "HELD") == "OK 1\n3 {time} P idle gold=2.850000 | offcut=3.800"
     expect send("owner again", "VOID 3") == "ERR moved_on"
     expect send("owner again", "VOID 4") == "OK"
     expect send("owner again", "BALANCE P").lines() == [

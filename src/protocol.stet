@@ -17,6 +17,7 @@ pub type Query =
   | flags(after: WeighingId?)
   | repeats(after: WeighingId?)
   | gaps(after: WeighingId?)
+  | held(after: WeighingId?)
   | operations
   | benches(after: Name?)
 
@@ -61,6 +62,8 @@ pub fn parse(line: [u8]) -> Request {
     ["REPEATS", after] => :query(:repeats(parse_id(after)))
     ["GAPS"] => :query(:gaps(none))
     ["GAPS", after] => :query(:gaps(parse_id(after)))
+    ["HELD"] => :query(:held(none))
+    ["HELD", after] => :query(:held(parse_id(after)))
     ["OPERATIONS"] => :query(:operations)
     ["BENCHES"] => :query(:benches(none))
     ["BENCHES", after] => :query(:benches(parse_name(after)))
@@ -72,7 +75,7 @@ pub fn parse(line: [u8]) -> Request {
 fn is_command(word: Str) -> Bool {
   word is "ISSUE" | "IN" | "OUT" | "CHECK" | "DELIVER" | "RETURN" | "REPEAT" | "SCALE" | "OPERATION"
     | "VOID" | "CLOSE" | "OPEN" | "BALANCE" | "JOBS" | "CLOSED" | "HISTORY" | "FLAGS" | "REPEATS"
-    | "GAPS" | "OPERATIONS" | "BENCHES"
+    | "GAPS" | "HELD" | "OPERATIONS" | "BENCHES"
 }
 
 fn parse_reading(ticket: Str, job: Str, take point: Point, words: [Str]) -> Request {

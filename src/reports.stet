@@ -23,6 +23,11 @@ pub fn run(state: State, query: Query) -> Text {
     :flags(after) => page_of_weighings(state.weighings.all_by(it => it.flagged).after(after))
     :repeats(after) => page_of_weighings(state.weighings.all_by(it => it.to_repeat).after(after))
     :gaps(after) => page_of_weighings(state.weighings.all_by(it => it.gap).after(after))
+    :held(after) => state.jobs
+      .all_by(it => it.held)
+      .after(after)
+      .limit(page_size)
+      .map(row => held_line(state, row.walk_key(), row.value()))
     :operations => state.operations.all().map(row => operation_line(row.key(), row.value()))
     :benches(after) => state.benches.all()
       .after(after)
@@ -38,9 +43,11 @@ pub fn run(state: State, query: Query) -> Text {
 
 fn balance(state: State, job: Name, job_book: Book) -> List<Text> {
   var lines: List<Text> = [totals_line(state, job, job_book)]
-  lines.append(job_book.pieces.sorted_by(piece => piece.name[..]).map(piece_line))
+  lines.append(by_name(job_book.pieces).map(piece_line))
   lines
 }
+
+fn by_name(pieces: [Piece]) -> List<Piece> { pieces.sorted_by(piece => piece.name[..]) }
 
 type JobWalk = store.Iter<Name, Book, store.OnDisk, store.ByIndex<Name>>
 
@@ -80,6 +87,25 @@ fn piece_line(piece: Piece) -> Text {
 
   "{piece.name} alloy={piece.alloy} weight={weight_text(piece.weight)}"
     + " gold={gold_text(piece.gold)}{place}"
+}
+
+// The pieces that a job still holds as this weighing left them.
+fn held_line(state: State, id: WeighingId, job_book: Book) -> Text {
+  weighing = state.weighings.get(id) else panic("a weighing is never removed")
+  pieces = by_name(job_book.pieces.filter(piece => piece.weighing == id))
+  place: Text = if weighing.reading.point is :entering(visit) {
+    "bench:{visit.bench}"
+  } else {
+    "idle"
+  }
+
+  "{id} {weighing.time} {weighing.reading.job} {place} gold={gold_text(book.gold_in(pieces))}"
+    + " | {pieces.map(held_piece_text).join(" ")}"
+}
+
+fn held_piece_text(piece: Piece) -> Text {
+  if piece.place is :unweighed(_) { return "{piece.name}=?" }
+  "{piece.name}={weight_text(piece.weight)}"
 }
 
 type WeighingWalk = store.Iter<WeighingId, Weighing, store.OnDisk, store.ByIndex<WeighingId>>

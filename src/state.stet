@@ -16,15 +16,23 @@ pub data Scale { tolerance: Tolerance }
 pub data Bench { visits: Size = 0, flagged: Size = 0, loss: Int = 0 }
 
 // With these, a report of open jobs never has to pass over the closed ones.
-pub data JobIndexes { open: store.Index<Name>, closed: store.Index<Name> }
+pub data JobIndexes {
+  open: store.Index<Name>,
+  closed: store.Index<Name>,
+  held: store.Index<WeighingId>,  // the weighings that its pieces come from
+}
 
 pub JobIndexes is store.Indexes<Name, Book> {
   fn add_keys(edit self, job: Name, job_book: Book) {
-    // JOBS and CLOSED read these.
+    // JOBS, CLOSED and HELD read these.
     claim @open.has(job) == ((old @open).has(job) or not job_book.is_closed)
     claim @closed.has(job) == ((old @closed).has(job) or job_book.is_closed)
+    claim every id: WeighingId {
+      @held.has(id) == ((old @held).has(id) or job_book.pieces.any(piece => piece.weighing == id))
+    }
 
     if job_book.is_closed { @closed.add(job) } else { @open.add(job) }
+    for id in book.weighings_of(job_book.pieces) { @held.add(id) }
   }
 }
 
