@@ -68,7 +68,7 @@ fn set_closed(edit state: State, job: Name, is_closed: Bool) {
   var job_book = state.book(job)
   if job_book.is_closed == is_closed { return }
   job_book.set_closed(is_closed)
-  state.jobs.put(job, job_book)
+  state.put_book(job, job_book)
 
   // With no pieces in the job, only its flagged weighings can be in REPEATS.
   flagged = state.weighings.all_with_key(it => it.flagged_in_job, job).keys()
@@ -423,7 +423,7 @@ fn add(edit state: State, id: WeighingId, weighing: Weighing) {
   }
 
   job = weighing.reading.job
-  state.jobs.put(job, weighing.added_to(state.jobs.get(job) else Book()))
+  state.put_book(job, weighing.added_to(state.jobs.get(job) else Book()))
   if weighing.finding is some(finding) and finding.stretch is :bench(visit) {
     _ = state.operations.update(visit.operation, operation => operation.learn(id, finding))
     add_to_bench(edit state, visit.bench, weighing, 1)
@@ -455,7 +455,7 @@ fn undo(edit state: State, id: WeighingId, status: Status) {
 
   // Pieces that had left need their places again, unless it's for a repeat, which sends them out.
   if status is :voided and job_book.pieces.size > max_pieces { fail Rejection.full }
-  state.jobs.put(job, job_book)
+  state.put_book(job, job_book)
   withdraw_finding(edit state, id, status)
   if weighing.turned_up is some(piece) { close_again(edit state, piece.weighing) }
   update_repeat_list(edit state, job, weighing.entry.source_weighings())
@@ -492,7 +492,7 @@ fn withdraw_finding(edit state: State, id: WeighingId, status: Status) {
 fn update_repeat_list(edit state: State, job: Name, ids: [WeighingId]) {
   claim if succeeds { state.charges_fairly_since(old state) }
   claim if succeeds { state.keeps_history_since(old state) }
-  claim identical(state, State { ..old state, weighings: state.weighings })
+  claim state.changes_only_weighings_since(old state)
   claim every id: WeighingId {
     if (old state).weighings.row(id) is some(was) {
       state.weighings.row(id) is some(now) and now == Weighing { ..was, status: now.status }

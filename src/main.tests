@@ -79,7 +79,7 @@ test "a scale can't do what's for the owner" {
   with_server(() => {
     for request in [
       "SCALE safe 5", "OPERATION file 90", "VOID 1", "BALANCE J1", "JOBS", "FLAGS", "REPEATS",
-      "GAPS", "CLOSE J1", "OPEN J1", "CLOSED", "HELD",
+      "GAPS", "CLOSE J1", "OPEN J1", "CLOSED", "HELD", "STOCK",
     ] {
       expect send("safe", request) == "ERR not_allowed"
     }
@@ -264,6 +264,8 @@ test "a job stays closed after a restart, until the owner opens it" {
     start([])
     sign_in("owner again", "owner")
     sign_in("shop again", "shop")
+    expect send("owner again", "STOCK")
+      == "OK 1\nopen=0 closed=1 issued=7.500000 held=0.000000 delivered=4.498500 returned=2.850000 scrap=0.112500 loss=0.039000"
     for line in ["ISSUE 6 P 750 bar=1", "CHECK 6 P 750 chip=0.04 from=#3"] {
       expect send("shop again", line) == "ERR closed"
     }

@@ -18,6 +18,7 @@ pub type Query =
   | repeats(after: WeighingId?)
   | gaps(after: WeighingId?)
   | held(after: WeighingId?)
+  | stock
   | operations
   | benches(after: Name?)
 
@@ -64,6 +65,7 @@ pub fn parse(line: [u8]) -> Request {
     ["GAPS", after] => :query(:gaps(parse_id(after)))
     ["HELD"] => :query(:held(none))
     ["HELD", after] => :query(:held(parse_id(after)))
+    ["STOCK"] => :query(:stock)
     ["OPERATIONS"] => :query(:operations)
     ["BENCHES"] => :query(:benches(none))
     ["BENCHES", after] => :query(:benches(parse_name(after)))
@@ -75,7 +77,7 @@ pub fn parse(line: [u8]) -> Request {
 fn is_command(word: Str) -> Bool {
   word is "ISSUE" | "IN" | "OUT" | "CHECK" | "DELIVER" | "RETURN" | "REPEAT" | "SCALE" | "OPERATION"
     | "VOID" | "CLOSE" | "OPEN" | "BALANCE" | "JOBS" | "CLOSED" | "HISTORY" | "FLAGS" | "REPEATS"
-    | "GAPS" | "HELD" | "OPERATIONS" | "BENCHES"
+    | "GAPS" | "HELD" | "STOCK" | "OPERATIONS" | "BENCHES"
 }
 
 fn parse_reading(ticket: Str, job: Str, take point: Point, words: [Str]) -> Request {

@@ -5,6 +5,7 @@ import ./operations { Operation }
 import ./protocol { Query }
 import ./rejection { Rejection }
 import ./state { Bench, State }
+import ./stock { Stock }
 import ./stretches { Finding }
 import ./units { gold_text, Name, share_text, WeighingId, weight_text }
 import ./weighings { Weighing }
@@ -28,6 +29,7 @@ pub fn run(state: State, query: Query) -> Text {
       .after(after)
       .limit(page_size)
       .map(row => held_line(state, row.walk_key(), row.value()))
+    :stock => [stock_line(state.stock())]
     :operations => state.operations.all().map(row => operation_line(row.key(), row.value()))
     :benches(after) => state.benches.all()
       .after(after)
@@ -106,6 +108,13 @@ fn held_line(state: State, id: WeighingId, job_book: Book) -> Text {
 fn held_piece_text(piece: Piece) -> Text {
   if piece.place is :unweighed(_) { return "{piece.name}=?" }
   "{piece.name}={weight_text(piece.weight)}"
+}
+
+fn stock_line(totals: Stock) -> Text {
+  "open={totals.open} closed={totals.closed} issued={gold_text(totals.issued)}"
+    + " held={gold_text(totals.held)} delivered={gold_text(totals.delivered)}"
+    + " returned={gold_text(totals.returned)} scrap={gold_text(totals.scrap)}"
+    + " loss={gold_text(totals.loss)}"
 }
 
 type WeighingWalk = store.Iter<WeighingId, Weighing, store.OnDisk, store.ByIndex<WeighingId>>

@@ -4,6 +4,7 @@ import server/store
 import ./book { Book }
 import ./operations { Operation }
 import ./rejection { Rejection }
+import ./stock { Stock }
 import ./units { Label, Name, Tolerance, WeighingId }
 import ./weighings { Weighing }
 
@@ -83,13 +84,18 @@ pub WeighingIndexes is store.Indexes<WeighingId, Weighing> {
 pub type State {
   pub scales: store.Table<Name, Scale> = store.Table(max_rows: max_scales),
   pub operations: store.Table<Name, Operation> = store.Table(max_rows: max_operations),
-  pub jobs: store.Table<Name, Book, store.OnDisk, JobIndexes> = store.Table(),
+  pub readonly jobs: store.Table<Name, Book, store.OnDisk, JobIndexes> = store.Table(),
   pub benches: store.Table<Text, Bench, store.OnDisk> = store.Table(),
   pub weighings: store.Table<WeighingId, Weighing, store.OnDisk, WeighingIndexes> = store.Table(),
   pub weighing_count: Size = 0,
+
+  // This is none until a job is next written, in books that were saved before it was kept.
+  running_stock: Stock? = none,
 }
 
 pub State is store.Tables
+
+pub fn State.new() -> State { State {} }
 
 pub const database = saved_state.Database<State>.new()
 
@@ -151,6 +157,10 @@ pub spec fn State.keeps_history_since(self, before: State) -> Bool {
   }
 }
 
+pub spec fn State.changes_only_weighings_since(self, before: State) -> Bool {
+  identical(self, State { ..before, weighings: @weighings })
+}
+
 fn charged_bench(weighing: Weighing) -> Text { weighing.pinned_visit()?.bench else "" }
 
 fn charge(weighing: Weighing) -> Int {
@@ -174,6 +184,23 @@ fn job_totals_match(
 }
 
 pub fn State.book(self, job: Name) -> Book { @jobs.get(job) else fail Rejection.unknown_job }
+
+// Every change to a job comes through here, so that the stock follows it.
+pub fn State.put_book(edit self, job: Name, take job_book: Book) {
+  var totals = @stock()
+  if @jobs.get(job) is some(was) { totals.add(was, -1) }
+  totals.add(job_book, 1)
+  @jobs.put(job, job_book)
+  @running_stock = totals
+}
+
+pub fn State.stock(self) -> Stock {
+  if @running_stock is some(totals) { return totals }
+  var totals = Stock()
+  for row in @jobs.all() { totals.add(row.value(), 1) }
+
+  totals
+}
 
 pub fn State.is_closed(self, job: Name) -> Bool { @jobs.read(job, it => it.is_closed) == true }
 

@@ -1,7 +1,7 @@
 // These tests break each rule in `State.rules` on purpose, which the commands never do.
 import ./metal
 import ./readings { Figures, Weighed }
-import ./workshop { send, workshop_after }
+import ./workshop { report, send, workshop_after }
 
 // Returns whether the rules allow this edit, after a visit and a gap that each lost 0.1 g.
 fn is_allowed(make_edit: fn(edit State) fails Rejection) -> Bool {
@@ -45,4 +45,15 @@ test "a weighing can be voided, but not rewritten or removed" {
     ..state.weighing(2),
     scale: "coarse",
   }))
+}
+
+test "books that were saved without a stock have it counted" {
+  var state = workshop_after(["ISSUE 1 J1 750 bar=10", "ISSUE 2 J2 585 a=5", "CHECK 3 J2 585 a=4"])
+  var saved = copy state
+  saved.running_stock = none
+  expect report(saved, "STOCK") == report(state, "STOCK")
+
+  line = each("ISSUE 4 J3 750 bar=1", "DELIVER 4 J1 750 bar=10", "VOID 3")
+  expect send(edit saved, line) == send(edit state, line)
+  expect saved.running_stock == state.stock()
 }

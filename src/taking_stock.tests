@@ -55,3 +55,24 @@ test "what's held is listed a page at a time, whichever jobs it's in" {
   expect send(edit state, "HELD 0") == "ERR bad_number"
   expect send(edit state, "HELD 1 2") == "ERR bad_arguments"
 }
+
+test "the stock adds up all jobs, open or closed" {
+  expect report(workshop_after([]), "STOCK") == [
+    "open=0 closed=0 issued=0.000000 held=0.000000 delivered=0.000000 returned=0.000000 scrap=0.000000 loss=0.000000",
+  ]
+
+  var state = two_jobs_in_work()
+  expect report(state, "STOCK") == [
+    "open=2 closed=0 issued=19.200000 held=19.050000 delivered=0.000000 returned=0.000000 scrap=0.112500 loss=0.037500",
+  ]
+
+  // The tail is heavier than it can be, and a gain is a negative loss.
+  for line in ["DELIVER 7 Q 585 link=5", "RETURN 8 Q 585 tail=16", "CLOSE Q", "CLOSE Q"] {
+    expect send(edit state, line).starts_with("OK")
+  }
+
+  expect report(state, "STOCK") == [
+    "open=1 closed=1 issued=19.200000 held=7.350000 delivered=2.925000 returned=9.360000 scrap=0.112500 loss=-0.547500",
+  ]
+  expect send(edit state, "STOCK P") == "ERR bad_arguments"
+}

@@ -35,7 +35,7 @@ pub fn listed(state: State, line: Str) -> List<Int> {
 
 // Returns a workshop that has accepted the lines.
 pub fn workshop_after(lines: [Str]) -> State {
-  var state = State {}
+  var state = State()
   for line in [
     "SCALE shop 0.002", "SCALE coarse 0.05", "OPERATION file 2", "OPERATION saw 1",
     "OPERATION join 0.5",
