@@ -282,6 +282,7 @@ fn assess(
 
   claim if succeeds and result.1 is some(finding) { finding.answers_to(result.0, reading, scale) }
   claim if succeeds and result.1 is none { result.0.loss <= result.0.products.size }
+  claim if succeeds { may_leave(state, reading, result.0) }
 
   Reading { point, figures, .. } = reading
   if point is :issue { return (metal.issue(figures, id, scale), none) }
@@ -305,6 +306,13 @@ fn assess(
     metal.rework(sources, point, figures, rest, id, scale),
     if rest is none { some(finding) } else { none },
   )
+}
+
+// **Leaving.** Only pieces that the job holds are delivered or returned, and each is on the scale.
+spec fn may_leave(state: State, reading: Reading, entry: Entry) -> Bool {
+  if reading.point is not :departure(_) { return true }
+  reading.figures.pieces.all(piece => is_in_job(state, reading.job, piece.name))
+    and entry.products.all(piece => piece.place is not :unweighed(_))
 }
 
 // Whether the entry and the finding are those of this reading, for the pieces that its job has, a
@@ -384,6 +392,7 @@ fn add(edit state: State, id: WeighingId, weighing: Weighing) {
     state.weighings.row(late.weighing)?.status is some(:reopened)
   }
 
+  proved require may_leave(state, weighing.reading, weighing.entry)
   proved require weighing.stands()
   claim if succeeds { state.charges_fairly_since(old state) }
   claim if succeeds { state.keeps_history_since(old state) }
@@ -434,7 +443,9 @@ fn add(edit state: State, id: WeighingId, weighing: Weighing) {
   ids = [id] + weighing.entry.source_weighings()
   update_repeat_list(edit state, job, ids)
   prove ids[0] == id
-  prove state.jobs.row(job) is some(book) and book.has_all(weighing.entry.products)
+  prove state.jobs.row(job) is some(book)
+    and not book.is_closed
+    and (weighing.is_departure() or book.has_all(weighing.entry.products))
   prove state.jobs.row(job) is some(book)
     and state.weighings.row(id) is some(now)
     and now.status == now.status_in(book)

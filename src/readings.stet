@@ -22,6 +22,7 @@ pub data Figures {
 
 // A scale gives each reading a `ticket` of its own, so that it can safely send one again.
 pub data Reading { ticket: Name, job: Name, point: Point, figures: Figures }
+  where point is not :departure(_) or figures.has_only_pieces()
 
 pub fn Figures.piece_names(self) -> List<Name> {
   claim every name: Name {
@@ -40,6 +41,12 @@ pub fn Figures.has_only_pieces(self) -> Bool {
 }
 
 pub fn Figures.weighs_the_same_pieces(self, other: Figures) -> Bool {
+  claim if result {
+    every name: Name {
+      @pieces.any(piece => piece.name == name) == other.pieces.any(piece => piece.name == name)
+    }
+  }
+
   Set.of(@pieces.map(piece => piece.name)) == Set.of(other.pieces.map(piece => piece.name))
 }
 

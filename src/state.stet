@@ -33,7 +33,14 @@ pub JobIndexes is store.Indexes<Name, Book> {
     }
 
     if job_book.is_closed { @closed.add(job) } else { @open.add(job) }
-    for id in book.weighings_of(job_book.pieces) { @held.add(id) }
+    ids = book.weighings_of(job_book.pieces)
+    for done, id in ids {
+      invariant every other: WeighingId {
+        @held.has(other) == ((old @held).has(other) or ids[..done].has(other))
+      }
+
+      @held.add(id)
+    }
   }
 }
 
@@ -187,6 +194,9 @@ pub fn State.book(self, job: Name) -> Book { @jobs.get(job) else fail Rejection.
 
 // Every change to a job comes through here, so that the stock follows it.
 pub fn State.put_book(edit self, job: Name, take job_book: Book) {
+  claim @jobs.differs_only_at(old @jobs, job) and @jobs.row(job) == old job_book
+  claim identical(self, State { ..old self, jobs: @jobs, running_stock: @running_stock })
+
   var totals = @stock()
   if @jobs.get(job) is some(was) { totals.add(was, -1) }
   totals.add(job_book, 1)
