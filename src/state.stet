@@ -102,7 +102,11 @@ pub type State {
 
 pub State is store.Tables
 
-pub fn State.new() -> State { State {} }
+pub fn State.new() -> State {
+  claim result.has_true_stock()
+
+  State {}
+}
 
 pub const database = saved_state.Database<State>.new()
 
@@ -194,6 +198,9 @@ pub fn State.book(self, job: Name) -> Book { @jobs.get(job) else fail Rejection.
 
 // Every change to a job comes through here, so that the stock follows it.
 pub fn State.put_book(edit self, job: Name, take job_book: Book) {
+  // **Closed.** A closed job's gold never changes.
+  proved require if @jobs.row(job) is some(was) and was.is_closed { job_book.has_the_gold_of(was) }
+  claim if (old self).has_true_stock() { @has_true_stock() }
   claim @jobs.differs_only_at(old @jobs, job) and @jobs.row(job) == old job_book
   claim identical(self, State { ..old self, jobs: @jobs, running_stock: @running_stock })
 
@@ -205,11 +212,42 @@ pub fn State.put_book(edit self, job: Name, take job_book: Book) {
 }
 
 pub fn State.stock(self) -> Stock {
+  claim if @has_true_stock() { @adds_up_to(result, SpecMap()) }
+
   if @running_stock is some(totals) { return totals }
   var totals = Stock()
-  for row in @jobs.all() { totals.add(row.value(), 1) }
+  spec var left = @jobs.contents()
+  for row in @jobs.all() {
+    invariant left == _rest.rows_left()
+    invariant @adds_up_to(totals, left)
+
+    prove left.get(row.key()) == row.value()
+    totals.add(row.value(), 1)
+    spec left = left.without(row.key())
+  }
 
   totals
+}
+
+// **Stock.** This is true of new books and of those saved without a stock, and `put_book` keeps it.
+pub spec fn State.has_true_stock(self) -> Bool {
+  if @running_stock is some(totals) { @adds_up_to(totals, SpecMap()) }
+}
+
+// Whether these are the totals of all jobs, but for any that are `left` to count.
+spec fn State.adds_up_to(self, totals: Stock, left: SpecMap<Name, Book>) -> Bool {
+  totals.open == @total(left, job => if job.is_closed { 0 } else { 1 })
+    and totals.closed == @total(left, job => if job.is_closed { 1 } else { 0 })
+    and totals.issued == @total(left, job => job.issued)
+    and totals.held == @total(left, job => job.pieces.sum(piece => piece.gold))
+    and totals.delivered == @total(left, job => job.delivered)
+    and totals.returned == @total(left, job => job.returned)
+    and totals.scrap == @total(left, job => job.scrap)
+    and totals.loss == @total(left, job => job.loss)
+}
+
+spec fn State.total(self, left: SpecMap<Name, Book>, amount: pure fn(Book) -> Int) -> Int {
+  @jobs.sum(amount) - left.entry_list().sum(entry => amount(entry.value))
 }
 
 pub fn State.is_closed(self, job: Name) -> Bool { @jobs.read(job, it => it.is_closed) == true }
