@@ -101,7 +101,7 @@ test "a void can't bring back a piece whose name has been taken" {
 type PieceName = a | b | c
 type Milligrams = Int where 1 <= it <= 100_000_000
 type Metal = u16 where it <= 1_000
-type Word = issue | enter | leave | check | repeat | void
+type Word = issue | enter | leave | check | deliver | give_back | repeat | void | close | open
 
 data AnyLine {
   word: Word,
@@ -123,6 +123,8 @@ fn AnyLine.text(self, ticket: Int, latest: Int) -> Text {
   }
 
   if @word is :issue { return "ISSUE {ticket} J1 {figures}" }
+  if @word is :deliver { return "DELIVER {ticket} J1 {figures}" }
+  if @word is :give_back { return "RETURN {ticket} J1 {figures}" }
 
   var from = List<Text>()
   if @from is some(name) { from.push(name.name) }
@@ -133,9 +135,11 @@ fn AnyLine.text(self, ticket: Int, latest: Int) -> Text {
   match @word {
     :enter => "IN {ticket} J1 anna saw {figures}"
     :leave => "OUT {ticket} J1 anna saw {figures}"
-    :issue | :check => "CHECK {ticket} J1 {figures}"
+    :issue | :deliver | :give_back | :check => "CHECK {ticket} J1 {figures}"
     :repeat => "REPEAT {ticket} {latest} {figures}"
     :void => "VOID {latest}"
+    :close => "CLOSE J1"
+    :open => "OPEN J1"
   }
 }
 

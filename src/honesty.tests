@@ -2,7 +2,7 @@
 // tolerances allow, and its goldsmiths forget weighings and make slips. It reaches the program only
 // by lines, and keeps books of its own to compare.
 import ./state { State }
-import ./workshop { listed, report, send, workshop_after }
+import ./workshop { field, listed, report, send, workshop_after }
 
 type Error = low | exact | high
 data Scale { is_coarse: Bool, error: Error }
@@ -15,6 +15,9 @@ type SecondPart = together | marked | late | numbered
 
 // A wrong line is sent first, and is put right in this way.
 type Slip = repeated | voided
+
+// How pieces leave the job.
+type Exit = delivered | returned
 
 data Step {
   piece: u8,
@@ -29,6 +32,7 @@ data Step {
   is_part_weighed_out: Bool,  // A part that's weighed later is otherwise checked at the safe.
   slip: Slip?,
   check: Scale?,
+  exit: (Exit, Scale)?,  // New metal is then issued under the same names.
 }
 
 // `shown` is what a scale last showed for it, and `gold` is what the books should say.
@@ -52,6 +56,8 @@ type World {
   lines: Int = 0,
   issued: Int,
   scrap: Int = 0,
+  delivered: Int = 0,
+  returned: Int = 0,
   anna_lost: Int = 0,  // what the scales showed, over her visits that were weighed at both ends
 }
 
@@ -277,13 +283,26 @@ fn World.visit(edit self, step: Step, stolen: Int = 0) {
   }
 
   if step.check is some(scale) { pieces = @weigh_all("CHECK", "", pieces, scale) }
+  if step.exit is some((exit, scale)) { pieces = @exchange(pieces, exit, scale) }
   @pieces.append(pieces)
 }
 
-fn field(line: Str, key: Str) -> Int {
-  word =
-    line.words().first_where(each_word => each_word.starts_with("{key}=")) else panic("no {key}")
-  word.trim_prefix("{key}=").replace(".", "").trim_suffix("%").to_int() else panic("not a number")
+// Sends pieces out of the job, and returns the new ones that are issued in their place.
+fn World.exchange(edit self, pieces: [TruePiece], exit: Exit, scale: Scale) -> List<TruePiece> {
+  match exit {
+    :delivered => @delivered += @weigh_all("DELIVER", "", pieces, scale).sum(piece => piece.gold)
+    :returned => @returned += @weigh_all("RETURN", "", pieces, scale).sum(piece => piece.gold)
+  }
+
+  var fresh = List<TruePiece>()
+  for piece in pieces {
+    _ = @send_line("ISSUE", "J {Load { sources: [], pieces: [piece] }.text(scale)}", scale)
+    shown = scale.shows(piece.weight)
+    @issued += shown * piece.alloy
+    fresh.push(TruePiece { ..piece, shown, gold: shown * piece.alloy })
+  }
+
+  fresh
 }
 
 fn World.row(self, query: Str, name: Str) -> Text? {
@@ -301,7 +320,11 @@ fn World.check_books(self) {
   expect field(totals, "issued") == @issued and field(totals, "scrap") == @scrap
   expect field(totals, "issued")
     == field(totals, "pieces") + field(totals, "scrap") + field(totals, "loss")
-  expect field(totals, "pieces") == @pieces.sum(piece => piece.gold)
+  expect field(totals, "pieces") == @pieces.sum(piece => piece.gold) + @delivered + @returned
+  if @delivered + @returned > 0 {
+    expect field(totals, "delivered") == @delivered and field(totals, "returned") == @returned
+  }
+
   expect balance[1..].map(line => (field(line, "weight"), field(line, "gold")))
     == @pieces.sorted_by(piece => piece.name[..]).map(piece => (piece.shown, piece.gold))
 

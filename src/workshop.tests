@@ -33,6 +33,13 @@ pub fn listed(state: State, line: Str) -> List<Int> {
   report(state, line).map(row => row.cut(' ').0.to_int() else panic("a row begins with a number"))
 }
 
+// Returns the number after `key=` in a report's line, without its point.
+pub fn field(line: Str, key: Str) -> Int {
+  word =
+    line.words().first_where(each_word => each_word.starts_with("{key}=")) else panic("no {key}")
+  word.trim_prefix("{key}=").replace(".", "").trim_suffix("%").to_int() else panic("not a number")
+}
+
 // Returns a workshop that has accepted the lines.
 pub fn workshop_after(lines: [Str]) -> State {
   var state = State()
