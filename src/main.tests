@@ -298,6 +298,32 @@ test "when a job is closed just as metal is issued to it, only one of the two ha
   })
 }
 
+fn take_stock(connection: Str) -> Text { send(connection, "JOBS\nCLOSED\nHELD\nSTOCK") }
+
+test "whatever fails, a delivery moves the job, HELD and STOCK together, and only once" {
+  with_server(() => {
+    expect send("owner", "SCALE safe 0.002") == "OK"
+    expect send("safe", "ISSUE 1 P 750 ring=10") == "OK 1"
+    before = take_stock("owner")
+    reply = simulate(() => send("safe", "DELIVER 2 P 750 ring=10"))
+
+    sign_in("owner again", "owner")
+    sign_in("safe again", "safe")
+    delivered = """
+      OK 1
+      P issued=7.500000 pieces=7.500000 scrap=0.000000 loss=0.000000 held=0.000000 delivered=7.500000 returned=0.000000
+      OK 0
+      OK 0
+      OK 1
+      open=1 closed=0 issued=7.500000 held=0.000000 delivered=7.500000 returned=0.000000 scrap=0.000000 loss=0.000000
+      """
+    after = take_stock("owner again")
+    expect after == delivered or (after == before and reply != "OK 2")
+    expect send("safe again", "DELIVER 2 P 750 ring=10") == "OK 2"
+    expect take_stock("owner again") == delivered
+  })
+}
+
 fn listed(connection: Str, query: Str) -> List<Text> {
   send(connection, query).lines()[1..].map(line => "{line.cut(' ').0}")
 }

@@ -74,6 +74,11 @@ for n in $(seq 100); do expect_reply "IN many$n many anna file 750$pieces" "OK $
 expect_reply "ISSUE gaps gaps 750$pieces" "OK $((++id))"
 for n in $(seq 101); do expect_reply "OUT gaps$n gaps anna file 750$pieces" "OK $((++id))"; done
 
+# The fullest line is delivered with one piece too heavy, and its job is closed with that flag.
+expect_reply "DELIVER last gaps 750${pieces/aa=1/aa=9}" "OK $((++id)) repeat"
+sign_in owner
+expect_reply 'CLOSE gaps' OK
+
 # All that was confirmed survives a kill.
 kill -9 "$pid"
 wait "$pid" 2> /dev/null || true
@@ -92,8 +97,29 @@ expect_report OPERATIONS 1 1 '^file visits=50 usual=0.500% limit=0.750%'
 expect_report 'BALANCE heavy' 1001 1 '^heavy issued=100000000.000000 pieces=100000000.000000 '
 expect_report 'HISTORY many' 100 99 '| explained'
 expect_report GAPS 100 100 ' stretch=gap '
-expect_report "GAPS $((id - 1))" 1 1 "^$id "
+expect_report "GAPS $((id - 2))" 1 1 "^$((id - 1)) "
 expect_reply REPEATS 'OK 0'
+expect_report JOBS 100 100 '^B'
+expect_report CLOSED 1 1 '^gaps .* held=0.000000 delivered=610.500000 .* flags=1 .* closed$'
+expect_report 'HELD 3000' 21 20 ' heavy idle gold=5000000.000000 | '
+expect_report STOCK 1 1 '^open=1002 closed=1 issued=100008709.000000 held=100008067.000000 '
+expect_reply 'OPEN gaps' OK
+expect_report REPEATS 1 1 "^$id "
 
 kill "$pid"
 wait "$pid" || { echo "the server didn't exit cleanly on SIGTERM"; exit 1; }
+
+# These books were saved by the program as it was before jobs could be finished. They have the six
+# weighings of `two_jobs_in_work` in src/taking_stock.tests.
+rm -r data
+mkdir -m 700 data
+tar -xzf "$(dirname "$0")/old_books.tar.gz" -C data
+start_server
+sign_in owner
+expect_report HELD 3 3 '^3 .* P idle gold=2.850000 | offcut=3.800$\|^5 .* P bench:anna gold=4.500000 | ring=6.000$\|^6 .* Q idle gold=11.700000 | link=5.000 tail=?$'
+expect_report STOCK 1 1 '^open=2 closed=0 issued=19.200000 held=19.050000 delivered=0.000000 returned=0.000000 scrap=0.112500 loss=0.037500$'
+expect_report JOBS 2 2 '^[PQ] '
+sign_in shop
+expect_reply 'DELIVER 7 Q 585 link=5' 'OK 7'
+sign_in owner
+expect_report STOCK 1 1 '^open=2 closed=0 issued=19.200000 held=16.125000 delivered=2.925000 '
