@@ -3,7 +3,7 @@
 A TCP server for a jewelry workshop. The scales report each job as it enters and leaves a bench. The
 server follows the pieces as they're cut and joined, counts everything as pure gold, learns each
 operation's usual loss, and flags the losses that neither the work nor the scales can explain. The
-owner reads a balance for each job, and a list of weighings to repeat.
+owner reads a balance for each job, a list of weighings to repeat, and the gold that's still in work.
 
 ## Running it
 
@@ -60,6 +60,16 @@ Bruno weighs it again, and this time it's explained:
     > REPEAT 6 5 750 ring=9.880 solder=0.100@585
     OK 6
 
+The ring goes to the customer, and the owner closes the job:
+
+    > DELIVER 7 J14 750 ring=9.880
+    OK 7
+
+    > HELLO change-this-owner-token
+    OK
+    > CLOSE J14
+    OK
+
 ## The protocol
 A request is one line, and the first is `HELLO token`. The reply is `OK …` or `ERR word`, and
 src/rejection.stet explains the words for a rejected request, which changes nothing. The server closes the
@@ -74,6 +84,8 @@ Weights are grams with up to three places, after a point or a comma. An alloy is
 | `IN ticket job bench operation alloy figures…` | Pieces enter a bench |
 | `OUT ticket job bench operation alloy figures…` | They leave it |
 | `CHECK ticket job alloy figures…` | They're weighed anywhere else, as at the safe |
+| `DELIVER ticket job alloy piece=grams…` | Pieces go to the customer |
+| `RETURN ticket job alloy piece=grams…` | Unused metal goes back to the owner's store |
 | `REPEAT ticket weighing alloy figures…` | A flagged weighing is made again, and replaced |
 
 The reply is `OK` and the weighing's number, with `repeat` if it should be made again. The ticket is
@@ -105,8 +117,13 @@ It may add new pieces, a `?` and scrap. For anything else, the owner voids the w
 | `SCALE name grams` | Say how far a scale's reading may be from the truth, either way |
 | `OPERATION name percent` | Set an operation's ceiling, and start learning its usual loss afresh |
 | `VOID weighing` | Undo a mistake. Later weighings of the same pieces have to be voided first |
-| `BALANCE job` | Read a job's gold, and then each of its pieces |
-| `JOBS [after]` | Read every job's gold |
+| `CLOSE job` | Close a job that holds no piece |
+| `OPEN job` | Open it again |
+| `BALANCE job` | Read a job's gold, and then each piece that it holds |
+| `JOBS [after]` | Read every open job's gold |
+| `CLOSED [after]` | Read every closed job's gold |
+| `HELD [after]` | List every held piece, with what has lain longest first |
+| `STOCK` | Read the totals of all jobs, open or closed |
 | `REPEATS [after]` | List the weighings `to_repeat`, and those `to_finish` by weighing their `?` piece |
 | `FLAGS [after]` | List all flagged weighings, including the confirmed ones |
 | `GAPS [after]` | List the weighings that are judged as a gap, have a `?` or are `reopened`, unless they're voided or replaced |
@@ -117,6 +134,37 @@ It may add new pieces, a `?` and scrap. For anything else, the owner voids the w
 A report is `OK n` and then n lines. Those that take `after` give 100 lines at most, so pass the last
 line's first word to get more. Amounts with six places are grams of pure gold, and those with three
 are grams of metal as weighed.
+
+## Finishing a job
+A `DELIVER` or a `RETURN` is judged like a `CHECK`. Then its pieces leave the job, flagged or not,
+which frees their names. It takes only weights, of pieces that the job holds. Its repeat has to have
+exactly the same pieces, and a void brings them back. Both are `ERR piece_exists` while one of the
+names is in use again. If a part of such a piece turns up, give the weighing's number, as in `from=#7`.
+
+In a job's totals, `pieces` counts all pieces, wherever they went. While any gold has left, `held`,
+`delivered` and `returned` follow `loss`, and add up to `pieces`.
+
+**To write off a piece that can't be found,** send a `CHECK` with only `from`, as in
+`CHECK 8 J15 750 from=offcut`. All of its gold is recorded as loss, and is judged like any other. If
+it's found later, weigh it with `from=offcut`, as a late part.
+
+`CLOSE` is `ERR not_empty` while the job holds any piece, even a `?`. Once it's closed, a new reading
+or a void is `ERR closed`, though a line that's sent again gets its old reply. Its totals end with
+`closed`, and it leaves JOBS and REPEATS. Its weighings stay in the other reports.
+
+`CLOSE` and `OPEN` rewrite each of the job's weighings that's in REPEATS, in one change of at most
+64 MiB. That has room for 60,000 deliveries of one piece, or 1,500 of 800. Over it, they're `ERR down`.
+
+## Taking stock
+HELD has a line for each weighing that last gave a held piece its weight or its `?`:
+
+    4 2027-01-07T09:30:00.000Z J14 bench:bruno gold=7.349250 | head=3.799 shank=6.000
+
+That's its number, time and job, then the bench for an `IN` and otherwise `idle`, and then the gold
+and the weights of its pieces that are still held. A `?` piece is shown as `name=?`, and its gold
+counts. All of that gold is the `held` in STOCK:
+
+    open=1 closed=0 issued=7.500000 held=7.349250 delivered=0.000000 returned=0.000000 scrap=0.127500 loss=0.023250
 
 ## How a loss is judged
 A *stretch* runs from one weighing of some metal to the next. It's one of these:
@@ -148,6 +196,8 @@ more than its tolerance, in whole milligrams. A smaller one is still judged, and
 - **A line is judged as a whole,** since metal may have moved between its pieces. So a heavy piece's
   allowance can hide a light one's loss.
 - **A join is one blend,** even for a piece that only stood by.
+- **A stone is part of its piece's blend,** so that piece's scrap and losses count as less gold than
+  they are. From a 10 g ring of 750 with a 2 g stone, 1 g of scrap counts as 0.625 g, and not 0.750 g.
 - **Work that wasn't weighed in gets its allowance** at every `OUT`, and that's on no bench. It's
   in GAPS.
 - **Any late part clears its bench,** however small it is. What's still missing is judged with the
@@ -168,8 +218,9 @@ They go by what the lines say. So a missed weighing that no line shows can still
 bench. And the pieces on a line are judged together, so a heavy one can hide a light one's loss.
 
 **Gold**
-- The gold issued to a job equals the gold in its pieces, its scrap and its recorded loss, to the
-  microgram. Issued metal and solder count as their weight times their alloy.
+- The gold issued to a job equals the gold that's held, delivered, returned, in scrap and in recorded
+  loss, to the microgram. Issued metal and solder count as their weight times their alloy.
+- STOCK's counts and amounts are the sums over all jobs, and balance in the same way.
 - A weighing uses the pieces of its job that the line names, and any late part. It puts the pieces on
   the line in their place, with their weights, and leaves the others alone. No two have one name.
 - Each entry in `from` is a piece of the job, or stands for the late part that the line takes. It's
@@ -180,6 +231,13 @@ bench. And the pieces on a line are judged together, so a heavy one can hide a l
   at least the gold that it had.
 - The recorded loss is the gold in the missing weight, plus under a microgram for each piece and for
   the scrap.
+
+**Finishing**
+- A delivery or a return has only pieces that the job holds, and is worked out and judged by the same
+  rules as any weighing. Just those pieces then leave, and all their gold is counted as delivered or
+  as returned. Its repeat names exactly the same pieces.
+- A closed job holds no piece, gets no new weighing and has none voided. Its gold doesn't change
+  while it's closed, or by being closed or opened.
 
 **Flags**
 - Every weighing but an issue or a line with a `?` is judged, by the tolerance of the scale that sent
@@ -216,13 +274,17 @@ The rest is only tested:
 - That a valid request is accepted, and which word a rejected one gets.
 - That a late part is found whenever there is one, and is taken from the latest use of its name.
 - Which weighings may be repeated or voided, a repeat's `from`, and the pieces that a void brings back.
-- That FLAGS, REPEATS and GAPS list all that they should, as pieces move on.
+- That FLAGS, REPEATS and GAPS list all that they should, as pieces move on and jobs are closed, and
+  that a closed job's count of flags stays as it is.
+- That JOBS and CLOSED list the right jobs, and HELD each held piece once. What their indexes are
+  given is proved.
+- That books which an earlier version saved still open, with the right HELD and STOCK.
 - Telling a handover from a gap, a stretch's `since`, and a bench's counts of visits and flags.
 - Working out the usual loss, and forgetting a visit that's voided or reopened.
 - Reading lines and writing reports.
 - That a confirmed weighing survives a crash, and that one which is sent twice is recognized.
 
 src/honesty.tests has a made-up workshop, with scales that err, missed weighings, late parts, solder,
-two alloys, checks, repeats, voids and a learned limit. It expects that honest work leaves no flag,
-that a theft just over the limit does, and that each piece has the gold that it worked out itself.
-It leaves out the missed weighings that can't be seen, and learning from small pieces.
+two alloys, checks, deliveries, repeats, voids and a learned limit. It expects that honest work leaves
+no flag, that a theft just over the limit does, and that each piece has the gold that it worked out
+itself. It leaves out the missed weighings that can't be seen, and learning from small pieces.

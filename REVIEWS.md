@@ -25,8 +25,8 @@ All three have since been fixed.
    repeating nor voiding it brings back a piece, so both should work. Both got `ERR piece_exists`.
 
 ### For the owner to decide
-Each of these was tried on the program as it was then. The owner has since settled all but the one
-on stones, and README.md says what holds now.
+Each of these was tried on the program as it was then. The owner has since settled them all, and
+README.md says what holds now.
 
 - **Should a heavy piece's allowance cover another's loss?** A line is judged as a whole. Filing
   `a=6 big=100` down to `a=4 big=100` isn't flagged. Worse, a confirmed loss of 4 g left FLAGS, REPEATS

@@ -64,8 +64,14 @@ test "a piece that can't be found is written off, so that its job can be closed"
 
   // It's found after all.
   expect send(edit state, "OPEN P") == "OK" and listed(state, "REPEATS") == [5]
-  expect send(edit state, each("REPEAT 6 5 750 offcut=3.8", "CHECK 6 P 750 offcut=3.8 from=#5"))
-    == "OK 6"
+  expect send(
+    edit state,
+    each(
+      "REPEAT 6 5 750 offcut=3.8",
+      "CHECK 6 P 750 offcut=3.8 from=#5",
+      "CHECK 6 P 750 offcut=3.8 from=offcut",
+    ),
+  ) == "OK 6"
   expect listed(state, "FLAGS") == []
 }
 
