@@ -1,22 +1,27 @@
 # Notes
 
 ## Open questions
-None. The owner has settled how a job ends, and that a stone is part of its piece's blend.
+- **Which amount should give way when a statement wouldn't add up?** The nearest hundredths don't
+  always: 10 g issued, with 9.985 g held and 0.015 g lost, would read 10.00, 9.99 and 0.02. Rule 1
+  comes first, so that loss is shown as 0.01. The choice is under "Other rules". Always taking it from
+  `loss` won't do, since that could be off by a hundredth or more.
 
 ## Rules that must always hold
 1. The gold issued equals the gold that's held, delivered, returned, in scrap and in recorded loss, to
-   the microgram, in each job and in STOCK.
+   the microgram, in each job and in STOCK. A statement adds up in the same way, as it's shown.
 2. A difference within the scales' combined tolerance is never flagged.
 3. Loss across a missed weighing belongs to the whole stretch, and is never pinned on one bench.
 4. A loss that's larger than the work and the scales can explain is always flagged, and is never
    learned as usual.
 5. A weighing that was confirmed is never lost, and one that's sent twice is counted once.
 6. Only the owner reads the books, says what's tolerated, voids a weighing, or closes or opens a job.
+   That includes a statement, and reading one changes nothing in the books.
 7. A flagged loss is never cleared by repeating it with another of the job's pieces, less solder or a
    coarser scale.
 8. A weighing whose flag a late part has lifted is always in GAPS.
 9. A closed job holds no piece, and nothing changes its balance while it's closed.
 10. Every held piece is in HELD exactly once, and their gold is STOCK's `held`.
+11. No amount in a statement is off by a hundredth of a gram or more.
 
 ## Other rules
 - Readings count in the order that they arrive, with the server's time. One that's late makes gaps.
@@ -60,6 +65,10 @@ None. The owner has settled how a job ends, and that a stone is part of its piec
   name them. A piece that's weighed starts a new stretch, so `IN`, `CHECK`, `OUT` is two visits.
 - A piece can't be named `from`, `scrap` or `solder`. Names are case-sensitive.
 - Benches needn't be declared, and any scale may report for any bench. The owner can't send readings.
+- A statement's amounts are the nearest hundredths, with a half going away from zero, if those add up.
+  Otherwise `issued` stays, and as few of the others as it takes are rounded the other way. Those are
+  the ones that were closest to going that way, and of two as close, the later on the line.
+- A statement's alloy is checked before its job is looked up, so `STATEMENT Z 0` is `bad_number`.
 - A blank line is passed over. A client that has signed in may be silent for 12 hours.
 - The quotas are 100 kg for a figure, 4,096 bytes for a line, 1,000 pieces in a job, 1,000 scales,
   1,000 operations, and 100 different visits on a stretch that a `?` piece keeps open.
