@@ -16,6 +16,9 @@ pub type Weight = Int where 1 <= it <= max_weight
 // The parts of gold in a thousand, so 18 carats is 750.
 pub type Alloy = Int where 0 <= it <= 1_000
 
+// An alloy with some gold in it, so that gold can be given as a weight of it.
+pub type GoldAlloy = Alloy where 1 <= it
+
 // Pure gold, in micrograms. That's a Weight times an Alloy, with nothing to round.
 pub type Gold = Int where 0 <= it <= max_weight * 1_000
 
