@@ -194,6 +194,7 @@ test "no line makes the parser panic" (tail: Text) {
     "CHECK 1 J 750 solder=1@",
     "CHECK 1 J 750 from=#",
     "VOID ",
+    "STATEMENT J ",
   )
   _ = protocol.parse("{start}{tail}") catch _ { return }
 }

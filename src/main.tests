@@ -79,7 +79,7 @@ test "a scale can't do what's for the owner" {
   with_server(() => {
     for request in [
       "SCALE safe 5", "OPERATION file 90", "VOID 1", "BALANCE J1", "JOBS", "FLAGS", "REPEATS",
-      "GAPS", "CLOSE J1", "OPEN J1", "CLOSED", "HELD", "STOCK",
+      "GAPS", "CLOSE J1", "OPEN J1", "CLOSED", "HELD", "STOCK", "STATEMENT P 750",
     ] {
       expect send("safe", request) == "ERR not_allowed"
     }
@@ -94,6 +94,7 @@ test "a scale gets the same refusal whatever the books hold, and the owner can't
     for request in [
       "BALANCE J1", "BALANCE J2", "HISTORY J1", "HISTORY J2", "HISTORY J1 1", "JOBS J1", "FLAGS 1",
       "REPEATS 1", "GAPS 1", "OPERATIONS", "BENCHES", "BENCHES anna", "VOID 2", "VOID 3",
+      "STATEMENT J1 750", "STATEMENT J2 750",
     ] {
       expect send("safe", request) == "ERR not_allowed"
     }
@@ -285,6 +286,24 @@ test "a job stays closed after a restart, until the owner opens it" {
       "offcut alloy=750 weight=3.800 gold=2.850000",
       "ring alloy=750 weight=6.000 gold=4.500000",
     ]
+  })
+}
+
+test "the owner reads a closed job's statement after a restart, and the books stay as they were" {
+  with_server(() => {
+    finish_a_job()
+    expect send("owner", "CLOSE P") == "OK"
+
+    power_loss()
+    start([])
+    sign_in("owner again", "owner")
+    sign_in("shop again", "shop")
+    books = "BALANCE P\nHISTORY P\nSTOCK"
+    before = send("owner again", books)
+    expect send("owner again", "STATEMENT P 750")
+      == "OK 1\nP alloy=750 issued=10.00 held=0.00 delivered=6.00 returned=3.80 scrap=0.15 loss=0.05"
+    expect send("shop again", "STATEMENT P 750") == "ERR not_allowed"
+    expect send("owner again", books) == before
   })
 }
 

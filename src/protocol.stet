@@ -2,7 +2,7 @@
 import ./book { Visit }
 import ./readings { Figures, Point, Reading, Solder, Weighed }
 import ./rejection { Rejection }
-import ./units { Alloy, Label, Name, Share, Tolerance, weight_text, WeighingId, Weight }
+import ./units { Alloy, GoldAlloy, Label, Name, Share, Tolerance, weight_text, WeighingId, Weight }
 
 // Submissions come from scales, and the rest from the owner.
 pub type Request = submission(Submission) | command(Command) | query(Query)
@@ -11,6 +11,7 @@ pub type Submission = first(Reading) | repeat(ticket: Name, weighing: WeighingId
 
 pub type Query =
   | balance(job: Name)
+  | statement(job: Name, alloy: GoldAlloy)
   | jobs(after: Name?)
   | closed(after: Name?)
   | history(job: Name, after: WeighingId?)
@@ -51,6 +52,7 @@ pub fn parse(line: [u8]) -> Request {
     ["CLOSE", job] => :command(:close(parse_name(job)))
     ["OPEN", job] => :command(:open(parse_name(job)))
     ["BALANCE", job] => :query(:balance(parse_name(job)))
+    ["STATEMENT", job, alloy] => :query(:statement(parse_name(job), parse_gold_alloy(alloy)))
     ["JOBS"] => :query(:jobs(none))
     ["JOBS", after] => :query(:jobs(parse_name(after)))
     ["CLOSED"] => :query(:closed(none))
@@ -77,7 +79,7 @@ pub fn parse(line: [u8]) -> Request {
 fn is_command(word: Str) -> Bool {
   word is "ISSUE" | "IN" | "OUT" | "CHECK" | "DELIVER" | "RETURN" | "REPEAT" | "SCALE" | "OPERATION"
     | "VOID" | "CLOSE" | "OPEN" | "BALANCE" | "JOBS" | "CLOSED" | "HISTORY" | "FLAGS" | "REPEATS"
-    | "GAPS" | "HELD" | "STOCK" | "OPERATIONS" | "BENCHES"
+    | "GAPS" | "HELD" | "STOCK" | "OPERATIONS" | "BENCHES" | "STATEMENT"
 }
 
 fn parse_reading(ticket: Str, job: Str, take point: Point, words: [Str]) -> Request {
@@ -148,6 +150,10 @@ fn parse_share(word: Str) -> Share {
 }
 
 fn parse_alloy(word: Str) -> Alloy { Alloy.of(parse_number(word)) else fail Rejection.bad_number }
+
+fn parse_gold_alloy(word: Str) -> GoldAlloy {
+  GoldAlloy.of(parse_alloy(word)) else fail Rejection.bad_number
+}
 
 fn parse_weight(word: Str) -> Weight {
   Weight.of(parse_thousandths(word)) else fail Rejection.bad_number

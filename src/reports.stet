@@ -5,9 +5,10 @@ import ./operations { Operation }
 import ./protocol { Query }
 import ./rejection { Rejection }
 import ./state { Bench, State }
+import ./statement { Statement }
 import ./stock { Stock }
 import ./stretches { Finding }
-import ./units { gold_text, Name, share_text, WeighingId, weight_text }
+import ./units { gold_text, GoldAlloy, hundredths_text, Name, share_text, WeighingId, weight_text }
 import ./weighings { Weighing }
 
 const page_size = 100
@@ -15,6 +16,7 @@ const page_size = 100
 pub fn run(state: State, query: Query) -> Text {
   lines = match query {
     :balance(job) => balance(state, job, state.book(job))
+    :statement(job, alloy) => [statement_line(job, state.book(job), alloy)]
     :jobs(after) => page_of_jobs(state, state.jobs.all_by(it => it.open).after(after))
     :closed(after) => page_of_jobs(state, state.jobs.all_by(it => it.closed).after(after))
     :history(job, after) => {
@@ -78,6 +80,14 @@ fn totals_line(state: State, job: Name, job_book: Book) -> Text {
   closed = if job_book.is_closed { " closed" } else { "" }
   "{job} issued={gold_text(job_book.issued)} pieces={gold_text(held + gone)}"
     + " scrap={gold_text(job_book.scrap)} loss={gold_text(job_book.loss)}{parts}{flags}{closed}"
+}
+
+// The customer sees this, so it says nothing of flags or benches, or of whether the job is closed.
+fn statement_line(job: Name, job_book: Book, alloy: GoldAlloy) -> Text {
+  Statement { issued, held, delivered, returned, scrap, loss } = Statement(job_book, alloy)
+  "{job} alloy={alloy} issued={hundredths_text(issued)} held={hundredths_text(held)}"
+    + " delivered={hundredths_text(delivered)} returned={hundredths_text(returned)}"
+    + " scrap={hundredths_text(scrap)} loss={hundredths_text(loss)}"
 }
 
 fn piece_line(piece: Piece) -> Text {

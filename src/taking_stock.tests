@@ -141,6 +141,24 @@ fn expect_stock_to_add_up(state: State) {
   expect field(stock, "held") == report(state, "HELD").sum(line => field(line, "gold"))
 }
 
+// A hundredth of a gram of 585 holds 5,850 micrograms of gold.
+fn expect_statement_to_agree(state: State, job: Str) {
+  shown = report(state, "STATEMENT {job} 585")[0]
+  totals = report(state, "BALANCE {job}")[0]
+  parts: [Str] = ["held", "delivered", "returned", "scrap", "loss"]
+  expect field(shown, "issued") == parts.sum(key => field(shown, key))
+
+  all_totals: Text = if totals.contains(" held=") {
+    totals
+  } else {
+    totals.replace("pieces=", "delivered=0 returned=0 held=")
+  }
+
+  for key in ["issued"] + parts {
+    expect (field(shown, key) * 5_850 - field(all_totals, key)).abs() < 5_850
+  }
+}
+
 fn expect_each_piece_once(state: State, job: Str) {
   lines = report(state, "HELD").filter(line => word(line, 2) == job)
   shown = lines.flat_map(line => line.words().list()[6..].map(piece => "{piece}"))
@@ -169,7 +187,10 @@ test "whatever is sent, the reports agree and a closed job stays as it is" (move
     expect tx.broken_rule is none
 
     expect_stock_to_add_up(state)
-    for job in ["p", "q"] { expect_each_piece_once(state, job) }
+    for job in ["p", "q"] {
+      expect_each_piece_once(state, job)
+      expect_statement_to_agree(state, job)
+    }
 
     for totals in report(state, "CLOSED") {
       job = word(totals, 0)

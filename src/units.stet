@@ -41,6 +41,7 @@ pub fn number_in(label: Str) -> WeighingId? {
 // How far one reading of a scale may be from the truth, either way, in milligrams.
 pub type Tolerance = Int where 0 <= it <= max_weight
 
+type Hundredths = Decimal(2)
 type Thousandths = Decimal(3)
 type Millionths = Decimal(6)
 
@@ -53,11 +54,14 @@ pub fn read_thousandths(word: Str) -> Int? {
 
 pub fn weight_text(milligrams: Int) -> Text { Thousandths.units(milligrams).text() }
 
+pub fn hundredths_text(hundredths: Int) -> Text { Hundredths.units(hundredths).text() }
+
 pub fn share_text(share: Share) -> Text { "{Thousandths.units(share).text()}%" }
 
 pub fn gold_text(micrograms: Int) -> Text { Millionths.units(micrograms).text() }
 
 expect weight_text(4_250) == "4.250"
+expect hundredths_text(-4) == "-0.04"
 expect gold_text(-750) == "-0.000750"
 
 expect read_thousandths("4.25") == 4_250
