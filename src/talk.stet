@@ -74,6 +74,16 @@ fn respond(client: Client, line: [u8]) -> Text {
   claim before commands.run(_, _) { client is :owner }
   claim before commands.record(_, scale, _, _) { client == :scale(scale) }
 
+  // Reading a report changes nothing in the books.
+  claim before saved_state.Database.change(_, _, _) {
+    last protocol.parse(line) returned request and request is not :query(_)
+  }
+
+  claim never uses saved_state.Store except [
+    saved_state.Database.change,
+    saved_state.Database.state,
+  ]
+
   // A scale's reply is what `record` gave, in a change that was saved.
   claim if succeeds and client is :scale(_) {
     any commands.record(_, _, _, _) returned reply { reply == result }
