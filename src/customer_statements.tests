@@ -1,6 +1,6 @@
 // The report that the owner gives to a job's customer.
 import ./state { State }
-import ./workshop { after_sawing, report, send }
+import ./workshop { after_sawing, report, send, workshop_after }
 
 fn statement_of(state: State, job_and_alloy: Str) -> Text {
   lines = report(state, "STATEMENT {job_and_alloy}")
@@ -63,6 +63,21 @@ test "other alloys and a `?` piece count by their gold, and what's voided doesn'
 
   expect statement_of(state, "Q 750")
     == "Q alloy=750 issued=0.00 held=0.00 delivered=0.00 returned=0.00 scrap=0.00 loss=0.00"
+}
+
+test "solder counts as issued, as in README.md's example" {
+  state = workshop_after([
+    "ISSUE 1 J14 750 bar=10.000",
+    "IN 2 J14 anna saw 750 bar=10.001",
+    "OUT 3 J14 anna saw 750 shank=6.000 head=3.800 from=bar scrap=0.170",
+    "IN 4 J14 bruno join 750 shank=6.000 head=3.799",
+    "OUT 5 J14 bruno join 750 ring=9.600 from=shank,head solder=0.100@585",
+    "REPEAT 6 5 750 ring=9.880 solder=0.100@585",
+    "DELIVER 7 J14 750 ring=9.880",
+    "CLOSE J14",
+  ])
+  expect statement_of(state, "J14 750")
+    == "J14 alloy=750 issued=10.08 held=0.00 delivered=9.86 returned=0.00 scrap=0.17 loss=0.05"
 }
 
 test "a statement adds up where the nearest hundredths wouldn't" {

@@ -95,6 +95,8 @@ sign_in owner
 expect_report BENCHES 20 20 'visits=50 flagged=0 loss=1.875000$'
 expect_report OPERATIONS 1 1 '^file visits=50 usual=0.500% limit=0.750%'
 expect_report 'BALANCE heavy' 1001 1 '^heavy issued=100000000.000000 pieces=100000000.000000 '
+expect_report 'STATEMENT heavy 1' 1 1 '^heavy alloy=1 issued=100000000000.00 held=100000000000.00 delivered=0.00 returned=0.00 scrap=0.00 loss=0.00$'
+expect_report 'STATEMENT gaps 750' 1 1 '^gaps alloy=750 issued=806.00 held=0.00 delivered=814.00 returned=0.00 scrap=0.00 loss=-8.00$'
 expect_report 'HISTORY many' 100 99 '| explained'
 expect_report GAPS 100 100 ' stretch=gap '
 expect_report "GAPS $((id - 2))" 1 1 "^$((id - 1)) "
@@ -119,6 +121,7 @@ sign_in owner
 expect_report HELD 3 3 '^3 .* P idle gold=2.850000 | offcut=3.800$\|^5 .* P bench:anna gold=4.500000 | ring=6.000$\|^6 .* Q idle gold=11.700000 | link=5.000 tail=?$'
 expect_report STOCK 1 1 '^open=2 closed=0 issued=19.200000 held=19.050000 delivered=0.000000 returned=0.000000 scrap=0.112500 loss=0.037500$'
 expect_report JOBS 2 2 '^[PQ] '
+expect_report 'STATEMENT P 750' 1 1 '^P alloy=750 issued=10.00 held=9.80 delivered=0.00 returned=0.00 scrap=0.15 loss=0.05$'
 sign_in shop
 expect_reply 'DELIVER 7 Q 585 link=5' 'OK 7'
 sign_in owner
