@@ -60,7 +60,7 @@ Bruno weighs it again, and this time it's explained:
     > REPEAT 6 5 750 ring=9.880 solder=0.100@585
     OK 6
 
-The ring goes to the customer, and the owner closes the job:
+The ring goes to the customer, and the owner closes the job and reads a statement to send with it:
 
     > DELIVER 7 J14 750 ring=9.880
     OK 7
@@ -69,6 +69,9 @@ The ring goes to the customer, and the owner closes the job:
     OK
     > CLOSE J14
     OK
+    > STATEMENT J14 750
+    OK 1
+    J14 alloy=750 issued=10.08 held=0.00 delivered=9.86 returned=0.00 scrap=0.17 loss=0.05
 
 ## The protocol
 A request is one line, and the first is `HELLO token`. The reply is `OK …` or `ERR word`, and
@@ -120,6 +123,7 @@ It may add new pieces, a `?` and scrap. For anything else, the owner voids the w
 | `CLOSE job` | Close a job that holds no piece |
 | `OPEN job` | Open it again |
 | `BALANCE job` | Read a job's gold, and then each piece that it holds |
+| `STATEMENT job alloy` | Read a job's totals for its customer, in grams of that alloy |
 | `JOBS [after]` | Read every open job's gold |
 | `CLOSED [after]` | Read every closed job's gold |
 | `HELD [after]` | List every held piece, with what has lain longest first |
@@ -133,7 +137,7 @@ It may add new pieces, a `?` and scrap. For anything else, the owner voids the w
 
 A report is `OK n` and then n lines. Those that take `after` give 100 lines at most, so pass the last
 line's first word to get more. Amounts with six places are grams of pure gold, and those with three
-are grams of metal as weighed.
+are grams of metal as weighed. Those with two are grams of a statement's alloy.
 
 ## Finishing a job
 A `DELIVER` or a `RETURN` is judged like a `CHECK`. Then its pieces leave the job, flagged or not,
@@ -154,6 +158,17 @@ or a void is `ERR closed`, though a line that's sent again gets its old reply. I
 
 `CLOSE` and `OPEN` rewrite each of the job's weighings that's in REPEATS, in one change of at most
 64 MiB. That has room for 60,000 deliveries of one piece, or 1,500 of 800. Over it, they're `ERR down`.
+
+## A statement for the customer
+`STATEMENT` gives each of a job's six totals as the grams of an alloy that would hold as much pure
+gold. The alloy can be any from 1 to 1000, whatever the pieces are made of, so an amount needn't be
+what a piece weighs: the ring above has poorer solder in it, and its 9.880 g count as 9.86. The job may
+be open or closed. A statement says nothing of that, or of flags or benches, and a flagged loss is
+simply part of `loss`.
+
+The other five amounts always add up to `issued`. Each amount is the nearest hundredth of a gram, with
+a half going away from zero, unless they then wouldn't add up. In that case one or two of the five,
+those that came closest to it, are rounded the other way. None is ever off by a hundredth or more.
 
 ## Taking stock
 HELD has a line for each weighing that last gave a held piece its weight or its `?`:
@@ -239,6 +254,11 @@ bench. And the pieces on a line are judged together, so a heavy one can hide a l
 - A closed job holds no piece, gets no new weighing and has none voided. Its gold doesn't change
   while it's closed, or by being closed or opened.
 
+**Statements**
+- A statement's `issued` is the sum of its other five amounts, and none of the six is off by a
+  hundredth of a gram or more.
+- `issued` is the nearest hundredth, and so are the other five whenever those add up to it.
+
 **Flags**
 - Every weighing but an issue or a line with a `?` is judged, by the tolerance of the scale that sent
   it and the limits that the operations have then. That verdict is the one that's stored.
@@ -266,6 +286,7 @@ bench. And the pieces on a line are judged together, so a heavy one can hide a l
   changes nothing, and none is answered `OK` until the store has reported its change saved.
 - Only a client that signed in with the owner's token reads a report or gives a command, and a scale
   reports under its own token's name. Checking a token is left to the library.
+- A request for a report, such as a statement, makes no change to the books.
 
 Checked on every write, which isn't saved if it fails: a job's totals are the sums of its weighings,
 and the weighings that the indexes give for a late part are on its stretch.
@@ -281,7 +302,8 @@ The rest is only tested:
 - That books which an earlier version saved still open, with the right HELD and STOCK.
 - Telling a handover from a gap, a stretch's `since`, and a bench's counts of visits and flags.
 - Working out the usual loss, and forgetting a visit that's voided or reopened.
-- Reading lines and writing reports.
+- Which amounts are rounded the other way, when a statement's nearest hundredths don't add up.
+- Reading lines and writing reports, including the line that shows a statement's amounts.
 - That a confirmed weighing survives a crash, and that one which is sent twice is recognized.
 
 src/honesty.tests has a made-up workshop, with scales that err, missed weighings, late parts, solder,
