@@ -53,3 +53,49 @@ README.md says what holds now.
   `ERR piece_exists` until the new piece is renamed or used up.
 - **Is a missed way out and back in acceptable?** At one bench it looks like one visit, and is pinned
   there. No line shows it, so only a rule of the workshop can prevent it.
+
+## 2027-01-07, second independent review
+This one came after finishing jobs, taking stock and statements. I ran the built server through about
+160,000 random steps, comparing all the reports with each other, and each statement with exact
+fractions. Some began on books that four earlier versions had saved. I also tried the edges of numbers
+and lines, strangers, resent lines, eight scales at once with a kill, a second server, data that's cut
+short, replaced or behind a link, and the largest jobs that README.md says can be closed. Nothing
+panicked, was lost, failed to add up or was slow.
+
+The examples use README.md's settings, with `OPERATION file 2`.
+
+### Bugs
+Both are small, and neither puts a wrong figure in the books.
+
+1. **A flagged join can't be repeated once its job has been given more pieces.** Issue 600 links,
+   `a0=0.1` to `a599=0.1`, on two lines. `OUT 3 P dino join 750 chain=50 from=a0,a1,…,a599` gets
+   `OK 3 repeat`. Issue 600 more, `b0` to `b599`, and send `REPEAT 6 3 750 chain=60`. That should get
+   `OK 6` and clear the flag: REPEATS asks for it, the chain hasn't moved, and the job holds 601 pieces
+   both before and after, well under its 1,000. It got `ERR full`, and 7.5 g of gold stayed flagged as
+   lost. The same line was accepted once 300 of the new links had been voided.
+2. **A blank line before `HELLO` shuts a scale out.** Connect, and send `\r\n` and then `HELLO` with a
+   good token. That should get `OK`, since NOTES.md says that a blank line is passed over. It got
+   `ERR denied`, as a wrong token does, which ends the connection.
+
+### For the owner to decide
+- **Should the repeat of a loss be free to add solder?** Dino files `ring=10` down to `ring=9`, which
+  is flagged. `REPEAT 4 3 750 ring=9 wire=50 solder=50` is explained by the allowance of the extra
+  50 g, and `RETURN 5 P 750 wire=50` takes them away again. The gram is still missing, but it's in none
+  of FLAGS, REPEATS and GAPS, and the visit is learned as usual. It's the heavy piece that a repeat may
+  no longer add, under another name.
+- **Should it be free to add a `?`** that the first weighing didn't have? `REPEAT 4 3 750 ring=9 dust=?`
+  takes the same gram out of FLAGS and off Dino's bench. It's in GAPS and REPEATS, and is flagged again
+  when `dust` is written off, but against no bench.
+- **Should a customer's statement count a stone as gold?** The blend was settled for the books, but
+  customers now see it. Set a 2 g stone in a 10 g ring of 750, take it out again as `scrap=2`, and
+  deliver `ring=10`. All the gold went back, and the statement says `delivered=8.33` and `scrap=1.67`,
+  with no flag to warn the owner. If the stone just falls out, it says `loss=1.67`.
+- **Should a `?` piece's tolerance grow with every line that it's on?** After `bar=10` is cut to
+  `link=5 tail=?`, `tail=4.8` is flagged. With fifty `CHECK … link=5 tail=?` lines in between, it's
+  explained by a tolerance of 0.206 g, though only three readings bear on the difference.
+- **Is it acceptable that a job can be too large to close?** With 2,500 flagged deliveries of 800
+  pieces, `CLOSE` got `ERR down`, as README.md warns. No real job is likely to come near that.
+
+The rounding in NOTES.md's open question works as it says. I also tried README.md's "What it can't
+tell", apart from the missed way out and back, which no line shows. Those cases behave as described,
+and the owner has settled them.
