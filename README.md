@@ -230,7 +230,9 @@ These are proved for all inputs, of the requests that are accepted. The proofs s
 that has been read, and trust the library that stores the books.
 
 They go by what the lines say. So a missed weighing that no line shows can still be pinned on a
-bench. And the pieces on a line are judged together, so a heavy one can hide a light one's loss.
+bench. The pieces on a line are judged together, so a heavy one can hide a light one's loss. And a
+stone counts as part of its piece's blend, so the books and a statement can add up exactly and still
+show gold as scrap or loss when it's really in the piece.
 
 **Gold**
 - The gold issued to a job equals the gold that's held, delivered, returned, in scrap and in recorded
@@ -238,9 +240,8 @@ bench. And the pieces on a line are judged together, so a heavy one can hide a l
 - STOCK's counts and amounts are the sums over all jobs, and balance in the same way.
 - A weighing uses the pieces of its job that the line names, and any late part. It puts the pieces on
   the line in their place, with their weights, and leaves the others alone. No two have one name.
-- Each entry in `from` is a piece of the job, or stands for the late part that the line takes. It's
-  then the number of a weighing on that part's stretch in the same job, or a piece that one used up,
-  or in a repeat, what the first weighing called the part.
+- Nothing in `from` is passed over. Each entry is a piece that the job holds, or an old name or a
+  weighing's number that leads to the late part which the line takes from that job.
 - On a line with `from` or solder, each piece and the scrap get their share of all the gold, by weight.
 - On any other line, a piece that's weighed again stays as rich as it was. If it has grown, it keeps
   at least the gold that it had.
@@ -255,25 +256,29 @@ bench. And the pieces on a line are judged together, so a heavy one can hide a l
   while it's closed, or by being closed or opened.
 
 **Statements**
-- A statement's `issued` is the sum of its other five amounts, and none of the six is off by a
-  hundredth of a gram or more.
+- A statement's `issued` is the sum of its other five amounts. Each of the six is less than a
+  hundredth of a gram from the job's total in the books, converted to that alloy.
 - `issued` is the nearest hundredth, and so are the other five whenever those add up to it.
 
 **Flags**
 - Every weighing but an issue or a line with a `?` is judged, by the tolerance of the scale that sent
   it and the limits that the operations have then. That verdict is the one that's stored.
 - A difference within the combined tolerance is never flagged. A gain over it always is, and so is a
-  loss over the tolerance and the allowance. A repeat, a void or a late part can later lift the flag.
+  loss over the tolerance and the allowance. That a flag then stays until a repeat, a void or a late
+  part lifts it is only tested.
 - A visit is allowed its operation's limit, a handover nothing, and a gap just the visits that are
   known on it. A limit is never over the owner's ceiling.
-- A `?` piece or a late part carries on all the missing weight, the tolerance and the allowance.
-  Weighing it out of a visit that all of it has been allowed, alone and with no solder, allows no more.
+- A `?` piece or a late part carries on all the missing weight, the tolerance and the allowance, so
+  its tolerance grows with each line that leaves it unweighed. If all of it has been allowed a visit's
+  loss, it gets no more by being weighed out of that visit, alone and with no solder.
 - A scale is told to `repeat`, and its weighing is marked `to_repeat`, exactly when that's flagged and
   isn't itself a repeat.
 - A repeat leaves at least as many pieces as the weighing that it replaces. The repeat of a loss uses
-  no piece or late part that the first didn't, no less solder and no coarser a scale.
-- Nothing is learned from a flagged weighing, a handover or a gap, or from a visit whose tolerance is
-  as much as the ceiling would allow it.
+  no piece or late part that the first didn't, no less solder by weight, and no scale that's coarser
+  by today's tolerances. It can still lift the flag with no metal found, as by adding heavy solder or
+  a `?`.
+- Nothing is learned from a flagged weighing, a handover or a gap, or from a visit so small that the
+  scales could hide all the loss that the ceiling allows it.
 
 **Blame**
 - A loss is pinned on a bench exactly when it's weighed out there with no `?`, and every piece that
@@ -288,13 +293,15 @@ bench. And the pieces on a line are judged together, so a heavy one can hide a l
   reports under its own token's name. Checking a token is left to the library.
 - A request for a report, such as a statement, makes no change to the books.
 
-Checked on every write, which isn't saved if it fails: a job's totals are the sums of its weighings,
-and the weighings that the indexes give for a late part are on its stretch.
+Two rules are checked on every write, which isn't saved if it breaks one. A job's totals are the sums
+of its weighings, and the weighing that's found for a late part is on that part's stretch.
 
 The rest is only tested:
 - That a valid request is accepted, and which word a rejected one gets.
-- That a late part is found whenever there is one, and is taken from the latest use of its name.
-- Which weighings may be repeated or voided, a repeat's `from`, and the pieces that a void brings back.
+- That a late part is found whenever there is one, is taken from the latest use of its name, and is
+  refused unless the line shows some of the metal that was missed.
+- Which weighings may be repeated or voided, that they then stop counting, a repeat's `from`, and the
+  pieces that a void brings back.
 - That FLAGS, REPEATS and GAPS list all that they should, as pieces move on and jobs are closed, and
   that a closed job's count of flags stays as it is.
 - That JOBS and CLOSED list the right jobs, and HELD each held piece once. What their indexes are
