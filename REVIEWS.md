@@ -99,3 +99,57 @@ Both are small, and neither puts a wrong figure in the books.
 The rounding in NOTES.md's open question works as it says. I also tried README.md's "What it can't
 tell", apart from the missed way out and back, which no line shows. Those cases behave as described,
 and the owner has settled them.
+
+## 2027-01-07, third independent review
+I looked where the second didn't, using the built server. I followed `?` pieces and late parts across
+several lines and alloys. In 2,500 pairs of jobs, I compared a late part with a `?`, a repeat with a
+line that was right at once, and a void with nothing sent. I checked the learned limit against a model
+over 6,000 visits, with voids and kills. I also tried writes that the disk refuses, SIGTERM under load,
+1,000 connections sending one ticket or repeating one weighing, an owner who stops reading, 11 minutes
+of silence, paging through 2,000 odd names, and 100,000 closed jobs with 700,000 weighings. Nothing
+panicked, was lost, failed to add up or was slow.
+
+The examples use README.md's settings, with `OPERATION file 2`. The code hasn't changed since the
+second review, so its bugs and questions are still open.
+
+### Bugs
+1. **A small `?` piece hides a large loss of other metal.** Anna cuts a link off a coil, and Dino joins
+   it to a ring, which comes out 4.5 g short:
+
+       ISSUE 1 P 750 coil=500 ring=10
+       IN 2 P anna saw 750 coil=500
+       OUT 3 P anna saw 750 coil=499.5 link=?
+       IN 4 P dino join 750 ring=10
+       OUT 5 P dino join 750 ring=6 from=link
+
+   That should get `OK 5 repeat`, by rule 4 in NOTES.md. The coil was weighed out, so the sawing can
+   have lost no more than the link's 0.5 g. Joining explains 0.052 g, and the scales 0.008 g. It got
+   `OK 5`, as `explained … difference=4.500 tolerance=0.008 allowance=5.052`. So 3.375 g of gold is gone,
+   with nothing in FLAGS or REPEATS, though both lines are in GAPS. With `link=0.5` it's flagged.
+
+   It needs no join. After the same issue, `OUT 2 P dino file 750 coil=499.99 dust=?` and
+   `CHECK 3 P 750 ring=1 dust=0.01` explain 9 g of a ring that was never at a bench. README.md says that
+   a `?` carries its allowance on, and that a heavy piece can hide a loss since metal may have moved
+   between a line's pieces. But here the heavy piece is never on a line with the loss.
+2. **A reopened weighing's number doesn't lead on past a `?`.** After `ISSUE 1 P 750 bar=10`,
+   `IN 2 P dino saw 750 bar=10` and `OUT 3 P dino saw 750 shank=6 from=bar`, send
+   `CHECK 4 P 750 head=2 tail=? from=#3` and then `CHECK 5 P 750 tail=1`, which is flagged with `since=2`.
+   `CHECK 6 P 750 pin=0.95 from=#3` should get `OK 6` and lift that flag. README.md says that a reopened
+   3 "leads on to the weighing that ends its stretch now", which is 5. It got `ERR unknown_piece`, as did
+   `from=bar`, and 0.75 g of gold stayed flagged as lost. This one is small, since `from=#5` works.
+
+### For the owner to decide
+- **Should a repeat be judged by the limit that the first weighing had?** Ten visits teach `file` a limit
+  of 0.75%, and Dino's `bar=100` filed to `bar=98.1` is flagged. A scale then sends a 0.005 g crumb as a
+  late part of one of the ten, in another job. That leaves nine, so the limit is 2% again. The very same
+  `bar=98.1` is now explained as a repeat, is in none of FLAGS, REPEATS and GAPS, and is learned as
+  usual. The same happens if the owner sends `OPERATION file 2` again before the repeat.
+- **Should a late part be allowed its own alloy?** Dino joins `shank=6` of 750 with some of `wire=4` of
+  585, and weighs out only `750 ring=7 from=shank,wire`. The leftover, `CHECK 6 P 585 rest=2.99 from=wire`,
+  is `wrong_alloy`, so he stays blamed until it's falsely sent as 750. Likewise a 750 ring and a 375
+  chain of 10 g each can be written off on one line. If they're found, the chain is refused as 375, and
+  the ring comes back with 5.625 g of gold, and not 7.5 g. Both follow from a join being one blend.
+- **Should the name of a delivered piece lead to an older piece of that name?** Dino files `ring=10` to
+  `band=9`, which is flagged. Anna makes it `ring` again, and it's delivered 0.5 g short. Then
+  `CHECK 7 P 750 clasp=0.5 from=ring` reopens Dino's weighing and clears his bench, while the delivery
+  stays flagged. README.md says to give the delivery's number, but nothing warns someone who doesn't.
