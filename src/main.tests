@@ -374,3 +374,20 @@ test "a confirmed loss that a crumb has lifted stays in GAPS, as does work that 
     expect listed("owner again", "GAPS 5") == ["7"]
   })
 }
+
+test "after a restart, a speck of dust doesn't explain the loss of a ring that's weighed with it" {
+  with_server(() => {
+    expect send("owner", "SCALE shop 0.002\nOPERATION file 2") == "OK\nOK"
+    expect send("shop", "ISSUE 1 P 750 coil=500 ring=10") == "OK 1"
+    expect send("shop", "OUT 2 P dino file 750 coil=499.99 dust=?") == "OK 2"
+
+    power_loss()
+    start([])
+    sign_in("owner again", "owner")
+    sign_in("shop again", "shop")
+    expect send("shop again", "CHECK 3 P 750 ring=1 dust=0.01") == "OK 3 repeat"
+    expect send("owner again", "FLAGS").ends_with(
+      "| loss stretch=gap since=1 difference=9.000 tolerance=0.010 allowance=0.010 loss=6.750000 | to_repeat"
+    )
+  })
+}

@@ -1,3 +1,4 @@
+import ./state { State }
 import ./workshop { listed, report, send, workshop_after }
 
 // Issues a 10 g bar, sends the lines, and returns how the last one was judged. Each figure has a
@@ -196,4 +197,32 @@ test "a stretch stays open through a hundred visits at most" {
   expect send(edit state, "OUT a J1 anna saw 750 a=1 bar=?") == "ERR full"
   expect send(edit state, "OUT a J1 b7 saw 750 a=1 bar=?") == "OK 102"
   expect send(edit state, "OUT b J1 anna saw 750 bar=99") == "OK 103"
+}
+
+// Anna has cut 0.5 g off a coil, whose sawing may lose 5 g. Dino has a ring to join it to.
+fn before_joining_a_link(rest: Str) -> State {
+  workshop_after([
+    "ISSUE 1 P 750 coil=500 ring=10",
+    "IN 2 P anna saw 750 coil=500",
+    "OUT 3 P anna saw 750 coil=499.5 {rest}",
+    "IN 4 P dino join 750 ring=10",
+  ])
+}
+
+test "a small `?` piece doesn't hide a large loss of the metal that it's joined to" {
+  (weight, reply) = each(("6", "OK 5 repeat"), ("9.939", "OK 5 repeat"), ("9.94", "OK 5"))
+  var state = before_joining_a_link("link=?")
+  expect send(edit state, "OUT 5 P dino join 750 ring={weight} from=link") == reply
+  if weight == "6" {
+    expect report(state, "FLAGS")[0].ends_with(
+      "| loss stretch=gap since=2 difference=4.500 tolerance=0.008 allowance=0.552 loss=3.375000 | to_repeat"
+    )
+  }
+}
+
+test "a small late part carries on no more allowance than its weight" {
+  var state = before_joining_a_link("")
+  expect send(edit state, "OUT 5 P dino join 750 ring=10.1 from=#3") == "OK 5"
+  expect report(state, "HISTORY P 4")[0]
+    .contains(" difference=0.400 tolerance=0.008 allowance=0.552 ")
 }

@@ -108,15 +108,19 @@ expect_report STOCK 1 1 '^open=1002 closed=1 issued=100008709.000000 held=100008
 expect_reply 'OPEN gaps' OK
 expect_report REPEATS 1 1 "^$id "
 
-kill "$pid"
-wait "$pid" || { echo "the server didn't exit cleanly on SIGTERM"; exit 1; }
+# Stops the server, and starts it on the books in the archive $1.
+restart_on() {
+  kill "$pid"
+  wait "$pid" || { echo "the server didn't exit cleanly on SIGTERM"; exit 1; }
+  rm -r data
+  mkdir -m 700 data
+  tar -xzf "$(dirname "$0")/$1" -C data
+  start_server
+}
 
 # These books were saved by the program as it was before jobs could be finished. They have the six
 # weighings of `two_jobs_in_work` in src/taking_stock.tests.
-rm -r data
-mkdir -m 700 data
-tar -xzf "$(dirname "$0")/old_books.tar.gz" -C data
-start_server
+restart_on old_books.tar.gz
 sign_in owner
 expect_report HELD 3 3 '^3 .* P idle gold=2.850000 | offcut=3.800$\|^5 .* P bench:anna gold=4.500000 | ring=6.000$\|^6 .* Q idle gold=11.700000 | link=5.000 tail=?$'
 expect_report STOCK 1 1 '^open=2 closed=0 issued=19.200000 held=19.050000 delivered=0.000000 returned=0.000000 scrap=0.112500 loss=0.037500$'
@@ -126,3 +130,24 @@ sign_in shop
 expect_reply 'DELIVER 7 Q 585 link=5' 'OK 7'
 sign_in owner
 expect_report STOCK 1 1 '^open=2 closed=0 issued=19.200000 held=16.125000 delivered=2.925000 '
+
+# These were saved by a version that used all of the allowance that's stored with a `?` piece, and
+# that had fewer indexes. They have the settings of src/workshop.tests, and these weighings:
+#   ISSUE 1 P 750 coil=500 ring=10
+#   OUT 2 P dino file 750 coil=499.99 dust=?
+#   ISSUE 3 Q 750 coil=500 ring=10
+#   OUT 4 Q dino file 750 coil=499.99 dust=?
+#   CHECK 5 Q 750 ring=1 dust=0.01
+#   ISSUE 6 R 750 ring=10
+#   CHECK 7 R 750 band=9 from=ring
+#   CHECK 8 R 750 ring=9 from=band
+#   DELIVER 9 R 750 ring=8.5
+#   ISSUE 10 S 750 bar=10
+#   CHECK 11 S 750 shank=6 tail=? from=bar
+#   CHECK 12 S 750 tail=3
+restart_on open_stretches.tar.gz
+sign_in shop
+expect_reply 'CHECK 13 P 750 ring=1 dust=0.01' 'OK 13 repeat'
+sign_in owner
+expect_report 'HISTORY P 2' 1 1 '| loss .* difference=9.000 tolerance=0.010 allowance=0.010 '
+expect_report 'HISTORY Q 4' 1 1 '| explained .* difference=9.000 tolerance=0.010 allowance=10.000 '
