@@ -62,6 +62,16 @@ pub fn judge(
   // Any stretch, even a gap, is allowed just the work that's known on it.
   claim result.allowance == known_work(sources, point, figures, limit_of)
 
+  // **Unweighed metal.** Whatever it was cut from, its earlier work explains no more than its own
+  // weight, so it can't cover the loss of other metal.
+  claim result.allowance * whole_share
+    <= sources.sum(source => most_lost_so_far(source, limit_of))
+      + if point is :leaving(visit) {
+        metal.metal_used(sources, figures) * limit_of(visit.operation)
+      } else {
+        0
+      }
+
   // The finding shows the amounts that were judged.
   claim result.difference == missing and result.tolerance == combined
   claim result.weight_in == sources.sum(source => source.weight) + (figures.solder?.weight else 0)
@@ -91,6 +101,16 @@ pub fn judge(
     } else {
       :explained
     },
+  }
+}
+
+// The most that work can have taken from a piece since it was weighed, in milligrams times
+// `whole_share`.
+spec fn most_lost_so_far(piece: Piece, limit_of: fn(Name) -> Share) -> Int {
+  piece.weight * match piece.place {
+    :idle => 0
+    :at_bench(visit) => limit_of(visit.operation)
+    :unweighed(_) => whole_share
   }
 }
 
