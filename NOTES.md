@@ -22,6 +22,7 @@
 9. A closed job holds no piece, and nothing changes its balance while it's closed.
 10. Every held piece is in HELD exactly once, and their gold is STOCK's `held`.
 11. No amount in a statement is off by a hundredth of a gram or more.
+12. Unweighed metal never carries on more allowance than its own weight in the books.
 
 ## Other rules
 - Readings count in the order that they arrive, with the server's time. One that's late makes gaps.

@@ -191,6 +191,9 @@ The `tolerance` is the sum of the scales' tolerances, one for each figure at eit
 `allowance` is the limit of each operation that's known on the stretch, times the weight. A loss over
 both together is flagged, and so is a gain over the tolerance. Solder counts as gold issued to the job.
 
+A `?` piece carries its line's tolerance and allowance on to its next weighing, where any later work
+adds its own. But it carries no more allowance than its own weight in the books.
+
 If a part of a cut was left off the scale with no `?`, it looks like a loss. When it turns up, weigh
 it with the old piece in `from`, as in `IN 5 P bruno file 750 head=3.95 from=bar`. The weighing that
 used up `bar` is then marked `reopened`, and loses its flag and its bench. The whole stretch is
@@ -268,9 +271,10 @@ show gold as scrap or loss when it's really in the piece.
   part lifts it is only tested.
 - A visit is allowed its operation's limit, a handover nothing, and a gap just the visits that are
   known on it. A limit is never over the owner's ceiling.
-- A `?` piece or a late part carries on all the missing weight, the tolerance and the allowance, so
-  its tolerance grows with each line that leaves it unweighed. If all of it has been allowed a visit's
-  loss, it gets no more by being weighed out of that visit, alone and with no solder.
+- A `?` piece or a late part carries on all the missing weight and the tolerance, so its tolerance
+  grows with each line that leaves it unweighed. It carries on the allowance up to its own weight, and
+  no more. If all of it has been allowed a visit's loss, it gets no more by being weighed out of that
+  visit, alone and with no solder.
 - A scale is told to `repeat`, and its weighing is marked `to_repeat`, exactly when that's flagged and
   isn't itself a repeat.
 - A repeat leaves at least as many pieces as the weighing that it replaces. The repeat of a loss uses

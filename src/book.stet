@@ -14,7 +14,7 @@ pub data Work { visit: Visit, weight: Size }
 // A stretch that can't be judged yet, because some of its metal hasn't reached a scale.
 pub data OpenStretch {
   since: WeighingId,
-  allowance: Size,        // what its work so far can explain, in milligrams
+  allowance: Size,        // for its work so far, in milligrams. It counts up to the piece's weight.
   work: List<Work> = [],  // the visits that `allowance` is for
 }
 

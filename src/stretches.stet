@@ -65,12 +65,14 @@ pub fn judge(
   // **Unweighed metal.** Whatever it was cut from, its earlier work explains no more than its own
   // weight, so it can't cover the loss of other metal.
   claim result.allowance * whole_share
-    <= sources.sum(source => most_lost_so_far(source, limit_of))
-      + if point is :leaving(visit) {
-        metal.metal_used(sources, figures) * limit_of(visit.operation)
-      } else {
-        0
-      }
+      <= sources.sum(source => most_lost_so_far(source, limit_of))
+        + if point is :leaving(visit) {
+          metal.metal_used(sources, figures) * limit_of(visit.operation)
+        } else {
+          0
+        } by {
+    work_is_bounded(sources, point, figures, limit_of)
+  }
 
   // The finding shows the amounts that were judged.
   claim result.difference == missing and result.tolerance == combined
@@ -155,12 +157,30 @@ pub spec fn known_work(
   (so_far + weight * limit_of(visit.operation)) / whole_share
 }
 
+proof fn work_is_bounded(
+  sources: [Piece],
+  point: Point,
+  figures: Figures,
+  limit_of: fn(Name) -> Share,
+) {
+  claim known_work(sources, point, figures, limit_of) * whole_share
+    <= sources.sum(source => most_lost_so_far(source, limit_of))
+      + if point is :leaving(visit) {
+        metal.metal_used(sources, figures) * limit_of(visit.operation)
+      } else {
+        0
+      }
+
+  prove sources.sum(source => work_so_far(source, limit_of))
+    <= sources.sum(source => most_lost_so_far(source, limit_of))
+}
+
 // What the visits that a piece has begun can explain, in milligrams times `whole_share`.
 spec fn work_so_far(piece: Piece, limit_of: fn(Name) -> Share) -> Int {
   match piece.place {
     :idle => 0
     :at_bench(visit) => piece.weight * limit_of(visit.operation)
-    :unweighed(stretch) => stretch.allowance * whole_share
+    :unweighed(stretch) => min(stretch.allowance, piece.weight) * whole_share
   }
 }
 
@@ -260,7 +280,8 @@ pub fn is_allowed_once(
   first = judge(sources, point, figures, scale, _ => limit)
   rest = first.leave_open(part.name, sources, point) catch _ { return true }
   if part.weight != rest.weight or part.place != :unweighed(rest.stretch) { return true }
-  judge([part], :leaving(visit), last, scale, _ => limit).allowance == first.allowance
+  judge([part], :leaving(visit), last, scale, _ => limit).allowance
+    == min(first.allowance, part.weight)
 }
 
 fn stretch_start(source: Piece) -> WeighingId {
@@ -313,7 +334,8 @@ fn allowance_for(
     match source.place {
       :idle => {}
       :at_bench(visit) => total += source.weight * limit_of(visit.operation)
-      :unweighed(stretch) => total += stretch.allowance * whole_share
+      // The work can't have lost more than was missing, however heavy the rest of its line was.
+      :unweighed(stretch) => total += min(stretch.allowance, source.weight) * whole_share
     }
   }
 
