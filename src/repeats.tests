@@ -142,3 +142,53 @@ test "metal that's really gone stays flagged, however its weighing is repeated" 
   expect listed(state, "FLAGS") == [2, if is_the_same { 5 } else { 4 }]
   expect report(state, "BENCHES")[0].starts_with("dino visits=1 flagged=1 ")
 }
+
+// Dino's ring is a gram short, of which filing explains 0.2 g.
+fn after_a_loss(lines: [Str] = []) -> State {
+  workshop_after(
+    ["ISSUE 1 P 750 ring=10", "IN 2 P dino file 750 ring=10", "OUT 3 P dino file 750 ring=9"]
+      + lines
+  )
+}
+
+test "a loss isn't cleared by repeating it with heavy solder, but is by finding its scrap" {
+  var state = after_a_loss(), found = copy state
+  expect send(edit state, "REPEAT 4 3 750 ring=9 wire=50 solder=50") == "OK 4"
+  expect listed(state, "FLAGS") == [4]
+  expect report(state, "FLAGS")[0].contains(
+    "| loss stretch=bench:dino since=2 difference=1.000 tolerance=0.008 allowance=0.200 loss=0.750000"
+  )
+  expect report(state, "BENCHES") == ["dino visits=1 flagged=1 loss=0.750000"]
+  expect report(state, "OPERATIONS")[0].starts_with("file visits=0 ")
+
+  expect send(edit found, "REPEAT 4 3 750 ring=9 scrap=0.9") == "OK 4"
+  expect listed(found, "FLAGS") == []
+}
+
+test "a loss isn't cleared by repeating it under a higher limit, unless the owner voids it" {
+  var state = after_a_loss(["OPERATION file 20"])
+  expect send(edit state, "REPEAT 4 3 750 ring=9") == "OK 4"
+  expect listed(state, "FLAGS") == [4] and report(state, "FLAGS")[0].contains(" allowance=0.200 ")
+
+  expect send(edit state, "VOID 4") == "OK"
+  expect send(edit state, "OUT 5 P dino file 750 ring=9") == "OK 5"
+  expect listed(state, "FLAGS") == []
+}
+
+test "a `?` or a late part of a repeat carries on no more than the first weighing's allowance" {
+  (rest, last) = each(("dust=?", "from=dust"), ("", "crumb=0.1 from=#4"))
+  var state = after_a_loss(["OPERATION file 20", "REPEAT 4 3 750 ring=9 {rest}"])
+  expect send(edit state, "CHECK 5 P 750 {last}") == "OK 5 repeat"
+  expect report(state, "FLAGS")[0].contains(" allowance=0.200 ")
+}
+
+test "the repeat of a loss gets a limit that has fallen, and that of a gain one that has risen" {
+  var state = after_a_loss(["OPERATION file 1", "REPEAT 4 3 750 ring=9.85"])
+  expect listed(state, "FLAGS") == [4] and report(state, "FLAGS")[0].contains(" allowance=0.100 ")
+
+  for line in ["OUT 5 P dino file 750 ring=11", "OPERATION file 20", "REPEAT 6 5 750 ring=9"] {
+    expect send(edit state, line).starts_with("OK")
+  }
+
+  expect listed(state, "FLAGS") == [4] and report(state, "HISTORY P 5")[0].contains("=1.970 ")
+}
