@@ -116,6 +116,15 @@ pub fn record(edit state: State, scale: Name, submission: Submission, time: Mome
       }
   }
 
+  // Nor is the repeat of a loss allowed more than the first weighing was, whatever it adds.
+  claim if succeeds and state.weighing_count == id_if_new and submission is :repeat(_, doubted, _) {
+    (old state).weighings.row(doubted) is some(first)
+      and state.weighings.row(id_if_new) is some(again)
+      and if first.finding is some(flag) and flag.verdict is :loss {
+        is_allowed_at_most(again.entry, again.finding, flag.allowance)
+      }
+  }
+
   // The repeat of a delivery or a return has exactly the same pieces, and no other figures.
   claim if succeeds
       and state.weighing_count == id_if_new
@@ -183,6 +192,13 @@ fn is_true_repeat(state: State, again: Weighing, first: Weighing) -> Bool {
   again.entry.sources.all(source => first.entry.sources.has(source))
     and again.reading.figures.solder_weight() >= first.reading.figures.solder_weight()
     and state.tolerance(again.scale) <= state.tolerance(first.scale)
+}
+
+// Whether a weighing's allowance is within this, in its finding or in the `?` piece that it leaves.
+spec fn is_allowed_at_most(entry: Entry, finding: Finding?, most: Size) -> Bool {
+  (finding?.allowance else 0) <= most and every piece in entry.products {
+    if piece.place is :unweighed(stretch) { stretch.allowance <= most }
+  }
 }
 
 spec fn is_as_sent(weighing: Weighing, submission: Submission, state: State) -> Bool {

@@ -1,6 +1,6 @@
 // A repeat has to weigh the same metal as the weighing that it replaces.
 import ./state { State }
-import ./units { weight_text }
+import ./units { Share, weight_text }
 import ./workshop { listed, report, send, workshop_after }
 
 test "a loss isn't cleared by repeating it beside a heavy piece, or on a coarser scale" {
@@ -191,4 +191,37 @@ test "the repeat of a loss gets a limit that has fallen, and that of a gain one 
   }
 
   expect listed(state, "FLAGS") == [4] and report(state, "HISTORY P 5")[0].contains("=1.970 ")
+}
+
+type Grams = Int where 1 <= it <= 1_000
+type Ending = weighed | written_off | crumb
+
+test "metal that's really gone stays flagged, however much the work could explain by then" (
+  is_weighed_in: Bool,
+  is_weighed_out: Bool,
+  ceiling: Share?,
+  wire: Grams?,
+  ending: Ending,
+) {
+  var state = workshop_after([
+    "ISSUE 1 P 750 ring=10",
+    if is_weighed_in { "IN 2 P dino file 750 ring=10" } else { "CHECK 2 P 750 ring=10" },
+    if is_weighed_out { "OUT 3 P dino file 750 ring=9" } else { "CHECK 3 P 750 ring=9" },
+  ])
+  if ceiling is some(share) {
+    expect send(edit state, "OPERATION file {units.share_text(share).trim_suffix("%")}") == "OK"
+  }
+
+  var line = "REPEAT 4 3 750 ring=9"
+  if wire is some(grams) { line.add(" wire={grams} solder={grams}") }
+  if ending is :written_off { line.add(" dust=?") }
+  expect send(edit state, line) == "OK 4"
+  match ending {
+    :weighed => {}
+    :written_off => expect send(edit state, "CHECK 5 P 750 from=dust") == "OK 5 repeat"
+    :crumb => expect send(edit state, "CHECK 5 P 750 crumb=0.1 from=#4") == "OK 5 repeat"
+  }
+
+  expect listed(state, "FLAGS") == [state.weighing_count]
+  expect report(state, "OPERATIONS")[0].starts_with("file visits=0 ")
 }
