@@ -23,6 +23,7 @@
 10. Every held piece is in HELD exactly once, and their gold is STOCK's `held`.
 11. No amount in a statement is off by a hundredth of a gram or more.
 12. Unweighed metal never carries on more allowance than its own weight in the books.
+13. The repeat of a loss never has a larger allowance than the first weighing had.
 
 ## Other rules
 - Readings count in the order that they arrive, with the server's time. One that's late makes gaps.
@@ -36,7 +37,8 @@
 - Each figure's gold is rounded down to a microgram, and what's left over is recorded as loss.
 - A difference that's explained is still recorded, and a gain is a negative loss.
 - What a visit has taught stays, even if it would be too small to teach today.
-- A weighing keeps the tolerance and the verdict that it had when it was made.
+- A weighing keeps the tolerance, the allowance and the verdict that it had when it was made. So does
+  a repeat that an earlier version allowed more than rule 13 does.
 - Only a flagged weighing can be repeated, only once, and only while its job is open and its pieces
   are as it left them, which those of a delivery or a return always are. After that it leaves
   REPEATS, but stays in FLAGS unless the repeat explained it.

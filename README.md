@@ -113,7 +113,9 @@ than the first weighing. The repeat of a *loss* is also refused if it:
 - has less solder, by weight; or
 - comes from a scale whose tolerance is now larger than the first scale's is now.
 
-It may add new pieces, a `?` and scrap. For anything else, the owner voids the weighing.
+It may add new pieces, solder, a `?` and scrap. But it gets the first weighing's allowance if that's
+smaller than its own, and a `?` or a late part of it carries on no more. For anything else, such as a
+ceiling that was wrong, the owner voids the weighing.
 
 | The owner sends | To |
 |-|-|
@@ -270,7 +272,8 @@ show gold as scrap or loss when it's really in the piece.
   loss over the tolerance and the allowance. That a flag then stays until a repeat, a void or a late
   part lifts it is only tested.
 - A visit is allowed its operation's limit, a handover nothing, and a gap just the visits that are
-  known on it. A limit is never over the owner's ceiling.
+  known on it. A limit is never over the owner's ceiling. The repeat of a loss gets that or the first
+  weighing's allowance, whichever is less, and a `?` or a late part of it carries on no more.
 - A `?` piece or a late part carries on all the missing weight and the tolerance, so its tolerance
   grows with each line that leaves it unweighed. It carries on the allowance up to its own weight, and
   no more. If all of it has been allowed a visit's loss, it gets no more by being weighed out of that
@@ -279,8 +282,8 @@ show gold as scrap or loss when it's really in the piece.
   isn't itself a repeat.
 - A repeat leaves at least as many pieces as the weighing that it replaces. The repeat of a loss uses
   no piece or late part that the first didn't, no less solder by weight, and no scale that's coarser
-  by today's tolerances. It can still lift the flag with no metal found, as by adding heavy solder or
-  a `?`.
+  by today's tolerances. It can still lift the flag with no metal found, by adding a `?`, or figures
+  whose tolerances cover the loss.
 - Nothing is learned from a flagged weighing, a handover or a gap, or from a visit so small that the
   scales could hide all the loss that the ceiling allows it.
 

@@ -168,7 +168,13 @@ pub fn record(edit state: State, scale: Name, submission: Submission, time: Mome
 
   // The weighing that missed it didn't end its stretch after all, so no bench is to blame.
   if turned_up is some(piece) { withdraw_finding(edit state, piece.weighing, :reopened) }
-  (entry, finding) = assess(state, reading, turned_up, id, tolerance)
+  max_allowance = if replaces is some(doubted) {
+    state.weighing(doubted).max_repeat_allowance()
+  } else {
+    none
+  }
+
+  (entry, finding) = assess(state, reading, turned_up, id, tolerance, max_allowance)
   weighing = Weighing { scale, time, reading, replaces, entry, finding, turned_up }
   add(edit state, id, weighing)
 
@@ -291,14 +297,16 @@ fn assess(
   turned_up: Piece?,
   id: WeighingId,
   scale: Tolerance,
+  max_allowance: Size?,
 ) -> (Entry, Finding?) {
   claim if succeeds {
-    is_assessed(state, reading, turned_up, id, scale, result.0, result.1)
+    is_assessed(state, reading, turned_up, id, scale, max_allowance, result.0, result.1)
   }
 
   claim if succeeds and result.1 is some(finding) { finding.answers_to(result.0, reading, scale) }
   claim if succeeds and result.1 is none { result.0.loss <= result.0.products.size }
   claim if succeeds { may_leave(state, reading, result.0) }
+  claim if succeeds and max_allowance is some(most) { is_allowed_at_most(result.0, result.1, most) }
 
   Reading { point, figures, .. } = reading
   if point is :issue { return (metal.issue(figures, id, scale), none) }
@@ -310,7 +318,7 @@ fn assess(
   }
 
   sources = metal.find_sources(job, figures, turned_up)
-  finding = judge(state, sources, point, figures, scale)
+  finding = judge(state, sources, point, figures, scale, max_allowance)
   if turned_up is some(piece) and not finding.shows_part_of(piece) { fail Rejection.unknown_piece }
   rest = if figures.rest is some(name) {
     some(finding.leave_open(name, sources, point))
@@ -339,6 +347,7 @@ spec fn is_assessed(
   turned_up: Piece?,
   id: WeighingId,
   scale: Tolerance,
+  max_allowance: Size?,
   entry: Entry,
   finding: Finding?,
 ) -> Bool {
@@ -353,7 +362,7 @@ spec fn is_assessed(
     return false
   }
 
-  judged = judge(state, entry.sources, point, figures, scale)
+  judged = judge(state, entry.sources, point, figures, scale, max_allowance)
   if figures.rest is some(name) {
     finding is none
       and judged.leave_open(name, entry.sources, point) returns rest
@@ -363,22 +372,30 @@ spec fn is_assessed(
   }
 }
 
+// Only the repeat of a loss has a maximum, which is the first weighing's allowance.
+spec fn max_allowance_for(state: State, replaces: WeighingId?) -> Size? {
+  first = try state.weighings.row(try replaces)?.finding
+  if first.verdict is :loss { first.allowance } else { none }
+}
+
 fn judge(
   state: State,
   sources: [Piece],
   point: Point,
   figures: Figures,
   scale: Tolerance,
+  max_allowance: Size?,
 ) -> Finding {
   // The limits are those that the operations have now.
-  claim result.allowance == stretches.known_work(
+  spec known = stretches.known_work(
     sources,
     point,
     figures,
     name => state.operations.row(name)?.limit() else 0,
   )
+  claim result.allowance == if max_allowance is some(most) { min(known, most) } else { known }
 
-  stretches.judge(sources, point, figures, scale, name => limit_of(state, name))
+  stretches.judge(sources, point, figures, scale, max_allowance, name => limit_of(state, name))
 }
 
 fn limit_of(state: State, name: Name) -> Share {
@@ -391,7 +408,13 @@ fn add(edit state: State, id: WeighingId, weighing: Weighing) {
   // Nothing is stored unless it was assessed just now, by the tolerance of the scale that sent it.
   proved require state.scales.row(weighing.scale) is some(scale)
     and is_assessed(
-      state, weighing.reading, weighing.turned_up, id, scale.tolerance, weighing.entry,
+      state,
+      weighing.reading,
+      weighing.turned_up,
+      id,
+      scale.tolerance,
+      max_allowance_for(state, weighing.replaces),
+      weighing.entry,
       weighing.finding,
     )
   proved require state.scales.row(weighing.scale) is some(scale)

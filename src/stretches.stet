@@ -26,12 +26,14 @@ pub data Finding {
   verdict: Verdict,
 }
 
-// `limit_of` gives the most that an operation can explain.
+// `limit_of` gives the most that an operation can explain, and `max_allowance` the most that all
+// the work together may.
 pub fn judge(
   sources: [Piece],
   point: Point,
   figures: Figures,
   scale: Tolerance,
+  max_allowance: Size?,
   limit_of: fn(Name) -> Share,
 ) -> Finding {
   spec missing = sources.sum(source => source.weight)
@@ -59,8 +61,9 @@ pub fn judge(
 
   claim if result.stretch is :handover { result.allowance == 0 }
 
-  // Any stretch, even a gap, is allowed just the work that's known on it.
-  claim result.allowance == known_work(sources, point, figures, limit_of)
+  // Any stretch, even a gap, is allowed just the work that's known on it, up to the maximum.
+  spec known = known_work(sources, point, figures, limit_of)
+  claim result.allowance == if max_allowance is some(most) { min(known, most) } else { known }
 
   // **Unweighed metal.** Whatever it was cut from, its earlier work explains no more than its own
   // weight, so it can't cover the loss of other metal.
@@ -88,7 +91,8 @@ pub fn judge(
   weight_in = metal.weight_in(sources, figures)
   difference = weight_in - figures.weight_out()
   tolerance = sources.sum(source => source.tolerance) + figures.count() * scale
-  allowance = allowance_for(sources, point, figures, limit_of)
+  for_work = allowance_for(sources, point, figures, limit_of)
+  allowance = if max_allowance is some(most) { min(for_work, most) } else { for_work }
   Finding {
     stretch: classify(sources, point, figures),
     since: sources.map(stretch_start).min() else panic("a stretch has a source"),
@@ -270,6 +274,7 @@ pub fn is_allowed_once(
   part: Piece,
   last: Figures,
   scale: Tolerance,
+  max_allowance: Size?,
   limit: Share,
 ) -> Bool {
   claim result
@@ -277,10 +282,12 @@ pub fn is_allowed_once(
   is_known = point == :leaving(visit)
     or (figures.solder is none and sources.all(source => source.place == :at_bench(visit)))
   if not is_known or last.solder is not none { return true }
-  first = judge(sources, point, figures, scale, _ => limit)
+  first = judge(sources, point, figures, scale, max_allowance, _ => limit)
   rest = first.leave_open(part.name, sources, point) catch _ { return true }
   if part.weight != rest.weight or part.place != :unweighed(rest.stretch) { return true }
-  judge([part], :leaving(visit), last, scale, _ => limit).allowance
+  prove already_allowed(part, visit) == part.weight
+  prove known_work([part], :leaving(visit), last, _ => limit) == min(first.allowance, part.weight)
+  judge([part], :leaving(visit), last, scale, none, _ => limit).allowance
     == min(first.allowance, part.weight)
 }
 

@@ -135,6 +135,12 @@ pub fn Weighing.can_be_repeated(self, job: Book) -> Bool {
     and (@is_departure() or job.has_all(@entry.products))
 }
 
+// The repeat of a loss is allowed no more than this weighing was, so that heavy solder or a limit
+// that has risen can't explain what's still missing.
+pub fn Weighing.max_repeat_allowance(self) -> Size? {
+  if @finding is some(finding) and finding.verdict is :loss { finding.allowance } else { none }
+}
+
 // The status that it should have, as its pieces come and go.
 pub fn Weighing.status_in(self, job: Book) -> Status {
   claim if @stands() { result is :standing | :to_repeat | :to_finish } else { result == @status }
