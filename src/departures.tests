@@ -1,4 +1,5 @@
 // Pieces leave a job when they're delivered or returned.
+import ./state { State }
 import ./workshop { after_sawing, listed, report, send, workshop_after }
 
 test "what's delivered or returned is weighed, and leaves with its gold" {
@@ -159,4 +160,32 @@ test "a delivery can be repeated after its pieces' places have been taken" {
   expect send(edit state, "REPEAT 4 2 750 p0=1") == "ERR not_the_same"
   expect send(edit state, "REPEAT 4 2 750 p0=1 p1=1") == "OK 4"
   expect report(state, "BALANCE P").size == 1_001
+}
+
+// Dino has lost a gram of a ring and renamed it. Under its old name, it leaves 0.5 g short.
+fn after_a_short_departure(word: Str) -> State {
+  workshop_after([
+    "ISSUE 1 P 750 ring=10",
+    "IN 2 P dino file 750 ring=10",
+    "OUT 3 P dino file 750 band=9 from=ring",
+    "IN 4 P anna join 750 band=9",
+    "OUT 5 P anna join 750 ring=9 from=band",
+    "{word} 6 P 750 ring=8.5",
+  ])
+}
+
+test "the name of a piece that has left doesn't lead to an older piece of that name" {
+  var state = after_a_short_departure(each("DELIVER", "RETURN"))
+  expect send(edit state, "CHECK 7 P 750 clasp=0.5 from=ring") == "ERR unknown_piece"
+  expect send(edit state, "CHECK 7 P 750 clasp=0.5 from=#6") == "OK 7"
+  expect listed(state, "FLAGS") == [3]
+  expect report(state, "BENCHES").has("dino visits=1 flagged=1 loss=0.750000")
+}
+
+test "the name of a piece that has left leads to a newer piece of that name" {
+  var state = after_a_short_departure("DELIVER")
+  expect send(edit state, "ISSUE 7 P 750 ring=4") == "OK 7"
+  expect send(edit state, "OUT 8 P anna saw 750 a=3 from=ring") == "OK 8 repeat"
+  expect send(edit state, "CHECK 9 P 750 b=0.99 from=ring") == "OK 9"
+  expect report(state, "HISTORY P 8")[0].ends_with("| reopens=8")
 }

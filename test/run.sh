@@ -151,3 +151,5 @@ expect_reply 'CHECK 13 P 750 ring=1 dust=0.01' 'OK 13 repeat'
 sign_in owner
 expect_report 'HISTORY P 2' 1 1 '| loss .* difference=9.000 tolerance=0.010 allowance=0.010 '
 expect_report 'HISTORY Q 4' 1 1 '| explained .* difference=9.000 tolerance=0.010 allowance=10.000 '
+sign_in shop
+expect_reply 'CHECK 14 R 750 clasp=0.5 from=ring' 'ERR unknown_piece'
