@@ -1,6 +1,6 @@
 // Pieces leave a job when they're delivered or returned.
 import ./state { State }
-import ./workshop { after_sawing, listed, report, send, workshop_after }
+import ./workshop { after_sawing, listed, reopened_by, report, send, workshop_after }
 
 test "what's delivered or returned is weighed, and leaves with its gold" {
   var state = after_sawing([])
@@ -188,4 +188,54 @@ test "the name of a piece that has left leads to a newer piece of that name" {
   expect send(edit state, "OUT 8 P anna saw 750 a=3 from=ring") == "OK 8 repeat"
   expect send(edit state, "CHECK 9 P 750 b=0.99 from=ring") == "OK 9"
   expect report(state, "HISTORY P 8")[0].ends_with("| reopens=8")
+}
+
+type Fate = used_up | delivered | returned
+
+// A new ring is issued and meets its fate, or the weighing that ended an earlier one is made again.
+type Turn = next(Fate) | repeat(which: u8) | void(which: u8, Fate)
+
+data Ending { fate: Fate, weighing: Int, figures: Text, is_repeat: Bool = false }
+
+// Ends the ring that the job holds, with a gram missing.
+fn end_the_ring(edit state: State, fate: Fate) -> Ending {
+  weighing = state.weighing_count + 1
+  (word, figures): (Str, Text) = match fate {
+    :used_up => ("CHECK", "band{weighing}=9 from=ring")
+    :delivered => ("DELIVER", "ring=9")
+    :returned => ("RETURN", "ring=9")
+  }
+
+  expect send(edit state, "{word} {weighing} P 750 {figures}") == "OK {weighing} repeat"
+  Ending { fate, weighing, figures }
+}
+
+test "an old name is unknown just when the last piece to have it has left" (turns: List<Turn>) {
+  var state = workshop_after([])
+  var endings = List<Ending>()  // in the order that the pieces had the name
+  for turn in [Turn.next(:used_up)] + turns.first_items(12) {
+    id = state.weighing_count + 1
+    match turn {
+      :next(fate) => {
+        expect send(edit state, "ISSUE {id} P 750 ring=10") == "OK {id}"
+        endings.push(end_the_ring(edit state, fate))
+      }
+      :repeat(which) => {
+        edit first = endings[which % endings.size]
+        if first.is_repeat { continue }
+        expect send(edit state, "REPEAT {id} {first.weighing} 750 {first.figures}") == "OK {id}"
+        first.weighing = id
+        first.is_repeat = true
+      }
+      :void(which, fate) => {
+        expect send(edit state, "VOID {endings.remove(which % endings.size).weighing}") == "OK"
+        endings.push(end_the_ring(edit state, fate))
+      }
+    }
+
+    last = endings[endings.size - 1]
+    latest_use = endings.filter(end => end.fate is :used_up).map(end => end.weighing).max()
+    expect reopened_by(state, "ring") == if last.fate is :used_up { latest_use } else { none }
+    expect reopened_by(state, "#{last.weighing}") == last.weighing
+  }
 }

@@ -64,3 +64,12 @@ pub fn after_sawing(lines: [Str]) -> State {
   ]
   workshop_after(sawing + lines)
 }
+
+// The weighing that a crumb from job P would reopen, or none if `from` would be unknown.
+pub fn reopened_by(state: State, from: Str) -> Int? {
+  var draft = copy state
+  reply = send(edit draft, "CHECK crumb P 750 crumb=0.5 from={from}")
+  if reply == "ERR unknown_piece" { return none }
+  expect reply.starts_with("OK ")
+  field(report(draft, "HISTORY P {state.weighing_count}")[0], "reopens")
+}
