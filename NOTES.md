@@ -58,6 +58,8 @@
   `from`. If that's reopened already, it reopens the one that ends its stretch now. A line can reopen
   only one, by any of those numbers and names. It's `unknown_piece` unless the line shows more metal
   than its other sources and the scales explain, and no more than was missed.
+- A repeat doesn't change which piece was the last to have a name, though it names an older one again.
+  A void that brings the older one back does.
 - What follows a `#` is read like any weighing's number, so `#03` is `#3`, and `#0` is `bad_number`.
 - A reopened weighing can't be repeated or voided. Voiding the late part closes it again, with its
   flag and its bench, but its visit isn't learned from again.

@@ -146,6 +146,7 @@ A `DELIVER` or a `RETURN` is judged like a `CHECK`. Then its pieces leave the jo
 which frees their names. It takes only weights, of pieces that the job holds. Its repeat has to have
 exactly the same pieces, and a void brings them back. Both are `ERR piece_exists` while one of the
 names is in use again. If a part of such a piece turns up, give the weighing's number, as in `from=#7`.
+Its name in `from` is `ERR unknown_piece`, until another piece has had that name.
 
 In a job's totals, `pieces` counts all pieces, wherever they went. While any gold has left, `held`,
 `delivered` and `returned` follow `loss`, and add up to `pieces`.

@@ -51,7 +51,8 @@ pub data WeighingIndexes {
   flagged_in_job: store.Index<Name>,
   to_repeat: store.Index<WeighingId>,
   gap: store.Index<WeighingId>,
-  used_up: store.Index<(Name, Label)>,  // by job and piece
+  used_up: store.Index<(Name, Label)>,            // by job and piece
+  freed: store.Index<(Name, Label, WeighingId)>,  // see `Weighing.freed_names`
   reopens: store.Index<WeighingId>,
 }
 
@@ -81,7 +82,11 @@ pub WeighingIndexes is store.Indexes<WeighingId, Weighing> {
     if weighing.status is :to_repeat | :to_finish { @to_repeat.add(id) }
     if weighing.counts() {
       if weighing.shows_gap() { @gap.add(id) }
-      for name in weighing.used_up() { @used_up.add((weighing.reading.job, name)) }
+      for piece in weighing.used_up() { @used_up.add((weighing.reading.job, piece.name)) }
+
+      for (name, turn) in weighing.freed_names(id) {
+        @freed.add((weighing.reading.job, name, turn))
+      }
 
       if weighing.turned_up is some(piece) { @reopens.add_unique(piece.weighing) }
     }
@@ -281,15 +286,17 @@ pub spec fn State.is_label_of(self, id: WeighingId, job: Name, label: Label) -> 
 
 // The weighing whose loss has whatever is still missing of a piece. That's the latest one that used
 // the piece up, or else the one that its label numbers, or if that was reopened, the one that ends
-// its stretch now.
+// its stretch now. The name of a piece that has left the job leads nowhere.
 pub fn State.last_use(self, job: Name, piece: Label) -> WeighingId? {
   claim if result is some(id) { @is_label_of(id, job, piece) }
 
+  last_freed = @weighings.all_by(it => it.freed).under((job, piece)).reversed().limit(1)
+  if last_freed.values().any(weighing => weighing.is_departure()) { return none }
   uses = @weighings.all_with_key(it => it.used_up, (job, piece))
   var id = try (uses.reversed().limit(1).keys().first() else units.number_in(piece))
   first = try @weighings.get(id)
   if first.reading.job != job { return none }
-  if units.number_in(piece) != id and not first.used_up().has(piece) {
+  if units.number_in(piece) != id and not first.used_up().any(used => used.name == piece) {
     panic("the index has only the pieces that a weighing used up")
   }
 

@@ -77,10 +77,20 @@ pub fn Weighing.gold_sent(self, destination: Destination) -> Int {
 // What it adds to its job's recorded loss.
 pub fn Weighing.net_loss(self) -> Int { @entry.loss - (@turned_up?.gold else 0) }
 
-// The names of the pieces that went into it and didn't come out.
-pub fn Weighing.used_up(self) -> List<Label> {
+// The pieces that went into it and didn't come out.
+pub fn Weighing.used_up(self) -> List<Piece> {
   kept = Set.of(@entry.products.map(piece => piece.name))
-  @entry.sources.map(piece => piece.name).filter(name => not kept.has(name))
+  @entry.sources.filter(piece => not kept.has(piece.name))
+}
+
+// The names that it leaves free in its job, each with a number that puts the pieces which have had
+// that name in order. A repeat is about the first weighing's pieces, so it takes that one's place,
+// unless it adds a newer piece.
+pub fn Weighing.freed_names(self, id: WeighingId) -> List<(Label, WeighingId)> {
+  gone = if @is_departure() { @entry.sources } else { @used_up() }
+  gone
+    .filter(piece => piece != @turned_up)
+    .map(piece => (piece.name, max(@replaces else id, piece.weighing)))
 }
 
 // The piece that it would have left open, if its line had ended with `name=?`.
