@@ -124,6 +124,17 @@ test "a blank line is passed over" {
   with_server(() => { expect send("owner", "\r\n \nJOBS") == "OK 0" })
 }
 
+test "blank lines before HELLO are passed over too" {
+  with_server(() => {
+    expect send("owner", "SCALE shop 0.002") == "OK"
+    expect send("new", "\r\n\nHELLO {token_of("shop")}") == "OK"
+    expect send("new", "ISSUE 1 P 750 bar=10") == "OK 1"
+
+    reply = write_bytes("stranger", "\r\n{each("HELLO a-guess-at-the-token", "STOCK")}\n", 1s)
+    expect reply.bytes() == "ERR denied\n" and reply.is_closed()
+  })
+}
+
 test "a rejected request leaves the connection open" {
   with_server(() => {
     expect send("owner", "SCALE safe heavy") == "ERR bad_number"
