@@ -135,6 +135,32 @@ test "blank lines before HELLO are passed over too" {
   })
 }
 
+table Blank | text: Str {
+  silence   | ""
+  lf        | "\n"
+  crlf      | "\r\n"
+  spaces    | " \t\r\n\n"
+}
+
+// A pause is a multiple of seven seconds, so that none ends just as the minute does.
+type Pause = Int where 1 <= it <= 9
+
+test "a client has a minute to begin signing in, whatever blank lines it sends meanwhile" (
+  blanks: List<(Blank, Pause)>,
+) {
+  with_server(() => {
+    var waited = 0s
+    for (blank, pause) in blanks {
+      reply = write_bytes("new", blank.text, 7s * pause)
+      waited += 7s * pause
+      expect reply.bytes() == "" and reply.is_closed() == (waited > 60s)
+      if reply.is_closed() { return }
+    }
+
+    sign_in("new", "shop")
+  })
+}
+
 test "a rejected request leaves the connection open" {
   with_server(() => {
     expect send("owner", "SCALE safe heavy") == "ERR bad_number"
