@@ -5,6 +5,10 @@
   always: 10 g issued, with 9.985 g held and 0.015 g lost, would read 10.00, 9.99 and 0.02. Rule 1
   comes first, so that loss is shown as 0.01. The choice is under "Other rules". Always taking it from
   `loss` won't do, since that could be off by a hundredth or more.
+- **Should blank lines before `HELLO` be limited in number?** They aren't, and they don't add to a
+  stranger's minute. But when every connection is taken, a silent stranger gives way to a newcomer after
+  five seconds, and one who keeps sending blank lines doesn't until its minute is up. Enough of those
+  would get a scale `ERR busy`. Counting them towards the greeting's 4,096 bytes could stop that.
 
 ## Rules that must always hold
 1. The gold issued equals the gold that's held, delivered, returned, in scrap and in recorded loss, to
@@ -74,6 +78,7 @@
   Otherwise `issued` stays, and as few of the others as it takes are rounded the other way. Those are
   the ones that were closest to going that way, and of two as close, the later on the line.
 - A statement's alloy is checked before its job is looked up, so `STATEMENT Z 0` is `bad_number`.
-- A blank line is passed over. A client that has signed in may be silent for 12 hours.
+- A blank line is passed over, even before `HELLO`. A client has a minute from connecting to begin its
+  `HELLO`, whatever blank lines it sends. One that has signed in may be silent for 12 hours.
 - The quotas are 100 kg for a figure, 4,096 bytes for a line, 1,000 pieces in a job, 1,000 scales,
   1,000 operations, and 100 different visits on a stretch that a `?` piece keeps open.

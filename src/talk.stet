@@ -32,14 +32,14 @@ pub fn handle_connection(edit connection: listener.Connection, tokens: config.To
 
   claim never uses saved_state.Store except [respond]
 
-  connection.mark_idle()
-  greeting = connection.read_line(max_line_size)
+  greeting = read_greeting(edit connection)
   client = clients.sign_in(connection.socket, greeting, tokens) catch e {
     return connection.send("ERR {e.name}\n")
   }
 
   connection.send("OK\n")
   connection.idle_timeout = signed_in_idle_timeout
+  connection.evict_when_full = options.evict_when_full
   loop {
     connection.mark_idle()  // A shutdown doesn't wait for a connection that is between requests.
     line = connection.read_line(max_line_size)
@@ -57,6 +57,21 @@ pub fn handle_connection(edit connection: listener.Connection, tokens: config.To
     }
 
     connection.send("{reply}\n")
+  }
+}
+
+// Returns the first line that isn't blank. It has to begin as soon as a first line would have to.
+fn read_greeting(edit connection: listener.Connection) -> List<u8> {
+  deadline = Clock.monotonic() + options.idle_timeout
+  loop {
+    connection.mark_idle()
+    line = connection.read_line(max_line_size)
+    if not line.trim().is_empty() { return line }
+    connection.idle_timeout = deadline - Clock.monotonic()
+    if connection.idle_timeout <= 0s { fail listener.EndReason.idle }
+
+    // Otherwise a full listener would let it keep its place, now that it has sent a line.
+    connection.evict_when_full = :any_idle
   }
 }
 
