@@ -107,3 +107,23 @@ test "the repeat of a gain can add the late part that explains it" {
   expect listed(state, "FLAGS") == []
   expect report(state, "BENCHES") == ["dino visits=0 flagged=0 loss=0.000000"]
 }
+
+test "a number or an old name leads on past a `?`, once that piece has been weighed" {
+  var state = workshop_after([
+    "ISSUE 1 P 750 bar=10",
+    "IN 2 P dino saw 750 bar=10",
+    "OUT 3 P dino saw 750 shank=6 from=bar",
+    "CHECK 4 P 750 head=2 tail=? from=#3",
+  ])
+  pin = "P 750 pin=0.95 from={each("#3", "bar", "#4", "#3,#5")}"
+  expect send(edit state, "CHECK 5 {pin}") == "ERR unknown_piece"
+  expect send(edit state, "CHECK 5 P 750 tail=1") == "OK 5 repeat"
+  expect send(edit state, "CHECK 6 {pin}") == "OK 6"
+  expect report(state, "HISTORY P 5")[0].ends_with(
+    "| explained stretch=gap since=2 difference=0.050 tolerance=0.010 allowance=0.100 loss=0.037500 | reopens=5"
+  )
+  expect listed(state, "FLAGS") == []
+
+  expect send(edit state, "VOID 6") == "OK"
+  expect listed(state, "FLAGS") == [5] and report(state, "FLAGS")[0].ends_with("| to_repeat")
+}

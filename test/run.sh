@@ -153,3 +153,4 @@ expect_report 'HISTORY P 2' 1 1 '| loss .* difference=9.000 tolerance=0.010 allo
 expect_report 'HISTORY Q 4' 1 1 '| explained .* difference=9.000 tolerance=0.010 allowance=10.000 '
 sign_in shop
 expect_reply 'CHECK 14 R 750 clasp=0.5 from=ring' 'ERR unknown_piece'
+expect_reply 'CHECK 14 S 750 pin=1 from=bar' 'OK 14'
