@@ -2,7 +2,7 @@
 // workshop where things went more simply.
 import ./state { State }
 import ./units
-import ./workshop { listed, report, send, workshop_after }
+import ./workshop { listed, reopened_by, report, send, workshop_after }
 
 type PieceName = bar | rod | head | clasp
 type Point = entering | leaving | check
@@ -95,4 +95,59 @@ test "every part that was missed is accepted, whichever piece it's from and howe
   // The same metal doesn't turn up twice.
   expect send(edit state, "CHECK again P 750 again=0.4 from={each("bar", "rod", "bar,rod", "#3")}")
     == "ERR unknown_piece"
+}
+
+// More of the missing metal is weighed, or the latest line of the stretch is repeated or voided.
+type Progress = weigh(Point, has_rest: Bool) | repeat(has_rest: Bool) | void
+
+data Link { weighing: Int, has_rest: Bool, is_repeat: Bool = false }
+
+test "every number and old name on a stretch leads to its end, unless that's still unweighed" (
+  cut_has_rest: Bool,
+  steps: List<Progress>,
+) {
+  var state = after_a_cut()
+  if cut_has_rest {
+    expect send(edit state, "REPEAT 4 3 750 shank=8 wire=8 rest4=?") == "OK 4"
+  }
+
+  var links: List<Link> = [Link { weighing: state.weighing_count, has_rest: cut_has_rest }]
+  for step in steps.first_items(8) {
+    id = state.weighing_count + 1
+    last = links[links.size - 1]
+    match step {
+      :weigh(point, has_rest) => {
+        from = "{if last.has_rest { "rest" } else { "#" }}{last.weighing}"
+        expect send(edit state, point.line("{id}", "{a_part(id, has_rest)} from={from}"))
+          .starts_with("OK")
+        links.push(Link { weighing: id, has_rest })
+      }
+      :repeat(has_rest) => {
+        if links.size == 1 or last.has_rest or last.is_repeat { continue }
+        expect send(edit state, "REPEAT {id} {last.weighing} 750 {a_part(id, has_rest)}")
+          == "OK {id}"
+        links[links.size - 1] = Link { weighing: id, has_rest, is_repeat: true }
+      }
+      :void => {
+        if links.size == 1 { continue }
+        expect send(edit state, "VOID {last.weighing}") == "OK"
+        _ = links.pop()
+      }
+    }
+
+    end = links[links.size - 1]
+    var labels: List<Text> = ["bar", "rod"]
+    for link in links {
+      labels.push("#{link.weighing}")
+      if link.has_rest and link != end { labels.push("rest{link.weighing}") }
+    }
+
+    for from in labels + [labels.join(",")] {
+      expect reopened_by(state, from) == if end.has_rest { none } else { some(end.weighing) }
+    }
+  }
+}
+
+fn a_part(id: Int, has_rest: Bool) -> Text {
+  if has_rest { "p{id}=0.2 rest{id}=?" } else { "p{id}=0.2" }
 }
