@@ -59,9 +59,9 @@
 - A line for a closed job gets `closed` whatever else is wrong with it, unless it's malformed or its
   ticket is used. So does the void of a weighing that's voided already.
 - A late part reopens the weighing that `from` gives as `#3`, or the latest one that used up a name in
-  `from`. If that's reopened already, it reopens the one that ends its stretch now. A line can reopen
-  only one, by any of those numbers and names. It's `unknown_piece` unless the line shows more metal
-  than its other sources and the scales explain, and no more than was missed.
+  `from`. If that's reopened already or has a `?`, it reopens the one that ends its stretch now. A line
+  can reopen only one, by any of those numbers and names. It's `unknown_piece` unless the line shows
+  more metal than its other sources and the scales explain, and no more than was missed.
 - A repeat doesn't change which piece was the last to have a name, though it names an older one again.
   A void that brings the older one back does.
 - What follows a `#` is read like any weighing's number, so `#03` is `#3`, and `#0` is `bad_number`.

@@ -204,9 +204,9 @@ judged as a gap, just as if that line had had a `?` piece.
 
 If the part that was weighed is still called `bar`, then `from=bar` means that part. Give the number
 of the weighing instead, as in `head=3.95 from=#3`. That works whatever has become of the pieces
-that were weighed, and if 3 is reopened already, it leads on to the weighing that ends its stretch
-now. It's `unknown_piece` if that weighing doesn't exist, is another job's, is voided or replaced,
-or missed nothing.
+that were weighed. A number or an old name leads on through reopened weighings and lines with a `?`,
+to the weighing that ends the stretch now. It's `unknown_piece` if that weighing doesn't exist, is
+another job's, is voided or replaced, missed nothing, or has a `?` piece that's still held.
 
 An operation's limit begins as its ceiling. Once ten explained visits have taught it, its usual loss
 is the median of the latest fifty. The limit is then that plus five median deviations or plus half,

@@ -53,7 +53,7 @@ pub data WeighingIndexes {
   gap: store.Index<WeighingId>,
   used_up: store.Index<(Name, Label)>,            // by job and piece
   freed: store.Index<(Name, Label, WeighingId)>,  // see `Weighing.freed_names`
-  reopens: store.Index<WeighingId>,
+  carries_on: store.Index<WeighingId>,
 }
 
 pub WeighingIndexes is store.Indexes<WeighingId, Weighing> {
@@ -88,7 +88,7 @@ pub WeighingIndexes is store.Indexes<WeighingId, Weighing> {
         @freed.add((weighing.reading.job, name, turn))
       }
 
-      if weighing.turned_up is some(piece) { @reopens.add_unique(piece.weighing) }
+      for earlier in weighing.carries_on() { @carries_on.add_unique(earlier) }
     }
   }
 }
@@ -279,14 +279,16 @@ pub spec fn State.is_label_of(self, id: WeighingId, job: Name, label: Label) -> 
     and (units.number_in(label) == id
       or (weighing.entry.sources.any(piece => piece.name == label)
         and weighing.entry.products.all(piece => piece.name != label))
-      or (weighing.turned_up is some(late)
-        and late.weighing < id
-        and @is_label_of(late.weighing, job, label)))
+      or any piece in weighing.entry.sources {
+        piece.place is :unweighed(_)
+          and piece.weighing < id
+          and @is_label_of(piece.weighing, job, label)
+      })
 }
 
 // The weighing whose loss has whatever is still missing of a piece. That's the latest one that used
-// the piece up, or else the one that its label numbers, or if that was reopened, the one that ends
-// its stretch now. The name of a piece that has left the job leads nowhere.
+// the piece up, or else the one that its label numbers, or if its stretch has gone on through
+// late parts or `?` pieces, the last one on it. The name of a piece that has left leads nowhere.
 pub fn State.last_use(self, job: Name, piece: Label) -> WeighingId? {
   claim if result is some(id) { @is_label_of(id, job, piece) }
 
@@ -300,11 +302,11 @@ pub fn State.last_use(self, job: Name, piece: Label) -> WeighingId? {
     panic("the index has only the pieces that a weighing used up")
   }
 
-  while @weighings.find(it => it.reopens, id) is some((later, weighing)) {
+  while @weighings.find(it => it.carries_on, id) is some((later, weighing)) {
     invariant @is_label_of(id, job, piece)
 
-    if later <= id or weighing.reading.job != job or weighing.turned_up?.weighing != id {
-      panic("a weighing is reopened only by a later one of its job")
+    if later <= id or weighing.reading.job != job or not weighing.carries_on().has(id) {
+      panic("a stretch is carried on only by a later weighing of its job")
     }
 
     id = later

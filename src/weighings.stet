@@ -77,6 +77,12 @@ pub fn Weighing.gold_sent(self, destination: Destination) -> Int {
 // What it adds to its job's recorded loss.
 pub fn Weighing.net_loss(self) -> Int { @entry.loss - (@turned_up?.gold else 0) }
 
+// The earlier weighings whose stretches it carries on, by taking their `?` piece or their late
+// part.
+pub fn Weighing.carries_on(self) -> List<WeighingId> {
+  @entry.sources.filter(piece => piece.place is :unweighed(_)).map(piece => piece.weighing)
+}
+
 // The pieces that went into it and didn't come out.
 pub fn Weighing.used_up(self) -> List<Piece> {
   kept = Set.of(@entry.products.map(piece => piece.name))
