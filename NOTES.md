@@ -1,10 +1,6 @@
 # Notes
 
 ## Open questions
-- **Which amount should give way when a statement wouldn't add up?** The nearest hundredths don't
-  always: 10 g issued, with 9.985 g held and 0.015 g lost, would read 10.00, 9.99 and 0.02. Rule 1
-  comes first, so that loss is shown as 0.01. The choice is under "Other rules". Always taking it from
-  `loss` won't do, since that could be off by a hundredth or more.
 - **Should blank lines before `HELLO` be limited in number?** They aren't, and they don't add to a
   stranger's minute. But when every connection is taken, a silent stranger gives way to a newcomer after
   five seconds, and one who keeps sending blank lines doesn't until its minute is up. Enough of those

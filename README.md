@@ -213,10 +213,11 @@ is the median of the latest fifty. The limit is then that plus five median devia
 whichever is more, but never over the ceiling. A visit teaches only if the ceiling would allow it
 more than its tolerance, in whole milligrams. A smaller one is still judged, and counted for its bench.
 
-## What it can't tell
+## What it can't tell, and other limits
 - **A line is judged as a whole,** since metal may have moved between its pieces. So a heavy piece's
   allowance can hide a light one's loss.
 - **A join is one blend,** even for a piece that only stood by.
+- **A late part counts as its line's blend and alloy,** whichever of that line's pieces it came from.
 - **A stone is part of its piece's blend,** so that piece's scrap and losses count as less gold than
   they are. From a 10 g ring of 750 with a 2 g stone, 1 g of scrap counts as 0.625 g, and not 0.750 g.
 - **Work that wasn't weighed in gets its allowance** at every `OUT`, and that's on no bench. It's
@@ -226,6 +227,10 @@ more than its tolerance, in whole milligrams. A smaller one is still judged, and
   The weighing that had the flag is then in GAPS.
 - **A reused name can block a repeat or a void** that would bring back the old piece of that name.
   It's `ERR piece_exists` until the new piece is renamed or used up.
+- **A join's repeat can be `ERR full`** if the job has gained pieces since, because the pieces that
+  were joined need their places again.
+- **Hundreds of numbers in one `from` are slow** on a stretch with thousands of late parts or `?`
+  lines, and other writes wait meanwhile. One number is enough.
 - **A missed way out and back in is one visit,** if it's at one bench and for one operation. A visit
   that's weighed at neither end looks like a handover, so its loss may be flagged, against no bench.
 - **The usual loss is learned from the weights as shown.** Scales that keep hiding it can teach too
@@ -307,18 +312,20 @@ of its weighings, and the weighing that's found for a late part is on that part'
 The rest is only tested:
 - That a valid request is accepted, and which word a rejected one gets.
 - That a late part is found whenever there is one, is taken from the latest use of its name, and is
-  refused unless the line shows some of the metal that was missed.
+  refused unless the line shows some of the metal that was missed. That the name of a piece that has
+  left is refused.
 - Which weighings may be repeated or voided, that they then stop counting, a repeat's `from`, and the
   pieces that a void brings back.
 - That FLAGS, REPEATS and GAPS list all that they should, as pieces move on and jobs are closed, and
   that a closed job's count of flags stays as it is.
 - That JOBS and CLOSED list the right jobs, and HELD each held piece once. What their indexes are
   given is proved.
-- That books which an earlier version saved still open, with the right HELD and STOCK.
+- That books which an earlier version saved still open, with the right HELD, STOCK and late parts.
 - Telling a handover from a gap, a stretch's `since`, and a bench's counts of visits and flags.
 - Working out the usual loss, and forgetting a visit that's voided or reopened.
 - Which amounts are rounded the other way, when a statement's nearest hundredths don't add up.
 - Reading lines and writing reports, including the line that shows a statement's amounts.
+- That blank lines are passed over, and don't add to the minute that a client has to sign in.
 - That a confirmed weighing survives a crash, and that one which is sent twice is recognized.
 
 src/honesty.tests has a made-up workshop, with scales that err, missed weighings, late parts, solder,

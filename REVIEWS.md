@@ -65,7 +65,8 @@ panicked, was lost, failed to add up or was slow.
 The examples use README.md's settings, with `OPERATION file 2`.
 
 ### Bugs
-Both are small, and neither puts a wrong figure in the books.
+Both are small, and neither puts a wrong figure in the books. The second has since been fixed, and the
+first is among README.md's limits.
 
 1. **A flagged join can't be repeated once its job has been given more pieces.** Issue 600 links,
    `a0=0.1` to `a599=0.1`, on two lines. `OUT 3 P dino join 750 chain=50 from=a0,a1,…,a599` gets
@@ -78,6 +79,8 @@ Both are small, and neither puts a wrong figure in the books.
    `ERR denied`, as a wrong token does, which ends the connection.
 
 ### For the owner to decide
+The owner has since settled these, and README.md says what holds now.
+
 - **Should the repeat of a loss be free to add solder?** Dino files `ring=10` down to `ring=9`, which
   is flagged. `REPEAT 4 3 750 ring=9 wire=50 solder=50` is explained by the allowance of the extra
   50 g, and `RETURN 5 P 750 wire=50` takes them away again. The gram is still missing, but it's in none
@@ -110,9 +113,11 @@ of silence, paging through 2,000 odd names, and 100,000 closed jobs with 700,000
 panicked, was lost, failed to add up or was slow.
 
 The examples use README.md's settings, with `OPERATION file 2`. The code hasn't changed since the
-second review, so its bugs and questions are still open.
+second review, so its bugs and questions were still open.
 
 ### Bugs
+Both have since been fixed.
+
 1. **A small `?` piece hides a large loss of other metal.** Anna cuts a link off a coil, and Dino joins
    it to a ring, which comes out 4.5 g short:
 
@@ -139,6 +144,8 @@ second review, so its bugs and questions are still open.
    `from=bar`, and 0.75 g of gold stayed flagged as lost. This one is small, since `from=#5` works.
 
 ### For the owner to decide
+The owner has since settled these, and README.md says what holds now.
+
 - **Should a repeat be judged by the limit that the first weighing had?** Ten visits teach `file` a limit
   of 0.75%, and Dino's `bar=100` filed to `bar=98.1` is flagged. A scale then sends a 0.005 g crumb as a
   late part of one of the ten, in another job. That leaves nine, so the limit is 2% again. The very same
