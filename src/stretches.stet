@@ -67,13 +67,7 @@ pub fn judge(
 
   // **Unweighed metal.** Whatever it was cut from, its earlier work explains no more than its own
   // weight, so it can't cover the loss of other metal.
-  claim result.allowance * whole_share
-      <= sources.sum(source => most_lost_so_far(source, limit_of))
-        + if point is :leaving(visit) {
-          metal.metal_used(sources, figures) * limit_of(visit.operation)
-        } else {
-          0
-        } by {
+  claim result.allowance * whole_share <= most_lost(sources, point, figures, limit_of) by {
     work_is_bounded(sources, point, figures, limit_of)
   }
 
@@ -107,16 +101,6 @@ pub fn judge(
     } else {
       :explained
     },
-  }
-}
-
-// The most that work can have taken from a piece since it was weighed, in milligrams times
-// `whole_share`.
-spec fn most_lost_so_far(piece: Piece, limit_of: fn(Name) -> Share) -> Int {
-  piece.weight * match piece.place {
-    :idle => 0
-    :at_bench(visit) => limit_of(visit.operation)
-    :unweighed(_) => whole_share
   }
 }
 
@@ -161,6 +145,26 @@ pub spec fn known_work(
   (so_far + weight * limit_of(visit.operation)) / whole_share
 }
 
+// The most that work can have taken from the sources, in milligrams times `whole_share`. It goes by
+// their weights, and not by any allowance that's stored with them.
+spec fn most_lost(
+  sources: [Piece],
+  point: Point,
+  figures: Figures,
+  limit_of: fn(Name) -> Share,
+) -> Int {
+  so_far = sources.sum(
+    source => source.weight * match source.place {
+      :idle => 0
+      :at_bench(visit) => limit_of(visit.operation)
+      :unweighed(_) => whole_share
+    }
+  )
+
+  :leaving(visit) = point else return so_far
+  so_far + metal.metal_used(sources, figures) * limit_of(visit.operation)
+}
+
 proof fn work_is_bounded(
   sources: [Piece],
   point: Point,
@@ -168,15 +172,7 @@ proof fn work_is_bounded(
   limit_of: fn(Name) -> Share,
 ) {
   claim known_work(sources, point, figures, limit_of) * whole_share
-    <= sources.sum(source => most_lost_so_far(source, limit_of))
-      + if point is :leaving(visit) {
-        metal.metal_used(sources, figures) * limit_of(visit.operation)
-      } else {
-        0
-      }
-
-  prove sources.sum(source => work_so_far(source, limit_of))
-    <= sources.sum(source => most_lost_so_far(source, limit_of))
+    <= most_lost(sources, point, figures, limit_of)
 }
 
 // What the visits that a piece has begun can explain, in milligrams times `whole_share`.
