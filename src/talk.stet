@@ -62,6 +62,10 @@ pub fn handle_connection(edit connection: listener.Connection, tokens: config.To
 
 // Returns the first line that isn't blank. It has to begin as soon as a first line would have to.
 fn read_greeting(edit connection: listener.Connection) -> List<u8> {
+  // A full listener lets a client keep its place once any of its input has been consumed. Every
+  // wait can fail, so this says that none is consumed while there's still something to wait for.
+  claim if fails { connection.consumed == old connection.consumed }
+
   deadline = Clock.monotonic() + options.idle_timeout
   loop {
     connection.mark_idle()

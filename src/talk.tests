@@ -1,0 +1,122 @@
+// These tests fill a listener that has the real one's options, but only two places.
+import net
+import server/saved_state_disk
+import server/scenarios { close, kill, start, write_bytes }
+
+with scenarios
+
+fn serve_two() -> u8 {
+  tokens = clients.read_tokens() catch _ { return 2 }
+  {
+    with saved_state.Store = saved_state_disk.open_in(database, "data") {
+      database.upkeep().run(() => {
+        _ = listener.serve(
+          "127.0.0.1",
+          scenarios.port,
+          listener.Options { ..options, max_connections: 2 },
+          _ => {},
+          connection => handle_connection(edit connection, tokens),
+          send_goodbye,
+        )
+      })
+    }
+  } catch _ {
+    return 1
+  }
+
+  0
+}
+
+// The owner has the first place, and has to keep it.
+fn with_one_place_left(scene: fn()) {
+  settings: [Str] = ["TOKENS=owner:the-token-of-the-owner,shop:the-token-of-the-shop"]
+  scenarios.run(serve_two, settings: settings, () => {
+    expect send("owner", "\r\nHELLO the-token-of-the-owner\n") == "OK\n"
+    scene()
+    expect send("owner", "JOBS\n") == "OK 0\n"
+  })
+}
+
+fn send(connection: Str, text: Str) -> Text {
+  write_bytes(connection, text, 1s).bytes().utf8_lossy()
+}
+
+// A scale connects, tries to sign in, and leaves again.
+fn try_newcomer() -> Text {
+  reply = send("newcomer", "HELLO the-token-of-the-shop\n")
+  close("newcomer")
+  reply
+}
+
+table Blank | text: Str | count: Size {
+  silence   | ""        | 0
+  lf        | "\n"      | 1
+  crlf      | "\r\n"    | 1
+  spaces    | " \t\r\n" | 1
+  unended   | " "       | 1
+  flood     | "\n"      | 2_048
+}
+
+type Pause = Int where 1 <= it <= 12
+
+// A client sends something and pauses for some seconds. Then a newcomer may try for its place.
+data Turn { blank: Blank, pause: Pause, has_newcomer: Bool }
+
+// Returns all that a stranger and the newcomers see, until the stranger has lost its place.
+fn play_stranger(turns: [Turn], text_of: fn(Int, Text) -> Text) -> List<Text> {
+  var seen: List<Text> = [send("stranger", "")]
+  for n, turn in turns {
+    text = text_of(n, turn.blank.text.repeat(turn.blank.count))
+    reply = write_bytes("stranger", text, 1010ms * turn.pause)
+    seen.push("{reply.bytes().utf8_lossy()} closed={reply.is_closed()}")
+    if reply.is_closed() { break }
+    if not turn.has_newcomer { continue }
+    answer = try_newcomer()
+    seen.push(answer)
+    if answer == "OK\n" { break }
+  }
+
+  close("stranger")
+  scenarios.wait(10s)
+  seen
+}
+
+test "blank lines keep a stranger's place just as long as part of a line does" (
+  turns: List<Turn>,
+  blank_turns: u8,
+) {
+  with_one_place_left(() => {
+    with_letters = play_stranger(turns, (_, blank) => "a".repeat(blank.size))
+    expect play_stranger(turns, (_, blank) => blank) == with_letters
+
+    // It may also go on from blank lines to part of a line.
+    expect with_letters == play_stranger(turns, (n, blank) => {
+      if n < blank_turns { blank } else { "a".repeat(blank.size) }
+    })
+  })
+}
+
+test "a stranger who sends blank lines gives way to a scale after five seconds" {
+  with_one_place_left(() => {
+    blank = each("\n", "\r\n", " \t\r\n")
+    for _ in 0..3 { expect send("stranger", blank) == "" }
+    expect try_newcomer() == "ERR busy\n"
+    for _ in 0..3 { expect send("stranger", blank) == "" }
+    expect send("stranger", each("", "HEL")) == ""
+    expect try_newcomer() == "OK\n"
+  })
+}
+
+test "a client that has signed in never gives way to a newcomer" (first: Blank, turns: List<Turn>) {
+  with_one_place_left(() => {
+    greeting = "{first.text.repeat(first.count)}HELLO the-token-of-the-shop\n"
+    expect send("scale", greeting) == "OK\n"
+    for turn in turns {
+      // Each line is ended after the pause, within the time that a line has.
+      reply = write_bytes("scale", turn.blank.text.repeat(turn.blank.count), 1s * turn.pause)
+      expect not reply.is_closed()
+      if turn.has_newcomer { expect try_newcomer() == "ERR busy\n" }
+      expect send("scale", "\nJOBS\n") == "ERR not_allowed\n"
+    }
+  })
+}
