@@ -1,10 +1,7 @@
 # Notes
 
 ## Open questions
-- **Should blank lines before `HELLO` be limited in number?** They aren't, and they don't add to a
-  stranger's minute. But when every connection is taken, a silent stranger gives way to a newcomer after
-  five seconds, and one who keeps sending blank lines doesn't until its minute is up. Enough of those
-  would get a scale `ERR busy`. Counting them towards the greeting's 4,096 bytes could stop that.
+None.
 
 ## Rules that must always hold
 1. The gold issued equals the gold that's held, delivered, returned, in scrap and in recorded loss, to
@@ -24,6 +21,9 @@
 11. No amount in a statement is off by a hundredth of a gram or more.
 12. Unweighed metal never carries on more allowance than its own weight in the books.
 13. The repeat of a loss never has a larger allowance than the first weighing had.
+14. Sending blank lines never lets a stranger keep a place that it would have lost by sending part of a
+    line.
+15. A client that has signed in never loses its place to a newcomer.
 
 ## Other rules
 - Readings count in the order that they arrive, with the server's time. One that's late makes gaps.
@@ -74,7 +74,7 @@
   Otherwise `issued` stays, and as few of the others as it takes are rounded the other way. Those are
   the ones that were closest to going that way, and of two as close, the later on the line.
 - A statement's alloy is checked before its job is looked up, so `STATEMENT Z 0` is `bad_number`.
-- A blank line is passed over, even before `HELLO`. A client has a minute from connecting to begin its
-  `HELLO`, whatever blank lines it sends. One that has signed in may be silent for 12 hours.
+- A client that has signed in may be silent for 12 hours.
+- A shutdown waits up to four seconds for a line that has begun, and blank lines before `HELLO` begin one.
 - The quotas are 100 kg for a figure, 4,096 bytes for a line, 1,000 pieces in a job, 1,000 scales,
   1,000 operations, and 100 different visits on a stretch that a `?` piece keeps open.

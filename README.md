@@ -78,6 +78,14 @@ A request is one line, and the first is `HELLO token`. The reply is `OK …` or 
 src/rejection.stet explains the words for a rejected request, which changes nothing. The server closes the
 connection after `ERR denied`, `try_later`, `busy`, `too_long`, `unknown_command` and `down`.
 
+A client has a minute to begin its `HELLO`. A line may have 4,096 bytes, and has 30 seconds to arrive
+once it's begun. Blank lines are passed over, but those before `HELLO` count as the start of that line,
+towards both limits. After it there may be any number.
+
+When every connection is taken, a client that hasn't signed in after five seconds gives way to a
+newcomer, and in a flood some do so sooner. One that has signed in never does. If nobody gives way, the
+newcomer gets `ERR busy`.
+
 Weights are grams with up to three places, after a point or a comma. An alloy is in thousandths, so
 18 carats is 750. A name is 1 to 32 ASCII letters, digits or `-_./`.
 
@@ -325,7 +333,8 @@ The rest is only tested:
 - Working out the usual loss, and forgetting a visit that's voided or reopened.
 - Which amounts are rounded the other way, when a statement's nearest hundredths don't add up.
 - Reading lines and writing reports, including the line that shows a statement's amounts.
-- That blank lines are passed over, and don't add to the minute that a client has to sign in.
+- That blank lines are passed over, and keep a stranger's place no longer than part of a line does.
+  That a client which has signed in keeps its place.
 - That a confirmed weighing survives a crash, and that one which is sent twice is recognized.
 
 src/honesty.tests has a made-up workshop, with scales that err, missed weighings, late parts, solder,

@@ -20,7 +20,7 @@ pub fn read_tokens() -> config.Tokens {
   tokens
 }
 
-// Takes a connection's first line that isn't blank, which has to be `HELLO token`.
+// Takes a connection's first line, which has to be `HELLO token`. Blank lines may come before it.
 pub fn sign_in(socket: net.Conn, line: [u8], tokens: config.Tokens) -> Client {
   // A client is whoever its token was given to.
   claim if succeeds {

@@ -142,22 +142,64 @@ table Blank | text: Str {
   spaces    | " \t\r\n\n"
 }
 
-// A pause is a multiple of seven seconds, so that none ends just as the minute does.
+// A pause is a multiple of seven seconds, so that none ends just as a time limit does.
 type Pause = Int where 1 <= it <= 9
 
-test "a client has a minute to begin signing in, whatever blank lines it sends meanwhile" (
+test "a client has a minute to begin signing in, and 30 seconds from its first blank line" (
   blanks: List<(Blank, Pause)>,
 ) {
   with_server(() => {
-    var waited = 0s
+    var waited = 0s, began: Duration? = none
     for (blank, pause) in blanks {
+      if began is none and blank is not :silence { began = waited }
+      deadline = began.map(time => time + 30s) else 60s
       reply = write_bytes("new", blank.text, 7s * pause)
       waited += 7s * pause
-      expect reply.bytes() == "" and reply.is_closed() == (waited > 60s)
+      expect reply.bytes() == "" and reply.is_closed() == (waited > deadline)
       if reply.is_closed() { return }
     }
 
     sign_in("new", "shop")
+  })
+}
+
+test "a scale may send blank lines before HELLO, and any number once it has signed in" {
+  with_server(() => {
+    expect send("owner", "SCALE shop 0.002") == "OK"
+    expect write_bytes("new", "\r\n", 20s).bytes() == ""
+    expect send("new", "{"\r\n".repeat(100)}HELLO {token_of("shop")}") == "OK"
+    expect send("new", "{"\r\n".repeat(5_000)}ISSUE 1 P 750 bar=10") == "OK 1"
+
+    for _ in 0..40 { expect not write_bytes("new", "\r\n", 2s).is_closed() }
+    expect send("new", "ISSUE 2 P 750 rod=10") == "OK 2"
+  })
+}
+
+test "a stranger who keeps sending blank lines gets no reply, and is closed after 30 seconds" {
+  with_server(() => {
+    expect write_bytes("stranger", "\r\n", 1s).bytes() == ""
+    for n in 1..=15 {
+      reply = write_bytes("stranger", "\r\n", 2s)
+      expect reply.bytes() == "" and reply.is_closed() == (n == 15)
+    }
+  })
+}
+
+test "blank lines before HELLO count towards its 4,096 bytes" {
+  with_server(() => {
+    size = each(4_096, 4_097)
+    greeting = "HELLO {token_of("shop")}".pad_start(size, '\n')
+    cut = each(1, 4_060, 4_090, 4_096)
+    expect write_bytes("new", greeting[..cut], 1s).bytes() == ""
+    reply = write_bytes("new", "{greeting[cut..]}{each("\n", "\r\n")}", 1s)
+    expect reply.bytes() == if size == 4_096 { "OK\n" } else { "ERR too_long\n" }
+    expect reply.is_closed() == (size > 4_096)
+  })
+}
+
+test "a request may follow HELLO at once" {
+  with_server(() => {
+    expect send("new", "\r\nHELLO {token_of("owner")}\r\n\r\nJOBS") == "OK\nOK 0"
   })
 }
 
@@ -187,10 +229,21 @@ test "a line that's too long closes the connection" {
 test "a shutdown doesn't wait for an idle client" {
   with_server(() => {
     expect send("owner", "SCALE safe 0.002") == "OK"
+    expect write_bytes("new", "", 1s).bytes() == ""
     since = checkpoint()
     send_sigterm()
     expect since.exit_codes() == [0]
     expect checkpoint().at - since.at < 1000
+  })
+}
+
+test "a shutdown waits under four seconds for a greeting that has begun" {
+  with_server(() => {
+    expect write_bytes("new", each("HEL", "\r\n"), 1s).bytes() == ""
+    since = checkpoint()
+    send_sigterm()
+    expect since.exit_codes() == [0]
+    expect checkpoint().at - since.at < 4000
   })
 }
 

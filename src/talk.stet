@@ -39,7 +39,7 @@ pub fn handle_connection(edit connection: listener.Connection, tokens: config.To
 
   connection.send("OK\n")
   connection.idle_timeout = signed_in_idle_timeout
-  connection.evict_when_full = options.evict_when_full
+  connection.evict_when_full = :never
   loop {
     connection.mark_idle()  // A shutdown doesn't wait for a connection that is between requests.
     line = connection.read_line(max_line_size)
@@ -60,22 +60,26 @@ pub fn handle_connection(edit connection: listener.Connection, tokens: config.To
   }
 }
 
-// Returns the first line that isn't blank. It has to begin as soon as a first line would have to.
+// Returns the first line that isn't blank, along with the blank lines before it. They count as its
+// start, so they get a stranger no more time or room than part of a line would.
 fn read_greeting(edit connection: listener.Connection) -> List<u8> {
   // A full listener lets a client keep its place once any of its input has been consumed. Every
   // wait can fail, so this says that none is consumed while there's still something to wait for.
   claim if fails { connection.consumed == old connection.consumed }
 
-  deadline = Clock.monotonic() + options.idle_timeout
+  connection.mark_idle()  // Each further call would start the line's time again.
   loop {
-    connection.mark_idle()
-    line = connection.read_line(max_line_size)
-    if not line.trim().is_empty() { return line }
-    connection.idle_timeout = deadline - Clock.monotonic()
-    if connection.idle_timeout <= 0s { fail listener.EndReason.idle }
+    input = connection.buffered()
+    start = input.size - input.trim_start().size
+    end = start + input[start..].find_or_end('\n')
+    greeting = copy (input[..end].strip_suffix("\r") else input[..end])
+    if greeting.size > max_line_size { fail listener.EndReason.too_long }
+    if end < input.size {
+      connection.skip(end + 1)
+      return greeting
+    }
 
-    // Otherwise a full listener would let it keep its place, now that it has sent a line.
-    connection.evict_when_full = :any_idle
+    connection.fill_buffer()
   }
 }
 

@@ -1,5 +1,4 @@
 // These tests fill a listener that has the real one's options, but only two places.
-import net
 import server/saved_state_disk
 import server/scenarios { close, kill, start, write_bytes }
 
