@@ -1,35 +1,29 @@
 // These tests fill a listener that has the real one's options, but only two places.
 import server/saved_state_disk
-import server/scenarios { close, kill, start, write_bytes }
+import server/scenarios { close, wait, write_bytes }
 
 with scenarios
 
-fn serve_two() -> u8 {
-  tokens = clients.read_tokens() catch _ { return 2 }
-  {
-    with saved_state.Store = saved_state_disk.open_in(database, "data") {
-      database.upkeep().run(() => {
-        _ = listener.serve(
-          "127.0.0.1",
-          scenarios.port,
-          listener.Options { ..options, max_connections: 2 },
-          _ => {},
-          connection => handle_connection(edit connection, tokens),
-          send_goodbye,
-        )
-      })
-    }
-  } catch _ {
-    return 1
+fn main() {
+  tokens = clients.read_tokens()
+  with saved_state.Store = saved_state_disk.open_in(database, "data") {
+    database.upkeep().run(() => {
+      _ = listener.serve(
+        "127.0.0.1",
+        scenarios.port,
+        listener.Options { ..options, max_connections: 2 },
+        _ => {},
+        connection => handle_connection(edit connection, tokens),
+        send_goodbye,
+      )
+    })
   }
-
-  0
 }
 
 // The owner has the first place, and has to keep it.
 fn with_one_place_left(scene: fn()) {
   settings: [Str] = ["TOKENS=owner:the-token-of-the-owner,shop:the-token-of-the-shop"]
-  scenarios.run(serve_two, settings: settings, () => {
+  scenarios.run(main, settings: settings, () => {
     expect send("owner", "\r\nHELLO the-token-of-the-owner\n") == "OK\n"
     scene()
     expect send("owner", "JOBS\n") == "OK 0\n"
@@ -76,7 +70,7 @@ fn play_stranger(turns: [Turn], text_of: fn(Int, Text) -> Text) -> List<Text> {
   }
 
   close("stranger")
-  scenarios.wait(10s)
+  wait(10s)  // By then the place is free again.
   seen
 }
 
