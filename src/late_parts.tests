@@ -151,3 +151,43 @@ test "every number and old name on a stretch leads to its end, unless that's sti
 fn a_part(id: Int, has_rest: Bool) -> Text {
   if has_rest { "p{id}=0.2 rest{id}=?" } else { "p{id}=0.2" }
 }
+
+// Dino's bar was used up first, and Anna's bar of that name after it. His repeat is the latest.
+test "an old name leads to the latest weighing that used it up, even if that's a repeat" {
+  var state = workshop_after([
+    "ISSUE 1 P 750 bar=10",
+    "IN 2 P dino saw 750 bar=10",
+    "OUT 3 P dino saw 750 a=9 from=bar",
+    "ISSUE 4 P 750 bar=5",
+    "IN 5 P anna saw 750 bar=5",
+    "OUT 6 P anna saw 750 b=4 from=bar",
+    "REPEAT 7 3 750 a=9",
+  ])
+  expect send(edit state, "CHECK 8 P 750 c=0.99 from=bar") == "OK 8"
+  expect report(state, "HISTORY P 7")[0].ends_with(
+    "| explained stretch=gap since=2 difference=0.010 tolerance=0.006 allowance=0.100 loss=0.007500 | reopens=7"
+  )
+  expect listed(state, "FLAGS") == [6]
+  expect report(state, "BENCHES")
+    == ["anna visits=1 flagged=1 loss=0.750000", "dino visits=0 flagged=0 loss=0.000000"]
+}
+
+test "a repeat doesn't take a name back from a newer piece that has left, but a void does" {
+  var state = workshop_after([
+    "ISSUE 1 P 750 bar=10",
+    "IN 2 P dino saw 750 bar=10",
+    "OUT 3 P dino saw 750 a=9 from=bar",
+    "ISSUE 4 P 750 bar=5",
+    "DELIVER 5 P 750 bar=4",
+    "REPEAT 6 3 750 a=9",
+  ])
+  line = "CHECK 7 P 750 c=0.99 from=bar"
+  expect send(edit state, line) == "ERR unknown_piece"
+  expect listed(state, "FLAGS") == [5, 6]
+
+  for id in [5, 4] { expect send(edit state, "VOID {id}") == "OK" }
+
+  expect send(edit state, line) == "OK 7"
+  expect report(state, "HISTORY P 6")[0].ends_with("| reopens=6")
+  expect listed(state, "FLAGS") == []
+}

@@ -210,9 +210,30 @@ test "a rejected request leaves the connection open" {
   })
 }
 
+test "a command with too few or too many arguments leaves the connection open" {
+  with_server(() => {
+    client = each("owner", "shop")
+    for word in [
+      "ISSUE", "IN", "OUT", "CHECK", "DELIVER", "RETURN", "REPEAT", "SCALE", "OPERATION", "VOID",
+      "CLOSE", "OPEN", "BALANCE", "STATEMENT", "HISTORY",
+    ] {
+      expect send(client, word) == "ERR bad_arguments"
+    }
+
+    for word in [
+      "JOBS", "CLOSED", "FLAGS", "REPEATS", "GAPS", "HELD", "STOCK", "OPERATIONS", "BENCHES",
+    ] {
+      expect send(client, "{word} 1 2") == "ERR bad_arguments"
+    }
+
+    expect not write_bytes(client, "", 1s).is_closed()
+  })
+}
+
 test "a line that isn't a command closes the connection, and the lines after it aren't run" {
   with_server(() => {
-    reply = write_bytes("owner", "CIAO\nSCALE safe 0.002\n", 1s)
+    line = each("CIAO", "stock", "STOCKS", "HELLO {token_of("owner")}")
+    reply = write_bytes(each("owner", "shop"), "{line}\nSCALE safe 0.002\n", 1s)
     expect reply.bytes() == "ERR unknown_command\n"
     expect reply.is_closed()
   })

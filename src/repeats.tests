@@ -225,3 +225,15 @@ test "metal that's really gone stays flagged, however much the work could explai
   expect listed(state, "FLAGS") == [state.weighing_count]
   expect report(state, "OPERATIONS")[0].starts_with("file visits=0 ")
 }
+
+test "voiding a repeat doesn't bring back the weighing that it replaced" {
+  var state = after_a_loss(["REPEAT 4 3 750 ring=9.9", "VOID 4"])
+  expect listed(state, "FLAGS") == [] and listed(state, "REPEATS") == []
+  balance = report(state, "BALANCE P")
+  expect balance[1..] == ["ring alloy=750 weight=10.000 gold=7.500000 at=dino operation=file"]
+
+  expect send(edit state, "REPEAT 5 3 750 ring=9.9") == "ERR not_to_repeat"
+  expect send(edit state, "VOID 3") == "ERR voided"
+  expect send(edit state, "OUT 3 P dino file 750 ring=9") == "OK 3 repeat"
+  expect report(state, "BALANCE P") == balance
+}

@@ -110,6 +110,24 @@ test "a bench is charged only for the visits that were weighed at both ends" {
   expect report(state, "JOBS")[0].ends_with("loss=2.400000 flags=4 flagged_loss=2.325000")
 }
 
+test "benches are listed a page at a time" {
+  var state = workshop_after([])
+  benches = List.filled_by(101, n => "b{n.zero_pad(3)}")
+  for bench in benches {
+    for line in [
+      "ISSUE 1{bench} J{bench} 750 ring=10",
+      "IN 2{bench} J{bench} {bench} file 750 ring=10",
+      "OUT 3{bench} J{bench} {bench} file 750 ring=9.9",
+    ] {
+      expect send(edit state, line).starts_with("OK ")
+    }
+  }
+
+  expect report(state, "BENCHES").map(line => "{line.cut(' ').0}") == benches[..100]
+  expect report(state, "BENCHES b099") == ["b100 visits=1 flagged=0 loss=0.075000"]
+  expect report(state, "BENCHES b100") == []
+}
+
 test "a cut that wasn't weighed out is judged when its last part is weighed" {
   var state = workshop_after([
     "ISSUE 1 J1 750 bar=10",
