@@ -30,60 +30,80 @@ pub type Command =
   | close(job: Name)
   | open(job: Name)
 
+// The first word alone decides whether a line is a command, and each command checks its own
+// arguments. So a slip in those is never `unknown_command`, which closes the connection.
 pub fn parse(line: [u8]) -> Request {
   text = line.utf8() else fail Rejection.unknown_command
   words = text.words().list()
-  match words[..] {
-    ["ISSUE", ticket, job, ..] => parse_reading(ticket, job, :issue, words[3..])
-    ["IN", ticket, job, bench, operation, ..] =>
-      parse_reading(ticket, job, :entering(parse_visit(bench, operation)), words[5..])
-    ["OUT", ticket, job, bench, operation, ..] =>
-      parse_reading(ticket, job, :leaving(parse_visit(bench, operation)), words[5..])
-    ["CHECK", ticket, job, ..] => parse_reading(ticket, job, :check, words[3..])
-    ["DELIVER", ticket, job, ..] => parse_reading(ticket, job, :departure(:customer), words[3..])
-    ["RETURN", ticket, job, ..] => parse_reading(ticket, job, :departure(:store), words[3..])
-    ["REPEAT", ticket, id, ..] =>
-      :submission(:repeat(parse_name(ticket), parse_id(id), parse_figures(words[3..])))
-    ["SCALE", scale, tolerance] =>
+  if words.is_empty() { fail Rejection.unknown_command }
+  arguments = words[1..]
+  match words[0] {
+    "ISSUE" => parse_reading(arguments, :issue)
+    "IN" => parse_reading(arguments, :entering(parse_visit(arguments)))
+    "OUT" => parse_reading(arguments, :leaving(parse_visit(arguments)))
+    "CHECK" => parse_reading(arguments, :check)
+    "DELIVER" => parse_reading(arguments, :departure(:customer))
+    "RETURN" => parse_reading(arguments, :departure(:store))
+    "REPEAT" => {
+      [ticket, id, ..] = arguments else fail Rejection.bad_arguments
+      :submission(:repeat(parse_name(ticket), parse_id(id), parse_figures(arguments[2..])))
+    }
+    "SCALE" => {
+      [scale, tolerance] = arguments else fail Rejection.bad_arguments
       :command(:set_scale(parse_name(scale), parse_tolerance(tolerance)))
-    ["OPERATION", operation, ceiling] =>
+    }
+    "OPERATION" => {
+      [operation, ceiling] = arguments else fail Rejection.bad_arguments
       :command(:set_operation(parse_name(operation), parse_share(ceiling)))
-    ["VOID", id] => :command(:void(parse_id(id)))
-    ["CLOSE", job] => :command(:close(parse_name(job)))
-    ["OPEN", job] => :command(:open(parse_name(job)))
-    ["BALANCE", job] => :query(:balance(parse_name(job)))
-    ["STATEMENT", job, alloy] => :query(:statement(parse_name(job), parse_gold_alloy(alloy)))
-    ["JOBS"] => :query(:jobs(none))
-    ["JOBS", after] => :query(:jobs(parse_name(after)))
-    ["CLOSED"] => :query(:closed(none))
-    ["CLOSED", after] => :query(:closed(parse_name(after)))
-    ["HISTORY", job] => :query(:history(parse_name(job), none))
-    ["HISTORY", job, after] => :query(:history(parse_name(job), parse_id(after)))
-    ["FLAGS"] => :query(:flags(none))
-    ["FLAGS", after] => :query(:flags(parse_id(after)))
-    ["REPEATS"] => :query(:repeats(none))
-    ["REPEATS", after] => :query(:repeats(parse_id(after)))
-    ["GAPS"] => :query(:gaps(none))
-    ["GAPS", after] => :query(:gaps(parse_id(after)))
-    ["HELD"] => :query(:held(none))
-    ["HELD", after] => :query(:held(parse_id(after)))
-    ["STOCK"] => :query(:stock)
-    ["OPERATIONS"] => :query(:operations)
-    ["BENCHES"] => :query(:benches(none))
-    ["BENCHES", after] => :query(:benches(parse_name(after)))
-    [word, ..] if is_command(word) => fail Rejection.bad_arguments
+    }
+    "VOID" => :command(:void(parse_id(only_word(arguments))))
+    "CLOSE" => :command(:close(parse_name(only_word(arguments))))
+    "OPEN" => :command(:open(parse_name(only_word(arguments))))
+    "BALANCE" => :query(:balance(parse_name(only_word(arguments))))
+    "STATEMENT" => {
+      [job, alloy] = arguments else fail Rejection.bad_arguments
+      :query(:statement(parse_name(job), parse_gold_alloy(alloy)))
+    }
+    "HISTORY" => {
+      if not (1 <= arguments.size <= 2) { fail Rejection.bad_arguments }
+      :query(:history(parse_name(arguments[0]), parse_optional_id(arguments[1..])))
+    }
+    "JOBS" => :query(:jobs(parse_optional_name(arguments)))
+    "CLOSED" => :query(:closed(parse_optional_name(arguments)))
+    "BENCHES" => :query(:benches(parse_optional_name(arguments)))
+    "FLAGS" => :query(:flags(parse_optional_id(arguments)))
+    "REPEATS" => :query(:repeats(parse_optional_id(arguments)))
+    "GAPS" => :query(:gaps(parse_optional_id(arguments)))
+    "HELD" => :query(:held(parse_optional_id(arguments)))
+    "STOCK" => without_arguments(arguments, :stock)
+    "OPERATIONS" => without_arguments(arguments, :operations)
     else => fail Rejection.unknown_command
   }
 }
 
-fn is_command(word: Str) -> Bool {
-  word is "ISSUE" | "IN" | "OUT" | "CHECK" | "DELIVER" | "RETURN" | "REPEAT" | "SCALE" | "OPERATION"
-    | "VOID" | "CLOSE" | "OPEN" | "BALANCE" | "JOBS" | "CLOSED" | "HISTORY" | "FLAGS" | "REPEATS"
-    | "GAPS" | "HELD" | "STOCK" | "OPERATIONS" | "BENCHES" | "STATEMENT"
+fn only_word(arguments: [Str]) -> Str {
+  [word] = arguments else fail Rejection.bad_arguments
+  word
 }
 
-fn parse_reading(ticket: Str, job: Str, take point: Point, words: [Str]) -> Request {
-  figures = parse_figures(words)
+fn parse_optional_name(arguments: [Str]) -> Name? {
+  if arguments.is_empty() { none } else { parse_name(only_word(arguments)) }
+}
+
+fn parse_optional_id(arguments: [Str]) -> WeighingId? {
+  if arguments.is_empty() { none } else { parse_id(only_word(arguments)) }
+}
+
+fn without_arguments(arguments: [Str], take query: Query) -> Request {
+  if not arguments.is_empty() { fail Rejection.bad_arguments }
+  :query(query)
+}
+
+// The arguments are a ticket, a job, the two words of any visit, and then the figures.
+fn parse_reading(arguments: [Str], take point: Point) -> Request {
+  [ticket, job, ..] = arguments else fail Rejection.bad_arguments
+  figures_start = if point is :entering(_) | :leaving(_) { 4 } else { 2 }
+  figures = parse_figures(arguments[figures_start..])
   if point is :issue | :departure(_) and not figures.has_only_pieces() {
     fail Rejection.bad_arguments
   }
@@ -91,7 +111,8 @@ fn parse_reading(ticket: Str, job: Str, take point: Point, words: [Str]) -> Requ
   :submission(:first(Reading { ticket: parse_name(ticket), job: parse_name(job), point, figures }))
 }
 
-fn parse_visit(bench: Str, operation: Str) -> Visit {
+fn parse_visit(arguments: [Str]) -> Visit {
+  [_ticket, _job, bench, operation, ..] = arguments else fail Rejection.bad_arguments
   Visit { bench: parse_name(bench), operation: parse_name(operation) }
 }
 
