@@ -12,13 +12,13 @@ pub data Visit { bench: Name, operation: Name }
 pub data Work { visit: Visit, weight: Size }
 
 // A stretch that can't be judged yet, because some of its metal hasn't reached a scale.
-pub data OpenStretch {
+pub data StretchSoFar {
   since: WeighingId,
   allowance: Size,        // for its work so far, in milligrams. It counts up to the piece's weight.
   work: List<Work> = [],  // the visits that `allowance` is for
 }
 
-pub type Place = idle | at_bench(Visit) | unweighed(OpenStretch)
+pub type Place = idle | at_bench(Visit) | unweighed(StretchSoFar)
 
 // A piece of metal, as of its latest weighing.
 pub data Piece {

@@ -96,7 +96,7 @@ pub fn record(edit state: State, scale: Name, submission: Submission, time: Mome
       and if stored.finding is some(finding) {
         finding.answers_to(stored.entry, stored.reading, known.tolerance)
       } else {
-        stored.reading.point is :issue or stored.reading.figures.rest is not none
+        stored.reading.point is :issue or stored.reading.figures.unweighed is not none
       }
   }
 
@@ -164,18 +164,18 @@ pub fn record(edit state: State, scale: Name, submission: Submission, time: Mome
   }
 
   id = state.weighing_count + 1
-  turned_up = find_missed_piece(state, reading, replaces)
+  late_part = find_late_part(state, reading, replaces)
 
   // The weighing that missed it didn't end its stretch after all, so no bench is to blame.
-  if turned_up is some(piece) { withdraw_finding(edit state, piece.weighing, :reopened) }
+  if late_part is some(piece) { withdraw_finding(edit state, piece.weighing, :reopened) }
   max_allowance = if replaces is some(doubted) {
     state.weighing(doubted).max_repeat_allowance()
   } else {
     none
   }
 
-  (entry, finding) = assess(state, reading, turned_up, id, tolerance, max_allowance)
-  weighing = Weighing { scale, time, reading, replaces, entry, finding, turned_up }
+  (entry, finding) = assess(state, reading, late_part, id, tolerance, max_allowance)
+  weighing = Weighing { scale, time, reading, replaces, entry, finding, late_part }
   add(edit state, id, weighing)
 
   // This comes last, so that a repeat which can't be made at all is told why.
@@ -239,26 +239,26 @@ fn receipt(id: WeighingId, weighing: Weighing) -> Text {
 
 // If `from` has a weighing's number, or pieces that it used up, parts have turned up that missed
 // that weighing. All that it missed is one piece, which takes the first of those labels.
-fn find_missed_piece(state: State, reading: Reading, replaces: WeighingId?) -> Piece? {
+fn find_late_part(state: State, reading: Reading, replaces: WeighingId?) -> Piece? {
   claim if succeeds { accounts_for_from(state, reading, replaces, result) }
 
   if reading.figures.from.is_empty() { return none }
   job = state.book(reading.job)
 
   // A repeat is of the same part, even if another piece has had that name since.
-  var missed = if replaces is some(id) { state.weighing(id).turned_up } else { none }
+  var late_part = if replaces is some(id) { state.weighing(id).late_part } else { none }
   for name in reading.figures.from {
-    invariant if missed is some(late) {
-      stands_for(state, reading.job, replaces, late.name, missed)
+    invariant if late_part is some(part) {
+      stands_for(state, reading.job, replaces, part.name, late_part)
     }
 
-    if missed?.name == name or job.piece(name) is not none { continue }
+    if late_part?.name == name or job.piece(name) is not none { continue }
     id = state.last_use(reading.job, name) else fail Rejection.unknown_piece
-    if missed is none { missed = state.weighing(id).missed_piece(id, name) }
-    if missed?.weighing != id { fail Rejection.unknown_piece }
+    if late_part is none { late_part = state.weighing(id).late_part_of(id, name) }
+    if late_part?.weighing != id { fail Rejection.unknown_piece }
   }
 
-  missed
+  late_part
 }
 
 // Whether each entry in `from` is a piece of the job, or stands for the late part that's taken.
@@ -266,11 +266,11 @@ spec fn accounts_for_from(
   state: State,
   reading: Reading,
   replaces: WeighingId?,
-  turned_up: Piece?,
+  late_part: Piece?,
 ) -> Bool {
   every label in reading.figures.from {
     is_in_job(state, reading.job, label)
-      or stands_for(state, reading.job, replaces, label, turned_up)
+      or stands_for(state, reading.job, replaces, label, late_part)
   }
 }
 
@@ -284,23 +284,23 @@ spec fn stands_for(
   job: Name,
   replaces: WeighingId?,
   label: Label,
-  turned_up: Piece?,
+  late_part: Piece?,
 ) -> Bool {
-  late = turned_up else return false
-  state.is_label_of(late.weighing, job, label)
-    or (replaces is some(id) and state.weighings.row(id)?.turned_up == late and late.name == label)
+  part = late_part else return false
+  state.is_label_of(part.weighing, job, label)
+    or (replaces is some(id) and state.weighings.row(id)?.late_part == part and part.name == label)
 }
 
 fn assess(
   state: State,
   reading: Reading,
-  turned_up: Piece?,
+  late_part: Piece?,
   id: WeighingId,
   scale: Tolerance,
   max_allowance: Size?,
 ) -> (Entry, Finding?) {
   claim if succeeds {
-    is_assessed(state, reading, turned_up, id, scale, max_allowance, result.0, result.1)
+    is_assessed(state, reading, late_part, id, scale, max_allowance, result.0, result.1)
   }
 
   claim if succeeds and result.1 is some(finding) { finding.answers_to(result.0, reading, scale) }
@@ -317,18 +317,18 @@ fn assess(
     fail Rejection.unknown_piece
   }
 
-  sources = metal.find_sources(job, figures, turned_up)
+  sources = metal.find_sources(job, figures, late_part)
   finding = judge(state, sources, point, figures, scale, max_allowance)
-  if turned_up is some(piece) and not finding.shows_part_of(piece) { fail Rejection.unknown_piece }
-  rest = if figures.rest is some(name) {
-    some(finding.leave_open(name, sources, point))
+  if late_part is some(piece) and not finding.shows_part_of(piece) { fail Rejection.unknown_piece }
+  unweighed = if figures.unweighed is some(name) {
+    some(finding.leave_unweighed(name, sources, point))
   } else {
     none
   }
 
   (
-    metal.rework(sources, point, figures, rest, id, scale),
-    if rest is none { some(finding) } else { none },
+    metal.rework(sources, point, figures, unweighed, id, scale),
+    if unweighed is none { some(finding) } else { none },
   )
 }
 
@@ -344,7 +344,7 @@ spec fn may_leave(state: State, reading: Reading, entry: Entry) -> Bool {
 spec fn is_assessed(
   state: State,
   reading: Reading,
-  turned_up: Piece?,
+  late_part: Piece?,
   id: WeighingId,
   scale: Tolerance,
   max_allowance: Size?,
@@ -357,16 +357,16 @@ spec fn is_assessed(
   }
 
   job = state.jobs.row(reading.job) else return false
-  if not (metal.find_sources(job, figures, turned_up) returns sources
+  if not (metal.find_sources(job, figures, late_part) returns sources
       and entry.sources == sources) {
     return false
   }
 
   judged = judge(state, entry.sources, point, figures, scale, max_allowance)
-  if figures.rest is some(name) {
+  if figures.unweighed is some(name) {
     finding is none
-      and judged.leave_open(name, entry.sources, point) returns rest
-      and entry == metal.rework(entry.sources, point, figures, rest, id, scale)
+      and judged.leave_unweighed(name, entry.sources, point) returns unweighed
+      and entry == metal.rework(entry.sources, point, figures, unweighed, id, scale)
   } else {
     finding == judged and entry == metal.rework(entry.sources, point, figures, none, id, scale)
   }
@@ -410,7 +410,7 @@ fn add(edit state: State, id: WeighingId, weighing: Weighing) {
     and is_assessed(
       state,
       weighing.reading,
-      weighing.turned_up,
+      weighing.late_part,
       id,
       scale.tolerance,
       max_allowance_for(state, weighing.replaces),
@@ -426,9 +426,9 @@ fn add(edit state: State, id: WeighingId, weighing: Weighing) {
 
   // **From.** Nothing in `from` is passed over, and the weighing that missed a late part is
   // reopened.
-  proved require accounts_for_from(state, weighing.reading, weighing.replaces, weighing.turned_up)
-  proved require if weighing.turned_up is some(late) {
-    state.weighings.row(late.weighing)?.status is some(:reopened)
+  proved require accounts_for_from(state, weighing.reading, weighing.replaces, weighing.late_part)
+  proved require if weighing.late_part is some(part) {
+    state.weighings.row(part.weighing)?.status is some(:reopened)
   }
 
   proved require may_leave(state, weighing.reading, weighing.entry)
@@ -507,7 +507,7 @@ fn undo(edit state: State, id: WeighingId, status: Status) {
   if status is :voided and job_book.pieces.size > max_pieces { fail Rejection.full }
   state.put_book(job, job_book)
   withdraw_finding(edit state, id, status)
-  if weighing.turned_up is some(piece) { close_again(edit state, piece.weighing) }
+  if weighing.late_part is some(piece) { close_again(edit state, piece.weighing) }
   update_repeat_list(edit state, job, weighing.entry.source_weighings())
 }
 

@@ -108,7 +108,7 @@ data AnyLine {
   pieces: (PieceName, PieceName?),
   weight: Milligrams,
   alloy: Metal?,
-  has_rest: Bool,
+  has_unweighed: Bool,
   from: PieceName?,
   missed_by: u8?,  // how many weighings before the latest
   scrap: Milligrams?,
@@ -119,7 +119,7 @@ fn AnyLine.text(self, ticket: Int, latest: Int) -> Text {
   weight = units.weight_text(@weight)
   var figures = "{@alloy else 750} {@pieces.0.name}={weight}"
   if @pieces.1 is some(name) {
-    figures.add(" {name.name}={if @has_rest { "?" } else { weight[..] }}")
+    figures.add(" {name.name}={if @has_unweighed { "?" } else { weight[..] }}")
   }
 
   if @word is :issue { return "ISSUE {ticket} J1 {figures}" }
@@ -165,7 +165,7 @@ test "any lines keep the stored rules, can be sent twice, and can be voided" (
     // A weighing is reopened for just as long as one that counts has what it missed.
     rows = state.weighings.all().to_list()
     for (id, weighing) in rows {
-      late = rows.count(((_, later)) => later.counts() and later.turned_up?.weighing == id)
+      late = rows.count(((_, later)) => later.counts() and later.late_part?.weighing == id)
       expect late == if weighing.status is :reopened { 1 } else { 0 }
     }
 

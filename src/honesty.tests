@@ -44,7 +44,7 @@ data Load {
   pieces: List<TruePiece>,
   scrap: Int = 0,
   solder: (Int, Int)? = none,  // its weight and its alloy
-  rest: Text? = none,
+  unweighed: Text? = none,
 }
 
 // `missing` is all that went in and wasn't on the scale, as one piece.
@@ -105,7 +105,7 @@ fn Load.text(self, scale: Scale) -> Text {
   if not gone.is_empty() { text.add(" from={gone.join(",")}") }
   if @scrap > 0 { text.add(" scrap={grams(scale.shows(@scrap))}") }
   if @solder is some((weight, alloy)) { text.add(" solder={grams(scale.shows(weight))}@{alloy}") }
-  if @rest is some(name) { text.add(" {name}=?") }
+  if @unweighed is some(name) { text.add(" {name}=?") }
   text
 }
 
@@ -127,7 +127,7 @@ fn World.weigh(
   slip: Slip? = none,
 ) -> Outcome {
   if slip is some(remedy) {
-    var wrong = Load { ..load, rest: none }
+    var wrong = Load { ..load, unweighed: none }
     wrong.pieces[0].weight /= 2
     reply = @send_line(word, "J {visit} {wrong.text(scale)}", scale)
     id = reply.words().list()[1]
@@ -159,7 +159,7 @@ fn World.weigh(
   Outcome {
     missing: TruePiece {
       ..load.sources[0],
-      name: load.rest else load.sources[0].name,
+      name: load.unweighed else load.sources[0].name,
       shown,
       gold: shown * gold / weight,
     },
@@ -265,14 +265,14 @@ fn World.visit(edit self, step: Step, stolen: Int = 0) {
     pieces = load.pieces
   } else if load.pieces.size == 2 and step.second_part is not :together {
     part = load.pieces.remove(1)
-    if step.second_part is :marked { load.rest = part.name }
+    if step.second_part is :marked { load.unweighed = part.name }
     first = @weigh("OUT", visit, load, step.way_out, step.slip)
-    var rest = Load { sources: [first.missing], pieces: [part] }
-    if step.second_part is :numbered { rest.sources[0].name = "#{@state.weighing_count}" }
+    var later = Load { sources: [first.missing], pieces: [part] }
+    if step.second_part is :numbered { later.sources[0].name = "#{@state.weighing_count}" }
     second = if step.is_part_weighed_out {
-      @weigh("OUT", visit, rest, step.way_out, step.slip)
+      @weigh("OUT", visit, later, step.way_out, step.slip)
     } else {
-      @weigh("CHECK", "", rest, step.way_in, step.slip)
+      @weigh("CHECK", "", later, step.way_in, step.slip)
     }
 
     pieces = first.pieces + second.pieces

@@ -98,35 +98,37 @@ test "every part that was missed is accepted, whichever piece it's from and howe
 }
 
 // More of the missing metal is weighed, or the latest line of the stretch is repeated or voided.
-type Progress = weigh(Point, has_rest: Bool) | repeat(has_rest: Bool) | void
+type Progress = weigh(Point, has_unweighed: Bool) | repeat(has_unweighed: Bool) | void
 
-data Link { weighing: Int, has_rest: Bool, is_repeat: Bool = false }
+data Link { weighing: Int, has_unweighed: Bool, is_repeat: Bool = false }
 
 test "every number and old name on a stretch leads to its end, unless that's still unweighed" (
-  cut_has_rest: Bool,
+  cut_has_unweighed: Bool,
   steps: List<Progress>,
 ) {
   var state = after_a_cut()
-  if cut_has_rest {
+  if cut_has_unweighed {
     expect send(edit state, "REPEAT 4 3 750 shank=8 wire=8 rest4=?") == "OK 4"
   }
 
-  var links: List<Link> = [Link { weighing: state.weighing_count, has_rest: cut_has_rest }]
+  var links: List<Link> = [
+    Link { weighing: state.weighing_count, has_unweighed: cut_has_unweighed },
+  ]
   for step in steps.first_items(8) {
     id = state.weighing_count + 1
     last = links[links.size - 1]
     match step {
-      :weigh(point, has_rest) => {
-        from = "{if last.has_rest { "rest" } else { "#" }}{last.weighing}"
-        expect send(edit state, point.line("{id}", "{a_part(id, has_rest)} from={from}"))
+      :weigh(point, has_unweighed) => {
+        from = "{if last.has_unweighed { "rest" } else { "#" }}{last.weighing}"
+        expect send(edit state, point.line("{id}", "{a_part(id, has_unweighed)} from={from}"))
           .starts_with("OK")
-        links.push(Link { weighing: id, has_rest })
+        links.push(Link { weighing: id, has_unweighed })
       }
-      :repeat(has_rest) => {
-        if links.size == 1 or last.has_rest or last.is_repeat { continue }
-        expect send(edit state, "REPEAT {id} {last.weighing} 750 {a_part(id, has_rest)}")
+      :repeat(has_unweighed) => {
+        if links.size == 1 or last.has_unweighed or last.is_repeat { continue }
+        expect send(edit state, "REPEAT {id} {last.weighing} 750 {a_part(id, has_unweighed)}")
           == "OK {id}"
-        links[links.size - 1] = Link { weighing: id, has_rest, is_repeat: true }
+        links[links.size - 1] = Link { weighing: id, has_unweighed, is_repeat: true }
       }
       :void => {
         if links.size == 1 { continue }
@@ -139,17 +141,17 @@ test "every number and old name on a stretch leads to its end, unless that's sti
     var labels: List<Text> = ["bar", "rod"]
     for link in links {
       labels.push("#{link.weighing}")
-      if link.has_rest and link != end { labels.push("rest{link.weighing}") }
+      if link.has_unweighed and link != end { labels.push("rest{link.weighing}") }
     }
 
     for from in labels + [labels.join(",")] {
-      expect reopened_by(state, from) == if end.has_rest { none } else { some(end.weighing) }
+      expect reopened_by(state, from) == if end.has_unweighed { none } else { some(end.weighing) }
     }
   }
 }
 
-fn a_part(id: Int, has_rest: Bool) -> Text {
-  if has_rest { "p{id}=0.2 rest{id}=?" } else { "p{id}=0.2" }
+fn a_part(id: Int, has_unweighed: Bool) -> Text {
+  if has_unweighed { "p{id}=0.2 rest{id}=?" } else { "p{id}=0.2" }
 }
 
 // Dino's bar was used up first, and Anna's bar of that name after it. His repeat is the latest.

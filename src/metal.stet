@@ -1,5 +1,5 @@
 // Follows metal through a weighing: which pieces went in, and how much gold came out.
-import ./book { Book, Entry, OpenStretch, Piece, Place, Visit }
+import ./book { Book, Entry, StretchSoFar, Piece, Place, Visit }
 import ./readings { Figures, Point, Weighed }
 import ./rejection { Rejection }
 import ./units { Alloy, Gold, Label, Tolerance, WeighingId, Weight }
@@ -37,34 +37,36 @@ spec fn is_as_weighed(piece: Piece, weighed: Weighed, alloy: Alloy, weighing: We
 
 // Whether a line names this piece, with a weight, with a `?` or in `from`.
 pub spec fn is_named(figures: Figures, name: Label) -> Bool {
-  figures.pieces.any(piece => piece.name == name) or figures.rest == name or figures.from.has(name)
+  figures.pieces.any(piece => piece.name == name)
+    or figures.unweighed == name
+    or figures.from.has(name)
 }
 
 // Returns the pieces that went into a weighing. They're those on the line that the job already
 // has, and those that it lists in `from`. Any other piece on the line was made out of them.
 //
-// What has `turned_up` isn't in the book. In `from`, it goes by its own name and by any that the
+// A late part isn't in the book. In `from`, it goes by its own name and by any that the
 // book doesn't have.
-pub fn find_sources(job: Book, figures: Figures, turned_up: Piece?) -> List<Piece> {
+pub fn find_sources(job: Book, figures: Figures, late_part: Piece?) -> List<Piece> {
   claim if succeeds {
     every source in result {
-      source == turned_up or (job.pieces.has(source) and is_named(figures, source.name))
+      source == late_part or (job.pieces.has(source) and is_named(figures, source.name))
     }
   }
 
   // None is left out, and without a late part all of those in `from` exist.
   claim if succeeds {
     every name: Label {
-      if is_named(figures, name) and turned_up?.name != name and job.piece(name) is some(piece) {
+      if is_named(figures, name) and late_part?.name != name and job.piece(name) is some(piece) {
         result.has(piece)
       }
     }
   }
 
-  claim if succeeds and turned_up is some(piece) { result.has(piece) }
+  claim if succeeds and late_part is some(piece) { result.has(piece) }
   claim if succeeds {
     not result.is_empty()
-      and if turned_up is none { figures.from.all(name => job.piece(name) is not none) }
+      and if late_part is none { figures.from.all(name => job.piece(name) is not none) }
   }
 
   var sources = figures.piece_names().filter_map(name => job.piece(name))
@@ -77,17 +79,17 @@ pub fn find_sources(job: Book, figures: Figures, turned_up: Piece?) -> List<Piec
 
     invariant every named in figures.from[..done] {
       if job.piece(named) is some(piece) {
-        turned_up?.name == named or sources.has(piece)
+        late_part?.name == named or sources.has(piece)
       } else {
-        turned_up is not none
+        late_part is not none
       }
     }
 
-    if turned_up is some(late) and (late.name == name or job.piece(name) is none) { continue }
+    if late_part is some(part) and (part.name == name or job.piece(name) is none) { continue }
     sources.push_unique(job.piece(name) else fail Rejection.unknown_piece)
   }
 
-  if turned_up is some(piece) { sources.push(piece) }
+  if late_part is some(piece) { sources.push(piece) }
   if sources.is_empty() { fail Rejection.unknown_piece }
   var alloys = sources.map(source => source.alloy)
   if figures.solder is some(solder) { alloys.push(solder.alloy) }
@@ -164,11 +166,11 @@ pub spec fn is_share(gold: Int, weight: Int, sources: [Piece], figures: Figures)
   gold * whole <= weight * blend_gold(sources, figures) < (gold + 1) * whole
 }
 
-// A piece that isn't on the scale, whose weight has been worked out from the others'.
-pub data Rest { name: Label, weight: Weight, tolerance: Size, stretch: OpenStretch }
+// A `?` piece, whose weight has been worked out from the others'. A late part is made as one too.
+pub data Unweighed { name: Label, weight: Weight, tolerance: Size, stretch: StretchSoFar }
 
 // The piece that it is, as a product of the weighing that it was left out of.
-pub fn Rest.cut_from(self, sources: [Piece], figures: Figures, weighing: WeighingId) -> Piece {
+pub fn Unweighed.cut_from(self, sources: [Piece], figures: Figures, weighing: WeighingId) -> Piece {
   claim result.name == @name and result.weight == @weight and result.tolerance == @tolerance
   claim result.place == :unweighed(@stretch) and result.weighing == weighing
   claim is_share(result.gold, @weight, sources, figures)
@@ -189,7 +191,7 @@ pub fn rework(
   take sources: List<Piece>,
   point: Point,
   figures: Figures,
-  rest: Rest?,
+  unweighed: Unweighed?,
   weighing: WeighingId,
   scale: Tolerance,
 ) -> Entry {
@@ -209,13 +211,13 @@ pub fn rework(
 
   // The products are the pieces on the line, with their weights, and then the `?` piece.
   claim result.sources == old sources
-  claim result.products.size == figures.pieces.size + if rest is none { 0 } else { 1 }
+  claim result.products.size == figures.pieces.size + if unweighed is none { 0 } else { 1 }
   claim every i, weighed in figures.pieces {
     is_as_weighed(result.products[i], weighed, figures.alloy, weighing)
       and result.products[i].place is not :unweighed(_)
   }
 
-  claim if rest is some(piece) {
+  claim if unweighed is some(piece) {
     result.products.last() == piece.cut_from(result.sources, figures, weighing)
   }
 
@@ -240,7 +242,7 @@ pub fn rework(
     metal_used(result.sources, figures)
       - figures.pieces.sum(piece => piece.weight)
       - (figures.scrap else 0)
-      - (rest?.weight else 0),
+      - (unweighed?.weight else 0),
   )
 
   blend = Blend.of(sources, figures)
@@ -254,11 +256,11 @@ pub fn rework(
     tolerance: scale,
   })
 
-  if rest is some(piece) { products.push(piece.cut_from(sources, figures, weighing)) }
+  if unweighed is some(piece) { products.push(piece.cut_from(sources, figures, weighing)) }
 
   scrap = blend.gold_in(figures.scrap_weight())
   entry = Entry(sources, products, issued: figures.solder_gold(), scrap)
-  proof loss_is_whats_missing(entry, figures, rest?.weight else 0)
+  proof loss_is_whats_missing(entry, figures, unweighed?.weight else 0)
   entry
 }
 
@@ -284,16 +286,16 @@ pub spec fn is_loss_of(entry: Entry, figures: Figures, missing: Int) -> Bool {
   0 <= rounding < (entry.products.size + 1) * whole
 }
 
-proof fn loss_is_whats_missing(entry: Entry, figures: Figures, rest: Int) {
+proof fn loss_is_whats_missing(entry: Entry, figures: Figures, unweighed: Int) {
   spec count = figures.pieces.size
 
   require entry.sources.sum(piece => piece.gold) + entry.issued == gold_used(entry.sources, figures)
   require blend_weight(entry.sources, figures) > 0
-  require if rest == 0 {
+  require if unweighed == 0 {
     entry.products.size == count
   } else {
     entry.products.size == count + 1
-      and is_share(entry.products[count].gold, rest, entry.sources, figures)
+      and is_share(entry.products[count].gold, unweighed, entry.sources, figures)
   }
 
   require every i, weighed in figures.pieces {
@@ -308,7 +310,7 @@ proof fn loss_is_whats_missing(entry: Entry, figures: Figures, rest: Int) {
     metal_used(entry.sources, figures)
       - figures.pieces.sum(piece => piece.weight)
       - (figures.scrap else 0)
-      - rest,
+      - unweighed,
   )
 
   shares_add_up(entry.products[..count], figures.pieces, entry.sources, figures)

@@ -129,14 +129,14 @@ fn parse_figures(words: [Str]) -> Figures {
       "scrap" => figures.scrap = parse_weight(value)
       "solder" => figures.solder = parse_solder(value, figures.alloy)
       _ if value == "?" => {
-        if figures.rest is not none { fail Rejection.bad_arguments }
-        figures.rest = parse_name(key)
+        if figures.unweighed is not none { fail Rejection.bad_arguments }
+        figures.unweighed = parse_name(key)
       }
       else => figures.pieces.push(Weighed { name: parse_name(key), weight: parse_weight(value) })
     }
   }
 
-  if figures.rest is not none and figures.pieces.is_empty() { fail Rejection.bad_arguments }
+  if figures.unweighed is not none and figures.pieces.is_empty() { fail Rejection.bad_arguments }
   figures
 }
 
@@ -199,7 +199,7 @@ pub fn reading_text(reading: Reading) -> Text {
   text.add(" {figures.alloy}")
   for piece in figures.pieces { text.add(" {piece.name}={weight_text(piece.weight)}") }
 
-  if figures.rest is some(name) { text.add(" {name}=?") }
+  if figures.unweighed is some(name) { text.add(" {name}=?") }
   if not figures.from.is_empty() { text.add(" from={figures.from.join(",")}") }
   if figures.scrap is some(scrap) { text.add(" scrap={weight_text(scrap)}") }
   if figures.solder is some(solder) {

@@ -1,4 +1,5 @@
 // What a scale says on one line.
+import server/store
 import ./book { Destination, Visit }
 import ./units { Alloy, Label, Name, Weight }
 
@@ -14,11 +15,14 @@ pub data Solder { weight: Weight, alloy: Alloy }
 pub data Figures {
   alloy: Alloy,
   pieces: List<Weighed> = [],
-  rest: Name? = none,      // the piece that has the rest of the metal, and isn't on the scale
-  from: List<Label> = [],  // the pieces that went into these
+  unweighed: Name? = none,  // the `?` piece, which has all the metal that isn't on the scale
+  from: List<Label> = [],   // the pieces that went into these
   scrap: Weight? = none,
   solder: Solder? = none,
 }
+
+// Saved books have this field under an older name.
+pub Figures is store.Row { unweighed as "rest" }
 
 // A scale gives each reading a `ticket` of its own, so that it can safely send one again.
 pub data Reading { ticket: Name, job: Name, point: Point, figures: Figures }
@@ -26,18 +30,18 @@ pub data Reading { ticket: Name, job: Name, point: Point, figures: Figures }
 
 pub fn Figures.piece_names(self) -> List<Name> {
   claim every name: Name {
-    result.has(name) == (@pieces.any(piece => piece.name == name) or @rest == name)
+    result.has(name) == (@pieces.any(piece => piece.name == name) or @unweighed == name)
   }
 
   var names = @pieces.map(piece => piece.name)
-  if @rest is some(name) { names.push(name) }
+  if @unweighed is some(name) { names.push(name) }
   names
 }
 
 pub fn Figures.has_piece(self, label: Label) -> Bool { @piece_names().any(name => name == label) }
 
 pub fn Figures.has_only_pieces(self) -> Bool {
-  @rest is none and @from.is_empty() and @scrap is none and @solder is none
+  @unweighed is none and @from.is_empty() and @scrap is none and @solder is none
 }
 
 pub fn Figures.weighs_the_same_pieces(self, other: Figures) -> Bool {

@@ -9,11 +9,11 @@ pub type Rejection =
   | unknown_weighing
   | unknown_scale      // The owner hasn't given this scale's tolerance.
   | unknown_operation  // The owner hasn't given this operation's ceiling.
-  // Nothing on the line exists, some of `from` doesn't and hasn't turned up, or a piece that's to
+  // Nothing on the line exists, some of `from` doesn't and isn't a late part, or a piece that's to
   // leave isn't in the job.
   | unknown_piece
   | wrong_alloy      // A piece has changed its alloy, or has one that its parts couldn't make.
-  | impossible_rest  // The piece that isn't on the scale would weigh nothing, or over 100 kg.
+  | impossible_rest  // The `?` piece would weigh nothing, or over 100 kg.
   | ticket_used      // This scale has sent a different reading with that ticket.
   | piece_exists     // The job already has a piece of that name.
   | moved_on         // A piece is no longer as that weighing left it.

@@ -86,7 +86,7 @@ test "a new piece with a late part's old name is another of the job's pieces" {
   expect send(edit state, "REPEAT 5 3 750 head=3 bar=500") == "ERR not_the_same"
 }
 
-type Other = beside | joined | as_the_rest | late_part
+type Other = beside | joined | unweighed | late_part
 type Milligrams = Int where 0 <= it <= 400
 type ScaleName = shop | coarse
 
@@ -109,7 +109,7 @@ fn Change.figures(self) -> Text {
     figures.add(match other {
       :beside => " ingot=500"
       :joined => " lump=500 from=ingot"
-      :as_the_rest => " ingot=?"
+      :unweighed => " ingot=?"
       :late_part => " half=500 from=slab"
     })
   }
@@ -176,8 +176,8 @@ test "a loss isn't cleared by repeating it under a higher limit, unless the owne
 }
 
 test "a `?` or a late part of a repeat carries on no more than the first weighing's allowance" {
-  (rest, last) = each(("dust=?", "from=dust"), ("", "crumb=0.1 from=#4"))
-  var state = after_a_loss(["OPERATION file 20", "REPEAT 4 3 750 ring=9 {rest}"])
+  (unweighed, last) = each(("dust=?", "from=dust"), ("", "crumb=0.1 from=#4"))
+  var state = after_a_loss(["OPERATION file 20", "REPEAT 4 3 750 ring=9 {unweighed}"])
   expect send(edit state, "CHECK 5 P 750 {last}") == "OK 5 repeat"
   expect report(state, "FLAGS")[0].contains(" allowance=0.200 ")
 }

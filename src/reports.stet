@@ -140,7 +140,7 @@ fn weighing_line(id: WeighingId, weighing: Weighing) -> Text {
   }
 
   if weighing.replaces is some(doubted) { line.add(" | replaces={doubted}") }
-  if weighing.turned_up is some(piece) { line.add(" | reopens={piece.weighing}") }
+  if weighing.late_part is some(piece) { line.add(" | reopens={piece.weighing}") }
   if weighing.status is not :standing { line.add(" | {weighing.status.name}") }
   line
 }

@@ -69,7 +69,7 @@ pub WeighingIndexes is store.Indexes<WeighingId, Weighing> {
       == ((old @gap).has(id)
         or (weighing.status is not :voided | :replaced
           and (weighing.finding?.stretch is some(:gap)
-            or weighing.reading.figures.rest is not none
+            or weighing.reading.figures.unweighed is not none
             or weighing.status is :reopened)))
 
     @ticket.add_unique((weighing.scale, weighing.reading.ticket))

@@ -1,12 +1,12 @@
 // Judges a stretch, which is all that happened to some metal between one weighing and the next.
 // It compares weights and not gold, since weights are what the scales' tolerances apply to.
-import ./book { Entry, OpenStretch, Piece, Visit, Work }
+import ./book { Entry, StretchSoFar, Piece, Visit, Work }
 import ./metal
 import ./readings { Figures, Point, Reading }
 import ./rejection { Rejection }
 import ./units { Label, Name, Share, Tolerance, WeighingId, Weight, whole_share }
 
-const max_open_visits = 100
+const max_known_visits = 100
 
 pub type Stretch =
   | bench(Visit)  // Everything was weighed into this visit, and out of it.
@@ -196,7 +196,12 @@ spec fn already_allowed(piece: Piece, visit: Visit) -> Int {
 
 // Carries a stretch on in the piece that isn't on the scale. That piece is taken to hold all the
 // metal that's missing, so nothing is lost until it's weighed.
-pub fn Finding.leave_open(self, name: Label, sources: [Piece], point: Point) -> metal.Rest {
+pub fn Finding.leave_unweighed(
+  self,
+  name: Label,
+  sources: [Piece],
+  point: Point,
+) -> metal.Unweighed {
   // The next weighing is judged against all that's missing, the whole tolerance, and the same work.
   claim if succeeds {
     result.name == name
@@ -224,11 +229,11 @@ pub fn Finding.leave_open(self, name: Label, sources: [Piece], point: Point) -> 
     weight: if point == :leaving(visit) { @weight_in } else { weight_through(sources, visit) },
   })
 
-  metal.Rest {
+  metal.Unweighed {
     name,
     weight,
     tolerance: @tolerance,
-    stretch: OpenStretch { since: @since, allowance: @allowance, work },
+    stretch: StretchSoFar { since: @since, allowance: @allowance, work },
   }
 }
 
@@ -254,7 +259,7 @@ fn known_visits(sources: [Piece], point: Point) -> List<Visit> {
     }
 
     visits.extend(source.visits().filter(visit => not visits.has(visit)))
-    if visits.size > max_open_visits { fail Rejection.full }
+    if visits.size > max_known_visits { fail Rejection.full }
   }
 
   visits
@@ -279,8 +284,8 @@ pub fn is_allowed_once(
     or (figures.solder is none and sources.all(source => source.place == :at_bench(visit)))
   if not is_known or last.solder is not none { return true }
   first = judge(sources, point, figures, scale, max_allowance, _ => limit)
-  rest = first.leave_open(part.name, sources, point) catch _ { return true }
-  if part.weight != rest.weight or part.place != :unweighed(rest.stretch) { return true }
+  unweighed = first.leave_unweighed(part.name, sources, point) catch _ { return true }
+  if part.weight != unweighed.weight or part.place != :unweighed(unweighed.stretch) { return true }
   prove already_allowed(part, visit) == part.weight
   prove known_work([part], :leaving(visit), last, _ => limit) == min(first.allowance, part.weight)
   judge([part], :leaving(visit), last, scale, none, _ => limit).allowance

@@ -206,7 +206,7 @@ test "a piece that's checked between its way in and its way out has made two vis
   ]).starts_with("explained stretch=gap since=3 difference=0.100 tolerance=0.004 allowance=0.099")
 }
 
-test "a stretch stays open through a hundred visits at most" {
+test "a `?` piece carries a stretch on through a hundred visits at most" {
   var state = workshop_after(["ISSUE 0 J1 750 bar=200"])
   for n in 1..=100 {
     expect send(edit state, "OUT {n} J1 b{n} saw 750 p{n}=1 bar=?") == "OK {n + 1}"
@@ -218,11 +218,11 @@ test "a stretch stays open through a hundred visits at most" {
 }
 
 // Anna has cut 0.5 g off a coil, whose sawing may lose 5 g. Dino has a ring to join it to.
-fn before_joining_a_link(rest: Str) -> State {
+fn before_joining_a_link(unweighed: Str) -> State {
   workshop_after([
     "ISSUE 1 P 750 coil=500 ring=10",
     "IN 2 P anna saw 750 coil=500",
-    "OUT 3 P anna saw 750 coil=499.5 {rest}",
+    "OUT 3 P anna saw 750 coil=499.5 {unweighed}",
     "IN 4 P dino join 750 ring=10",
   ])
 }

@@ -1,4 +1,5 @@
 // A reading that was accepted, and what came of it.
+import server/store
 import ./book { Book, Destination, Entry, Piece, Visit }
 import ./metal
 import ./readings { Figures, Reading }
@@ -10,10 +11,10 @@ import ./units { Label, Name, WeighingId }
 pub type Status =
   | standing
   | to_repeat
-  | to_finish  // The piece that wasn't on the scale has yet to be weighed.
+  | to_finish  // Its `?` piece has yet to be weighed.
   | voided
   | replaced
-  | reopened  // Some of what it missed has turned up, so a later weighing ends its stretch.
+  | reopened  // A later weighing has its late part, and so ends its stretch.
 
 pub data Weighing {
   scale: Name,
@@ -23,8 +24,11 @@ pub data Weighing {
   entry: Entry,
   finding: Finding?,  // This is none if no stretch ends here: for an issue, or a line with a `?`.
   status: Status = :standing,
-  turned_up: Piece? = none,  // what an earlier weighing had missed, which is among the sources
+  late_part: Piece? = none,  // what an earlier weighing had missed, which is among the sources
 }
+
+// Saved books have this field under an older name.
+pub Weighing is store.Row { late_part as "turned_up" }
 
 // Whether its entry is in the job's book.
 pub fn Weighing.counts(self) -> Bool { @stands() or @status is :reopened }
@@ -32,16 +36,16 @@ pub fn Weighing.counts(self) -> Bool { @stands() or @status is :reopened }
 // Whether its finding counts too.
 pub fn Weighing.stands(self) -> Bool { @status is :standing | :to_repeat | :to_finish }
 
-// What it does to its job's book. What has turned up comes out of the recorded loss, and is never
+// What it does to its job's book. Its late part comes out of the recorded loss, and is never
 // among the book's pieces, where its name may have been taken.
 pub fn Weighing.booked(self) -> Entry {
   claim result.products == @entry.products
   claim result.issued == @entry.issued and result.scrap == @entry.scrap
   claim every piece: Piece {
-    result.sources.has(piece) == (@entry.sources.has(piece) and piece != @turned_up)
+    result.sources.has(piece) == (@entry.sources.has(piece) and piece != @late_part)
   }
 
-  sources = @entry.sources.filter(piece => piece != @turned_up)
+  sources = @entry.sources.filter(piece => piece != @late_part)
   Entry(sources, @entry.products, @entry.issued, @entry.scrap)
 }
 
@@ -75,7 +79,7 @@ pub fn Weighing.gold_sent(self, destination: Destination) -> Int {
 }
 
 // What it adds to its job's recorded loss.
-pub fn Weighing.net_loss(self) -> Int { @entry.loss - (@turned_up?.gold else 0) }
+pub fn Weighing.net_loss(self) -> Int { @entry.loss - (@late_part?.gold else 0) }
 
 // The earlier weighings whose stretches it carries on, by taking their `?` piece or their late
 // part.
@@ -95,12 +99,12 @@ pub fn Weighing.used_up(self) -> List<Piece> {
 pub fn Weighing.freed_names(self, id: WeighingId) -> List<(Label, WeighingId)> {
   gone = if @is_departure() { @entry.sources } else { @used_up() }
   gone
-    .filter(piece => piece != @turned_up)
+    .filter(piece => piece != @late_part)
     .map(piece => (piece.name, max(@replaces else id, piece.weighing)))
 }
 
-// The piece that it would have left open, if its line had ended with `name=?`.
-pub fn Weighing.missed_piece(self, id: WeighingId, name: Label) -> Piece {
+// The piece that it would have left unweighed, if its line had ended with `name=?`.
+pub fn Weighing.late_part_of(self, id: WeighingId, name: Label) -> Piece {
   claim if succeeds {
     @stands()
       and @finding is some(finding)
@@ -115,8 +119,8 @@ pub fn Weighing.missed_piece(self, id: WeighingId, name: Label) -> Piece {
 
   finding = @finding else fail Rejection.unknown_piece
   if not @stands() or finding.difference <= 0 { fail Rejection.unknown_piece }
-  rest = finding.leave_open(name, @entry.sources, @reading.point)
-  rest.cut_from(@entry.sources, @reading.figures, id)
+  unweighed = finding.leave_unweighed(name, @entry.sources, @reading.point)
+  unweighed.cut_from(@entry.sources, @reading.figures, id)
 }
 
 pub fn Weighing.is_flagged(self) -> Bool {
@@ -125,7 +129,7 @@ pub fn Weighing.is_flagged(self) -> Bool {
 
 // Whether some of its metal is known to have missed a weighing: an earlier one, or this one.
 pub fn Weighing.shows_gap(self) -> Bool {
-  @finding?.stretch is some(:gap) or @reading.figures.rest is not none or @status is :reopened
+  @finding?.stretch is some(:gap) or @reading.figures.unweighed is not none or @status is :reopened
 }
 
 // The visit that this weighing's loss is pinned on, if there is one.
@@ -172,8 +176,9 @@ pub fn Weighing.status_in(self, job: Book) -> Status {
 
   if not @stands() { return @status }
   if @can_be_repeated(job) { return :to_repeat }
-  is_open = @entry.products.any(piece => piece.place is :unweighed(_) and job.pieces.has(piece))
-  if is_open { :to_finish } else { :standing }
+  holds_unweighed =
+    @entry.products.any(piece => piece.place is :unweighed(_) and job.pieces.has(piece))
+  if holds_unweighed { :to_finish } else { :standing }
 }
 
 // The reading that repeats this weighing with new figures. It has to account for all the same
@@ -192,6 +197,6 @@ pub fn Weighing.reading_again(self, ticket: Name, take figures: Figures) -> Read
     if not again.has_piece(source.name) { again.from.push_unique(source.name) }
   }
 
-  if @turned_up is some(piece) { again.from.push_unique(piece.name) }
+  if @late_part is some(piece) { again.from.push_unique(piece.name) }
   Reading { ..@reading, ticket, figures: again }
 }

@@ -145,7 +145,7 @@ expect_report STOCK 1 1 '^open=2 closed=0 issued=19.200000 held=16.125000 delive
 #   ISSUE 10 S 750 bar=10
 #   CHECK 11 S 750 shank=6 tail=? from=bar
 #   CHECK 12 S 750 tail=3
-restart_on open_stretches.tar.gz
+restart_on books_with_unweighed_pieces.tar.gz
 sign_in shop
 expect_reply 'CHECK 13 P 750 ring=1 dust=0.01' 'OK 13 repeat'
 sign_in owner
