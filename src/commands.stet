@@ -318,7 +318,7 @@ fn assess(
   }
 
   sources = metal.find_sources(job, figures, late_part)
-  finding = judge(state, sources, point, figures, scale, max_allowance)
+  finding = judge_by_current_limits(state, sources, point, figures, scale, max_allowance)
   if late_part is some(piece) and not finding.shows_part_of(piece) { fail Rejection.unknown_piece }
   unweighed = if figures.unweighed is some(name) {
     some(finding.leave_unweighed(name, sources, point))
@@ -362,7 +362,7 @@ spec fn is_assessed(
     return false
   }
 
-  judged = judge(state, entry.sources, point, figures, scale, max_allowance)
+  judged = judge_by_current_limits(state, entry.sources, point, figures, scale, max_allowance)
   if figures.unweighed is some(name) {
     finding is none
       and judged.leave_unweighed(name, entry.sources, point) returns unweighed
@@ -378,7 +378,7 @@ spec fn max_allowance_for(state: State, replaces: WeighingId?) -> Size? {
   if first.verdict is :loss { first.allowance } else { none }
 }
 
-fn judge(
+fn judge_by_current_limits(
   state: State,
   sources: [Piece],
   point: Point,
@@ -386,7 +386,6 @@ fn judge(
   scale: Tolerance,
   max_allowance: Size?,
 ) -> Finding {
-  // The limits are those that the operations have now.
   spec known = stretches.known_work(
     sources,
     point,
@@ -507,12 +506,12 @@ fn undo(edit state: State, id: WeighingId, status: Status) {
   if status is :voided and job_book.pieces.size > max_pieces { fail Rejection.full }
   state.put_book(job, job_book)
   withdraw_finding(edit state, id, status)
-  if weighing.late_part is some(piece) { close_again(edit state, piece.weighing) }
+  if weighing.late_part is some(piece) { restore_finding(edit state, piece.weighing) }
   update_repeat_list(edit state, job, weighing.entry.source_weighings())
 }
 
 // Gives a reopened weighing its finding back. Its visit isn't learned from again.
-fn close_again(edit state: State, id: WeighingId) {
+fn restore_finding(edit state: State, id: WeighingId) {
   claim if succeeds { state.charges_fairly_since(old state) }
   claim if succeeds { state.keeps_history_since(old state) }
 

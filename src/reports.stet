@@ -24,7 +24,8 @@ pub fn run(state: State, query: Query) -> Text {
       page_of_weighings(state.weighings.all_with_key(it => it.job, job).after(after))
     }
     :flags(after) => page_of_weighings(state.weighings.all_by(it => it.flagged).after(after))
-    :repeats(after) => page_of_weighings(state.weighings.all_by(it => it.to_repeat).after(after))
+    :repeats(after) =>
+      page_of_weighings(state.weighings.all_by(it => it.to_repeat_or_finish).after(after))
     :gaps(after) => page_of_weighings(state.weighings.all_by(it => it.gap).after(after))
     :held(after) => state.jobs
       .all_by(it => it.held)

@@ -49,7 +49,7 @@ pub data WeighingIndexes {
   job: store.Index<Name>,
   flagged: store.Index<WeighingId>,
   flagged_in_job: store.Index<Name>,
-  to_repeat: store.Index<WeighingId>,
+  to_repeat_or_finish: store.Index<WeighingId>,
   gap: store.Index<WeighingId>,
   used_up: store.Index<(Name, Label)>,            // by job and piece
   freed: store.Index<(Name, Label, WeighingId)>,  // see `Weighing.freed_names`
@@ -63,8 +63,8 @@ pub WeighingIndexes is store.Indexes<WeighingId, Weighing> {
       == ((old @flagged).has(id)
         or (weighing.status is :standing | :to_repeat | :to_finish
           and weighing.finding?.verdict is some(:loss | :gain)))
-    claim @to_repeat.has(id)
-      == ((old @to_repeat).has(id) or weighing.status is :to_repeat | :to_finish)
+    claim @to_repeat_or_finish.has(id)
+      == ((old @to_repeat_or_finish).has(id) or weighing.status is :to_repeat | :to_finish)
     claim @gap.has(id)
       == ((old @gap).has(id)
         or (weighing.status is not :voided | :replaced
@@ -79,7 +79,7 @@ pub WeighingIndexes is store.Indexes<WeighingId, Weighing> {
       @flagged_in_job.add(weighing.reading.job)
     }
 
-    if weighing.status is :to_repeat | :to_finish { @to_repeat.add(id) }
+    if weighing.status is :to_repeat | :to_finish { @to_repeat_or_finish.add(id) }
     if weighing.counts() {
       if weighing.shows_gap() { @gap.add(id) }
       for piece in weighing.used_up() { @used_up.add((weighing.reading.job, piece.name)) }

@@ -267,7 +267,7 @@ fn known_visits(sources: [Piece], point: Point) -> List<Visit> {
 
 // **Once.** Say that some metal is weighed into a visit or out of it, and a part is then left off
 // the scale. Weighing that part out of the same visit adds nothing to the allowance.
-pub fn is_allowed_once(
+pub proof fn a_visit_is_allowed_once(
   sources: [Piece],
   point: Point,
   figures: Figures,
@@ -277,19 +277,22 @@ pub fn is_allowed_once(
   scale: Tolerance,
   max_allowance: Size?,
   limit: Share,
-) -> Bool {
-  claim result
-
-  is_known = point == :leaving(visit)
+) {
+  require point == :leaving(visit)
     or (figures.solder is none and sources.all(source => source.place == :at_bench(visit)))
-  if not is_known or last.solder is not none { return true }
-  first = judge(sources, point, figures, scale, max_allowance, _ => limit)
-  unweighed = first.leave_unweighed(part.name, sources, point) catch _ { return true }
-  if part.weight != unweighed.weight or part.place != :unweighed(unweighed.stretch) { return true }
-  prove already_allowed(part, visit) == part.weight
-  prove known_work([part], :leaving(visit), last, _ => limit) == min(first.allowance, part.weight)
-  judge([part], :leaving(visit), last, scale, none, _ => limit).allowance
-    == min(first.allowance, part.weight)
+  require last.solder is none
+
+  claim if judge(sources, point, figures, scale, max_allowance, _ => limit) returns first
+      and first.leave_unweighed(part.name, sources, point) returns unweighed
+      and part.weight == unweighed.weight
+      and part.place == :unweighed(unweighed.stretch)
+      and judge([part], :leaving(visit), last, scale, none, _ => limit) returns second {
+    second.allowance == min(first.allowance, part.weight)
+  } by {
+    prove already_allowed(part, visit) == part.weight
+    prove known_work([part], :leaving(visit), last, _ => limit) * whole_share
+      == work_so_far(part, _ => limit)
+  }
 }
 
 fn stretch_start(source: Piece) -> WeighingId {
