@@ -1,6 +1,7 @@
 // The requests that write. Each edits a draft of the State, which is discarded if the request is
 // rejected, so none has to undo its earlier edits.
 import ./book { Book, Entry, max_pieces, Piece }
+import ./late_parts
 import ./metal
 import ./operations { Operation }
 import ./protocol { Command, Submission }
@@ -164,7 +165,7 @@ pub fn record(edit state: State, scale: Name, submission: Submission, time: Mome
   }
 
   id = state.weighing_count + 1
-  late_part = find_late_part(state, reading, replaces)
+  late_part = late_parts.find(state, reading, replaces)
 
   // The weighing that missed it didn't end its stretch after all, so no bench is to blame.
   if late_part is some(piece) { withdraw_finding(edit state, piece.weighing, :reopened) }
@@ -237,60 +238,6 @@ fn receipt(id: WeighingId, weighing: Weighing) -> Text {
   if weighing.is_doubted() { "OK {id} repeat" } else { "OK {id}" }
 }
 
-// If `from` has a weighing's number, or pieces that it used up, parts have turned up that missed
-// that weighing. All that it missed is one piece, which takes the first of those labels.
-fn find_late_part(state: State, reading: Reading, replaces: WeighingId?) -> Piece? {
-  claim if succeeds { accounts_for_from(state, reading, replaces, result) }
-
-  if reading.figures.from.is_empty() { return none }
-  job = state.book(reading.job)
-
-  // A repeat is of the same part, even if another piece has had that name since.
-  var late_part = if replaces is some(id) { state.weighing(id).late_part } else { none }
-  for name in reading.figures.from {
-    invariant if late_part is some(part) {
-      stands_for(state, reading.job, replaces, part.name, late_part)
-    }
-
-    if late_part?.name == name or job.piece(name) is not none { continue }
-    id = state.last_use(reading.job, name) else fail Rejection.unknown_piece
-    if late_part is none { late_part = state.weighing(id).late_part_of(id, name) }
-    if late_part?.weighing != id { fail Rejection.unknown_piece }
-  }
-
-  late_part
-}
-
-// Whether each entry in `from` is a piece of the job, or stands for the late part that's taken.
-spec fn accounts_for_from(
-  state: State,
-  reading: Reading,
-  replaces: WeighingId?,
-  late_part: Piece?,
-) -> Bool {
-  every label in reading.figures.from {
-    is_in_job(state, reading.job, label)
-      or stands_for(state, reading.job, replaces, label, late_part)
-  }
-}
-
-spec fn is_in_job(state: State, job: Name, label: Label) -> Bool {
-  state.jobs.row(job) is some(book) and book.pieces.any(piece => piece.name == label)
-}
-
-// A repeat takes the first weighing's late part, by the label that it had there.
-spec fn stands_for(
-  state: State,
-  job: Name,
-  replaces: WeighingId?,
-  label: Label,
-  late_part: Piece?,
-) -> Bool {
-  part = late_part else return false
-  state.is_label_of(part.weighing, job, label)
-    or (replaces is some(id) and state.weighings.row(id)?.late_part == part and part.name == label)
-}
-
 fn assess(
   state: State,
   reading: Reading,
@@ -319,7 +266,10 @@ fn assess(
 
   sources = metal.find_sources(job, figures, late_part)
   finding = judge_by_current_limits(state, sources, point, figures, scale, max_allowance)
-  if late_part is some(piece) and not finding.shows_part_of(piece) { fail Rejection.unknown_piece }
+  if late_part is some(piece) and not late_parts.is_shown(piece, finding) {
+    fail Rejection.unknown_piece
+  }
+
   unweighed = if figures.unweighed is some(name) {
     some(finding.leave_unweighed(name, sources, point))
   } else {
@@ -335,7 +285,7 @@ fn assess(
 // **Leaving.** Only pieces that the job holds are delivered or returned, and each is on the scale.
 spec fn may_leave(state: State, reading: Reading, entry: Entry) -> Bool {
   if reading.point is not :departure(_) { return true }
-  reading.figures.pieces.all(piece => is_in_job(state, reading.job, piece.name))
+  reading.figures.pieces.all(piece => state.is_in_job(reading.job, piece.name))
     and entry.products.all(piece => piece.place is not :unweighed(_))
 }
 
@@ -425,7 +375,9 @@ fn add(edit state: State, id: WeighingId, weighing: Weighing) {
 
   // **From.** Nothing in `from` is passed over, and the weighing that missed a late part is
   // reopened.
-  proved require accounts_for_from(state, weighing.reading, weighing.replaces, weighing.late_part)
+  proved require late_parts.accounts_for_from(
+    state, weighing.reading, weighing.replaces, weighing.late_part,
+  )
   proved require if weighing.late_part is some(part) {
     state.weighings.row(part.weighing)?.status is some(:reopened)
   }

@@ -2,6 +2,7 @@
 import server/saved_state
 import server/store
 import ./book { Book }
+import ./late_parts
 import ./operations { Operation }
 import ./rejection { Rejection }
 import ./stock { Stock }
@@ -51,8 +52,10 @@ pub data WeighingIndexes {
   flagged_in_job: store.Index<Name>,
   to_repeat_or_finish: store.Index<WeighingId>,
   gap: store.Index<WeighingId>,
-  used_up: store.Index<(Name, Label)>,            // by job and piece
-  freed: store.Index<(Name, Label, WeighingId)>,  // see `Weighing.freed_names`
+
+  // These three find a late part. late_parts.stet fills them, and says why each is needed.
+  used_up: store.Index<(Name, Label)>,
+  freed: store.Index<(Name, Label, WeighingId)>,
   carries_on: store.Index<WeighingId>,
 }
 
@@ -82,13 +85,7 @@ pub WeighingIndexes is store.Indexes<WeighingId, Weighing> {
     if weighing.status is :to_repeat | :to_finish { @to_repeat_or_finish.add(id) }
     if weighing.counts() {
       if weighing.shows_gap() { @gap.add(id) }
-      for piece in weighing.used_up() { @used_up.add((weighing.reading.job, piece.name)) }
-
-      for (name, turn) in weighing.freed_names(id) {
-        @freed.add((weighing.reading.job, name, turn))
-      }
-
-      for earlier in weighing.carries_on() { @carries_on.add_unique(earlier) }
+      late_parts.add_keys(edit self, id, weighing)
     }
   }
 }
@@ -257,6 +254,10 @@ spec fn State.total(self, left: SpecMap<Name, Book>, amount: pure fn(Book) -> In
 
 pub fn State.is_closed(self, job: Name) -> Bool { @jobs.read(job, it => it.is_closed) == true }
 
+pub spec fn State.is_in_job(self, job: Name, label: Label) -> Bool {
+  @jobs.row(job) is some(job_book) and job_book.pieces.any(piece => piece.name == label)
+}
+
 pub fn State.tolerance(self, scale: Name) -> Tolerance {
   @scales.get(scale)?.tolerance else fail Rejection.unknown_scale
 }
@@ -267,50 +268,4 @@ pub fn State.operation(self, name: Name) -> Operation {
 
 pub fn State.weighing(self, id: WeighingId) -> Weighing {
   @weighings.get(id) else fail Rejection.unknown_weighing
-}
-
-// Whether what weighing `id` missed may go by this label in a line of `job`. The label is its
-// number or a piece that it used up, or stands for an earlier weighing whose stretch it carried on.
-pub spec fn State.is_label_of(self, id: WeighingId, job: Name, label: Label) -> Bool {
-  decreases id
-
-  weighing = @weighings.row(id) else return false
-  weighing.reading.job == job
-    and (units.number_in(label) == id
-      or (weighing.entry.sources.any(piece => piece.name == label)
-        and weighing.entry.products.all(piece => piece.name != label))
-      or any piece in weighing.entry.sources {
-        piece.place is :unweighed(_)
-          and piece.weighing < id
-          and @is_label_of(piece.weighing, job, label)
-      })
-}
-
-// The weighing whose loss has whatever is still missing of a piece. That's the latest one that used
-// the piece up, or else the one that its label numbers, or if its stretch has gone on through
-// late parts or `?` pieces, the last one on it. The name of a piece that has left leads nowhere.
-pub fn State.last_use(self, job: Name, piece: Label) -> WeighingId? {
-  claim if result is some(id) { @is_label_of(id, job, piece) }
-
-  last_freed = @weighings.all_by(it => it.freed).under((job, piece)).reversed().limit(1)
-  if last_freed.values().any(weighing => weighing.is_departure()) { return none }
-  uses = @weighings.all_with_key(it => it.used_up, (job, piece))
-  var id = try (uses.reversed().limit(1).keys().first() else units.number_in(piece))
-  first = try @weighings.get(id)
-  if first.reading.job != job { return none }
-  if units.number_in(piece) != id and not first.used_up().any(used => used.name == piece) {
-    panic("the index has only the pieces that a weighing used up")
-  }
-
-  while @weighings.find(it => it.carries_on, id) is some((later, weighing)) {
-    invariant @is_label_of(id, job, piece)
-
-    if later <= id or weighing.reading.job != job or not weighing.carries_on().has(id) {
-      panic("a stretch is carried on only by a later weighing of its job")
-    }
-
-    id = later
-  }
-
-  id
 }

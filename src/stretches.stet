@@ -104,12 +104,6 @@ pub fn judge(
   }
 }
 
-// Whether some of this source, which was thought lost, is on the scale. The other sources can't
-// account for what's there, and with this one there's no gain.
-pub fn Finding.shows_part_of(self, source: Piece) -> Bool {
-  source.weight - @difference > @tolerance - source.tolerance and @verdict is not :gain
-}
-
 // The rules that a stored finding has to keep, in terms of its weighing's own line and entry.
 pub spec fn Finding.answers_to(self, entry: Entry, reading: Reading, scale: Tolerance) -> Bool {
   Reading { point, figures, .. } = reading

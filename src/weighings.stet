@@ -1,9 +1,7 @@
 // A reading that was accepted, and what came of it.
 import server/store
 import ./book { Book, Destination, Entry, Piece, Visit }
-import ./metal
 import ./readings { Figures, Reading }
-import ./rejection { Rejection }
 import ./stretches { Finding }
 import ./units { Label, Name, WeighingId }
 
@@ -80,48 +78,6 @@ pub fn Weighing.gold_sent(self, destination: Destination) -> Int {
 
 // What it adds to its job's recorded loss.
 pub fn Weighing.net_loss(self) -> Int { @entry.loss - (@late_part?.gold else 0) }
-
-// The earlier weighings whose stretches it carries on, by taking their `?` piece or their late
-// part.
-pub fn Weighing.carries_on(self) -> List<WeighingId> {
-  @entry.sources.filter(piece => piece.place is :unweighed(_)).map(piece => piece.weighing)
-}
-
-// The pieces that went into it and didn't come out.
-pub fn Weighing.used_up(self) -> List<Piece> {
-  kept = Set.of(@entry.products.map(piece => piece.name))
-  @entry.sources.filter(piece => not kept.has(piece.name))
-}
-
-// The names that it leaves free in its job, each with a number that puts the pieces which have had
-// that name in order. A repeat is about the first weighing's pieces, so it takes that one's place,
-// unless it adds a newer piece.
-pub fn Weighing.freed_names(self, id: WeighingId) -> List<(Label, WeighingId)> {
-  gone = if @is_departure() { @entry.sources } else { @used_up() }
-  gone
-    .filter(piece => piece != @late_part)
-    .map(piece => (piece.name, max(@replaces else id, piece.weighing)))
-}
-
-// The piece that it would have left unweighed, if its line had ended with `name=?`.
-pub fn Weighing.late_part_of(self, id: WeighingId, name: Label) -> Piece {
-  claim if succeeds {
-    @stands()
-      and @finding is some(finding)
-      and result.name == name
-      and result.weighing == id
-      and result.weight == finding.difference
-      and result.tolerance == finding.tolerance
-      and result.place is :unweighed(stretch)
-      and stretch.allowance == finding.allowance
-      and metal.is_share(result.gold, result.weight, @entry.sources, @reading.figures)
-  }
-
-  finding = @finding else fail Rejection.unknown_piece
-  if not @stands() or finding.difference <= 0 { fail Rejection.unknown_piece }
-  unweighed = finding.leave_unweighed(name, @entry.sources, @reading.point)
-  unweighed.cut_from(@entry.sources, @reading.figures, id)
-}
 
 pub fn Weighing.is_flagged(self) -> Bool {
   @finding is some(finding) and finding.verdict is not :explained
