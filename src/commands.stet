@@ -1,13 +1,14 @@
 // The requests that write. Each edits a draft of the State, which is discarded if the request is
 // rejected, so none has to undo its earlier edits.
 import ./assessment
-import ./book { Book, Entry, max_pieces, Piece }
 import ./late_parts
+import ./ledger
 import ./operations { Operation }
 import ./protocol { Command, Submission }
 import ./readings { Figures, Point, Reading }
 import ./rejection { Rejection }
-import ./state { Bench, max_operations, max_scales, Scale, State }
+import ./repeat_list
+import ./state { max_operations, max_scales, Scale, State }
 import ./stretches { Finding }
 import ./units { Label, Name, Share, Tolerance, WeighingId }
 import ./weighings { Status, Weighing }
@@ -54,7 +55,7 @@ pub fn run(edit state: State, command: Command) -> Text {
 
       state.operations.put(name, Operation(ceiling))
     }
-    :void(id) => undo(edit state, id, :voided)
+    :void(id) => ledger.undo(edit state, id, :voided)
     :close(job) => set_closed(edit state, job, true)
     :open(job) => set_closed(edit state, job, false)
   }
@@ -73,7 +74,7 @@ fn set_closed(edit state: State, job: Name, is_closed: Bool) {
 
   // With no pieces in the job, only its flagged weighings can be in REPEATS.
   flagged = state.weighings.all_with_key(it => it.flagged_in_job, job).keys()
-  update_repeat_list(edit state, job, flagged)
+  repeat_list.update(edit state, job, flagged)
 }
 
 // Records what a scale has sent, and returns the reply.
@@ -161,14 +162,12 @@ pub fn record(edit state: State, scale: Name, submission: Submission, time: Mome
       fail Rejection.not_to_repeat
     }
 
-    undo(edit state, doubted, :replaced)
+    ledger.undo(edit state, doubted, :replaced)
   }
 
   id = state.weighing_count + 1
   late_part = late_parts.find(state, reading, replaces)
-
-  // The weighing that missed it didn't end its stretch after all, so no bench is to blame.
-  if late_part is some(piece) { withdraw_finding(edit state, piece.weighing, :reopened) }
+  if late_part is some(part) { ledger.reopen(edit state, part.weighing) }
   max_allowance = if replaces is some(doubted) {
     state.weighing(doubted).max_repeat_allowance()
   } else {
@@ -177,7 +176,7 @@ pub fn record(edit state: State, scale: Name, submission: Submission, time: Mome
 
   (entry, finding) = assessment.assess(state, reading, late_part, id, tolerance, max_allowance)
   weighing = Weighing { scale, time, reading, replaces, entry, finding, late_part }
-  add(edit state, id, weighing)
+  ledger.add(edit state, id, weighing)
 
   // This comes last, so that a repeat which can't be made at all is told why.
   if replaces is some(doubted) and not is_true_repeat(state, weighing, state.weighing(doubted)) {
@@ -229,188 +228,4 @@ fn receipt(id: WeighingId, weighing: Weighing) -> Text {
   claim result == if is_asked_again { "OK {id} repeat" } else { "OK {id}" }
 
   if weighing.is_doubted() { "OK {id} repeat" } else { "OK {id}" }
-}
-
-// Only the repeat of a loss has a maximum, which is the first weighing's allowance.
-spec fn max_allowance_for(state: State, replaces: WeighingId?) -> Size? {
-  first = try state.weighings.row(try replaces)?.finding
-  if first.verdict is :loss { first.allowance } else { none }
-}
-
-fn add(edit state: State, id: WeighingId, weighing: Weighing) {
-  // Nothing is stored unless it was assessed just now, by the tolerance of the scale that sent it.
-  proved require state.scales.row(weighing.scale) is some(scale)
-    and assessment.is_assessed(
-      state,
-      weighing.reading,
-      weighing.late_part,
-      id,
-      scale.tolerance,
-      max_allowance_for(state, weighing.replaces),
-      weighing.entry,
-      weighing.finding,
-    )
-  proved require state.scales.row(weighing.scale) is some(scale)
-    and if weighing.finding is some(finding) {
-      finding.answers_to(weighing.entry, weighing.reading, scale.tolerance)
-    } else {
-      weighing.entry.loss <= weighing.entry.products.size
-    }
-
-  // **From.** Nothing in `from` is passed over, and the weighing that missed a late part is
-  // reopened.
-  proved require late_parts.accounts_for_from(
-    state, weighing.reading, weighing.replaces, weighing.late_part,
-  )
-  proved require if weighing.late_part is some(part) {
-    state.weighings.row(part.weighing)?.status is some(:reopened)
-  }
-
-  proved require assessment.may_leave(state, weighing.reading, weighing.entry)
-  proved require weighing.stands()
-  claim if succeeds { state.charges_fairly_since(old state) }
-  claim if succeeds { state.keeps_history_since(old state) }
-  claim if succeeds {
-    state.weighing_count == id
-      and state.weighings.row(id) is some(stored)
-      and stored == Weighing { ..weighing, status: stored.status }
-  }
-
-  // Its entry goes into its own job's book, and no other.
-  claim if succeeds {
-    state.jobs.differs_only_at(old state.jobs, weighing.reading.job)
-      and weighing.added_to((old state).jobs.row(weighing.reading.job) else Book()) returns posted
-      and state.jobs.row(weighing.reading.job) == posted
-  }
-
-  // Only an explained visit is learned from, and only for its own operation.
-  claim if succeeds {
-    if weighing.finding is some(finding)
-        and finding.stretch is :bench(visit)
-        and finding.verdict is :explained {
-      state.operations.differs_only_at(old state.operations, visit.operation)
-    } else {
-      every name: Name {
-        state.operations.row(name) == (old state).operations.row(name)
-      }
-    }
-  }
-
-  // A new flag is put on the list to repeat, and a `?` piece on the list to finish.
-  claim if succeeds and weighing.status is :standing and state.weighings.row(id) is some(stored) {
-    (stored.status is :to_repeat)
-        == (weighing.replaces is none and weighing.finding?.verdict is some(:loss | :gain))
-      and if weighing.entry.products.any(piece => piece.place is :unweighed(_)) {
-        stored.status is :to_repeat | :to_finish
-      }
-  }
-
-  job = weighing.reading.job
-  state.put_book(job, weighing.added_to(state.jobs.get(job) else Book()))
-  if weighing.finding is some(finding) and finding.stretch is :bench(visit) {
-    _ = state.operations.update(visit.operation, operation => operation.learn(id, finding))
-    add_to_bench(edit state, visit.bench, weighing, 1)
-  }
-
-  state.weighings.insert(id, weighing)
-  state.weighing_count = id
-  ids = [id] + weighing.entry.source_weighings()
-  update_repeat_list(edit state, job, ids)
-  prove ids[0] == id
-  prove state.jobs.row(job) is some(book)
-    and not book.is_closed
-    and (weighing.is_departure() or book.has_all(weighing.entry.products))
-  prove state.jobs.row(job) is some(book)
-    and state.weighings.row(id) is some(now)
-    and now.status == now.status_in(book)
-}
-
-// Undoes a weighing. Its pieces have to be as it left them, so later ones are voided first.
-fn undo(edit state: State, id: WeighingId, status: Status) {
-  proved require status is :voided | :replaced
-  claim if succeeds { state.charges_fairly_since(old state) }
-  claim if succeeds { state.keeps_history_since(old state) }
-
-  weighing = state.weighing(id)
-  job = weighing.reading.job
-  if state.is_closed(job) { fail Rejection.closed }
-  if not weighing.counts() { fail Rejection.voided }
-  if not weighing.stands() { fail Rejection.moved_on }
-  job_book = weighing.taken_out_of(state.book(job))
-
-  // Pieces that had left need their places again, unless it's for a repeat, which sends them out.
-  if status is :voided and job_book.pieces.size > max_pieces { fail Rejection.full }
-  state.put_book(job, job_book)
-  withdraw_finding(edit state, id, status)
-  if weighing.late_part is some(piece) { restore_finding(edit state, piece.weighing) }
-  update_repeat_list(edit state, job, weighing.entry.source_weighings())
-}
-
-// Gives a reopened weighing its finding back. Its visit isn't learned from again.
-fn restore_finding(edit state: State, id: WeighingId) {
-  claim if succeeds { state.charges_fairly_since(old state) }
-  claim if succeeds { state.keeps_history_since(old state) }
-
-  weighing = state.weighing(id)
-  if weighing.status is not :reopened { panic("it stays reopened while its late part counts") }
-  if weighing.pinned_visit() is some(visit) { add_to_bench(edit state, visit.bench, weighing, 1) }
-  state.weighings.put(id, Weighing { ..weighing, status: :standing })
-}
-
-fn withdraw_finding(edit state: State, id: WeighingId, status: Status) {
-  proved require status is :voided | :replaced | :reopened
-  claim if succeeds { state.charges_fairly_since(old state) }
-  claim if succeeds { state.keeps_history_since(old state) }
-
-  weighing = state.weighing(id)
-  if not weighing.stands() { panic("only a finding that stands is withdrawn") }
-  if weighing.pinned_visit() is some(visit) {
-    _ = state.operations.update(visit.operation, operation => operation.forget(id))
-    add_to_bench(edit state, visit.bench, weighing, -1)
-  }
-
-  state.weighings.put(id, Weighing { ..weighing, status })
-}
-
-// Call this for the weighings whose pieces have just come or gone, or whose job has just been
-// closed or opened.
-fn update_repeat_list(edit state: State, job: Name, ids: [WeighingId]) {
-  claim if succeeds { state.charges_fairly_since(old state) }
-  claim if succeeds { state.keeps_history_since(old state) }
-  claim state.changes_only_weighings_since(old state)
-  claim every id: WeighingId {
-    if (old state).weighings.row(id) is some(was) {
-      state.weighings.row(id) is some(now) and now == Weighing { ..was, status: now.status }
-    }
-  }
-
-  claim every id: WeighingId {
-    if (old state).weighings.row(id) is some(was) {
-      state.weighings.row(id) is some(now) and if was.stands() { now.stands() } else { now == was }
-    }
-  }
-
-  claim if succeeds {
-    every id in ids {
-      state.jobs.row(job) is some(book)
-        and state.weighings.row(id) is some(now)
-        and now.status == now.status_in(book)
-    }
-  }
-
-  job_book = state.book(job)
-  for id in ids {
-    weighing = state.weighing(id)
-    status = weighing.status_in(job_book)
-    if status != weighing.status { state.weighings.put(id, Weighing { ..weighing, status }) }
-  }
-}
-
-// With a `sign` of -1, this takes the weighing away again.
-fn add_to_bench(edit state: State, name: Name, weighing: Weighing, sign: Int) {
-  var bench = state.benches.get(name) else Bench {}
-  bench.visits += sign
-  if weighing.is_flagged() { bench.flagged += sign }
-  bench.loss += sign * weighing.entry.loss
-  state.benches.put(name, bench)
 }

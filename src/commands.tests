@@ -158,7 +158,7 @@ test "any lines keep the stored rules, can be sent twice, and can be voided" (
 
     for (_, weighing) in state.weighings.all().to_list() {
       if weighing.counts() {
-        expect weighing.status == weighing.status_in(state.book("J1"))
+        expect weighing.status == repeat_list.status_in(weighing, state.book("J1"))
       }
     }
 

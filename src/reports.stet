@@ -1,10 +1,11 @@
 // What the owner reads. A reply is `OK n`, followed by n lines.
 import server/store
+import ./benches { Bench }
 import ./book { Book, Piece }
 import ./operations { Operation }
 import ./protocol { Query }
 import ./rejection { Rejection }
-import ./state { Bench, State }
+import ./state { State }
 import ./statement { Statement }
 import ./stock { Stock }
 import ./stretches { Finding }

@@ -1,6 +1,7 @@
 // The stored data, and the rules that every change to it has to follow.
 import server/saved_state
 import server/store
+import ./benches { Bench }
 import ./book { Book }
 import ./late_parts
 import ./operations { Operation }
@@ -13,9 +14,6 @@ pub const max_scales = 1_000
 pub const max_operations = 1_000
 
 pub data Scale { tolerance: Tolerance }
-
-// The sums of the visits that were weighed at both ends. `loss` is in micrograms of pure gold.
-pub data Bench { visits: Size = 0, flagged: Size = 0, loss: Int = 0 }
 
 // With these, a report of open jobs never has to pass over the closed ones.
 pub data JobIndexes {

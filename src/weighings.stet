@@ -117,26 +117,6 @@ pub fn Weighing.max_repeat_allowance(self) -> Size? {
   if @finding is some(finding) and finding.verdict is :loss { finding.allowance } else { none }
 }
 
-// The status that it should have, as its pieces come and go.
-pub fn Weighing.status_in(self, job: Book) -> Status {
-  claim if @stands() { result is :standing | :to_repeat | :to_finish } else { result == @status }
-  claim if @stands() and job.is_closed { result is :standing }
-  claim if @stands() and (@reading.point is :departure(_) or job.has_all(@entry.products)) {
-    (result is :to_repeat)
-      == (not job.is_closed and @replaces is none and @finding?.verdict is some(:loss | :gain))
-  }
-
-  claim if @stands() and job.has_all(@entry.products) {
-    if @entry.products.any(piece => piece.place is :unweighed(_)) { result is not :standing }
-  }
-
-  if not @stands() { return @status }
-  if @can_be_repeated(job) { return :to_repeat }
-  holds_unweighed =
-    @entry.products.any(piece => piece.place is :unweighed(_) and job.pieces.has(piece))
-  if holds_unweighed { :to_finish } else { :standing }
-}
-
 // The reading that repeats this weighing with new figures. It has to account for all the same
 // metal, or a repeat could hide a loss by leaving a piece out.
 pub fn Weighing.reading_again(self, ticket: Name, take figures: Figures) -> Reading {
