@@ -10,18 +10,16 @@ import ./units { Label, Name, WeighingId }
 import ./weighings { Weighing }
 
 // Each label that isn't a piece of the job has to lead to the same weighing. All that it missed is
-// one piece, which takes the first of those labels.
-pub fn find(state: State, reading: Reading, replaces: WeighingId?) -> Piece? {
-  claim if succeeds { accounts_for_from(state, reading, replaces, result) }
+// one piece, which takes the first of those labels. A repeat has `inherited` that piece already.
+pub fn find(state: State, reading: Reading, inherited: Piece?) -> Piece? {
+  claim if succeeds { accounts_for_from(state, reading, inherited, result) }
 
   if reading.figures.from.is_empty() { return none }
   job = state.book(reading.job)
-
-  // A repeat is of the same part, even if another piece has had that name since.
-  var late_part = if replaces is some(id) { state.weighing(id).late_part } else { none }
+  var late_part = inherited
   for label in reading.figures.from {
     invariant if late_part is some(part) {
-      stands_for(state, reading.job, replaces, part.name, late_part)
+      stands_for(state, reading.job, inherited, part.name, late_part)
     }
 
     if late_part?.name == label or job.piece(label) is not none { continue }
@@ -143,12 +141,12 @@ fn carried_on_by(weighing: Weighing) -> List<WeighingId> {
 pub spec fn accounts_for_from(
   state: State,
   reading: Reading,
-  replaces: WeighingId?,
+  inherited: Piece?,
   late_part: Piece?,
 ) -> Bool {
   every label in reading.figures.from {
     state.is_in_job(reading.job, label)
-      or stands_for(state, reading.job, replaces, label, late_part)
+      or stands_for(state, reading.job, inherited, label, late_part)
   }
 }
 
@@ -156,13 +154,12 @@ pub spec fn accounts_for_from(
 spec fn stands_for(
   state: State,
   job: Name,
-  replaces: WeighingId?,
+  inherited: Piece?,
   label: Label,
   late_part: Piece?,
 ) -> Bool {
   part = late_part else return false
-  is_label_of(state, part.weighing, job, label)
-    or (replaces is some(id) and state.weighings.row(id)?.late_part == part and part.name == label)
+  is_label_of(state, part.weighing, job, label) or (inherited == part and part.name == label)
 }
 
 // Whether what weighing `id` missed may go by this label in a line of `job`. The label is its

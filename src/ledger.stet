@@ -6,6 +6,7 @@ import ./book { Book, max_pieces }
 import ./late_parts
 import ./rejection { Rejection }
 import ./repeat_list
+import ./repeats
 import ./state { State }
 import ./units { Name, WeighingId }
 import ./weighings { Status, Weighing }
@@ -19,7 +20,7 @@ pub fn add(edit state: State, id: WeighingId, weighing: Weighing) {
       weighing.late_part,
       id,
       scale.tolerance,
-      max_allowance_for(state, weighing.replaces),
+      repeats.max_allowance_for(state, weighing.replaces),
       weighing.entry,
       weighing.finding,
     )
@@ -33,7 +34,10 @@ pub fn add(edit state: State, id: WeighingId, weighing: Weighing) {
   // **From.** Nothing in `from` is passed over, and the weighing that missed a late part is
   // reopened.
   proved require late_parts.accounts_for_from(
-    state, weighing.reading, weighing.replaces, weighing.late_part,
+    state,
+    weighing.reading,
+    repeats.late_part_for(state, weighing.replaces),
+    weighing.late_part,
   )
   proved require if weighing.late_part is some(part) {
     state.weighings.row(part.weighing)?.status is some(:reopened)
@@ -96,12 +100,6 @@ pub fn add(edit state: State, id: WeighingId, weighing: Weighing) {
   prove state.jobs.row(job) is some(book)
     and state.weighings.row(id) is some(now)
     and now.status == repeat_list.status_in(now, book)
-}
-
-// Only the repeat of a loss has a maximum, which is the first weighing's allowance.
-spec fn max_allowance_for(state: State, replaces: WeighingId?) -> Size? {
-  first = try state.weighings.row(try replaces)?.finding
-  if first.verdict is :loss { first.allowance } else { none }
 }
 
 // Undoes a weighing. Its pieces have to be as it left them, so later ones are voided first.

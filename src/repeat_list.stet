@@ -1,5 +1,6 @@
 // Keeps REPEATS up to date. It lists the weighings whose status is `to_repeat` or `to_finish`.
 import ./book { Book }
+import ./repeats
 import ./state { State }
 import ./units { Name, WeighingId }
 import ./weighings { Status, Weighing }
@@ -62,7 +63,7 @@ pub fn status_in(weighing: Weighing, job: Book) -> Status {
   }
 
   if not weighing.stands() { return weighing.status }
-  if weighing.can_be_repeated(job) { return :to_repeat }
+  if repeats.can_be_repeated(weighing, job) { return :to_repeat }
   holds_unweighed =
     weighing.entry.products.any(piece => piece.place is :unweighed(_) and job.pieces.has(piece))
   if holds_unweighed { :to_finish } else { :standing }

@@ -10,6 +10,7 @@ import server/store
 import ./clients { Client }
 import ./commands
 import ./protocol
+import ./recording
 import ./rejection { Rejection }
 import ./reports
 import ./state { database, State }
@@ -95,7 +96,7 @@ fn respond(client: Client, line: [u8]) -> Text {
   // **Access.** Only the owner reads the books or gives commands, and a scale reports as itself.
   claim before reports.run(_, _) { client is :owner }
   claim before commands.run(_, _) { client is :owner }
-  claim before commands.record(_, scale, _, _) { client == :scale(scale) }
+  claim before recording.record(_, scale, _, _) { client == :scale(scale) }
 
   // Reading a report changes nothing in the books.
   claim before saved_state.Database.change(_, _, _) {
@@ -109,14 +110,14 @@ fn respond(client: Client, line: [u8]) -> Text {
 
   // A scale's reply is what `record` gave, in a change that was saved.
   claim if succeeds and client is :scale(_) {
-    any commands.record(_, _, _, _) returned reply { reply == result }
+    any recording.record(_, _, _, _) returned reply { reply == result }
       and any saved_state.Database<State>.change<Text>(_, _, _) returned saved { saved == result }
   }
 
   match (client, protocol.parse(line)) {
     (:scale(scale), :submission(submission)) => database.change(
       rules.no_caller(),
-      (state, tx) => commands.record(edit state, scale, submission, tx.now),
+      (state, tx) => recording.record(edit state, scale, submission, tx.now),
     )
     (:owner, :command(command)) =>
       database.change(rules.no_caller(), (state, _) => commands.run(edit state, command))

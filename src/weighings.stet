@@ -101,38 +101,3 @@ pub fn Weighing.pinned_visit(self) -> Visit? {
 pub fn Weighing.is_doubted(self) -> Bool { @is_flagged() and @replaces is none }
 
 pub fn Weighing.is_departure(self) -> Bool { @reading.point is :departure(_) }
-
-// Whether it's doubted, its job is open, and its pieces are still as it left them. Those that have
-// left the job always are.
-pub fn Weighing.can_be_repeated(self, job: Book) -> Bool {
-  @stands()
-    and @is_doubted()
-    and not job.is_closed
-    and (@is_departure() or job.has_all(@entry.products))
-}
-
-// The repeat of a loss is allowed no more than this weighing was, so that heavy solder or a limit
-// that has risen can't explain what's still missing.
-pub fn Weighing.max_repeat_allowance(self) -> Size? {
-  if @finding is some(finding) and finding.verdict is :loss { finding.allowance } else { none }
-}
-
-// The reading that repeats this weighing with new figures. It has to account for all the same
-// metal, or a repeat could hide a loss by leaving a piece out.
-pub fn Weighing.reading_again(self, ticket: Name, take figures: Figures) -> Reading {
-  // A delivery or a return has no `from`, so its repeat has to name all of its pieces.
-  if @is_departure() { return Reading { ..@reading, ticket, figures } }
-
-  var again = figures
-
-  // The other names that the late part went by may be those of new pieces by now.
-  again.from.retain(
-    name => not @reading.figures.from.has(name) or @entry.sources.any(piece => piece.name == name)
-  )
-  for source in @entry.sources {
-    if not again.has_piece(source.name) { again.from.push_unique(source.name) }
-  }
-
-  if @late_part is some(piece) { again.from.push_unique(piece.name) }
-  Reading { ..@reading, ticket, figures: again }
-}

@@ -1,6 +1,7 @@
 // Helpers that handle requests as talk.stet does, but without a disk or a connection.
 import ./commands
 import ./protocol
+import ./recording
 import ./reports
 import ./state { State }
 
@@ -16,7 +17,7 @@ fn respond(edit state: State, line: Str, scale: Str) -> Text {
   match protocol.parse(line) {
     :query(query) => reports.run(state, query)
     :command(command) => commands.run(edit state, command)
-    :submission(submission) => commands.record(edit state, scale, submission, Moment.epoch())
+    :submission(submission) => recording.record(edit state, scale, submission, Moment.epoch())
   }
 }
 
