@@ -16,23 +16,15 @@ import ./weighings { Weighing }
 pub fn record(edit state: State, scale: Name, submission: Submission, time: Moment) -> Text {
   claim if succeeds { state.charges_fairly_since(old state) }
   claim if succeeds { state.keeps_history_since(old state) }
-  spec id_if_new = old state.weighing_count + 1
+  claim if succeeds { is_recorded(old state, state, scale, result) }
 
-  // A line that gets no new number changes nothing.
-  claim if succeeds and state.weighing_count != id_if_new { identical(state, old state) }
-
-  // Any other is stored in a job that isn't closed, and the reply has its number and its verdict.
-  claim if succeeds and state.weighing_count == id_if_new {
-    state.weighings.row(id_if_new) is some(stored)
-      and (old state).jobs.row(stored.reading.job)?.is_closed != true
-      and result == receipt(id_if_new, stored)
-      and stored.scale == scale
-      and is_judged(stored, old state)
-      and match submission {
-        :first(reading) => stored.reading == reading and stored.replaces is none
-        :repeat(ticket, id, figures) =>
-          repeats.keeps_the_rules(stored, old state, ticket, id, figures)
-      }
+  // A new weighing is stored as it was sent, and a repeat keeps its own rules too.
+  claim if succeeds and new_weighing(old state, state) is some(stored) {
+    match submission {
+      :first(reading) => stored.reading == reading and stored.replaces is none
+      :repeat(ticket, id, figures) =>
+        repeats.keeps_the_rules(stored, old state, ticket, id, figures)
+    }
   }
 
   match submission {
@@ -72,11 +64,30 @@ pub fn add_weighing(
 ) -> Weighing {
   proved require inherited.late_part == repeats.late_part_for(state, inherited.replaces)
   proved require inherited.max_allowance == repeats.max_allowance_for(state, inherited.replaces)
+  claim if succeeds { state.charges_fairly_since(old state) }
+  claim if succeeds { state.keeps_history_since(old state) }
+  claim if succeeds {
+    state.weighing_count == old state.weighing_count + 1
+      and state.weighings.row(state.weighing_count) is some(stored)
+      and stored == Weighing { ..result, status: stored.status }
+  }
+
+  claim if succeeds {
+    result.scale == scale
+      and result.reading == reading
+      and result.replaces == inherited.replaces
+      and is_judged(result, old state)
+  }
+
+  claim if succeeds and inherited.max_allowance is some(most) {
+    assessment.is_allowed_at_most(result.entry, result.finding, most)
+  }
 
   id = state.weighing_count + 1
   tolerance = state.tolerance(scale)
   late_part = late_parts.find(state, reading, inherited.late_part)
   if late_part is some(part) { ledger.reopen(edit state, part.weighing) }
+  prove inherited.max_allowance == repeats.max_allowance_for(state, inherited.replaces)
   (entry, finding) =
     assessment.assess(state, reading, late_part, id, tolerance, inherited.max_allowance)
   weighing = Weighing {
@@ -100,6 +111,22 @@ pub fn receipt(id: WeighingId, weighing: Weighing) -> Text {
   claim result == if is_asked_again { "OK {id} repeat" } else { "OK {id}" }
 
   if weighing.is_doubted() { "OK {id} repeat" } else { "OK {id}" }
+}
+
+// A line that gets no new number changes nothing. Any other is stored in a job that isn't closed,
+// and the reply has its number and its verdict.
+pub spec fn is_recorded(before: State, after: State, scale: Name, reply: Text) -> Bool {
+  if after.weighing_count != before.weighing_count + 1 { return identical(after, before) }
+  stored = new_weighing(before, after) else return false
+  stored.scale == scale
+    and before.jobs.row(stored.reading.job)?.is_closed != true
+    and is_judged(stored, before)
+    and reply == receipt(before.weighing_count + 1, stored)
+}
+
+pub spec fn new_weighing(before: State, after: State) -> Weighing? {
+  id = before.weighing_count + 1
+  if after.weighing_count == id { after.weighings.row(id) } else { none }
 }
 
 // A weighing is judged unless it's an issue or has a `?`, and by the tolerance that its scale had.

@@ -19,6 +19,13 @@ pub fn record(
   figures: Figures,
   time: Moment,
 ) -> Text {
+  claim if succeeds { state.charges_fairly_since(old state) }
+  claim if succeeds { state.keeps_history_since(old state) }
+  claim if succeeds { recording.is_recorded(old state, state, scale, result) }
+  claim if succeeds and recording.new_weighing(old state, state) is some(stored) {
+    keeps_the_rules(stored, old state, ticket, id, figures)
+  }
+
   first = state.weighing(id)
   if first.is_departure() and not figures.has_only_pieces() { fail Rejection.bad_arguments }
   reading = reading_again(first, ticket, figures)
@@ -94,8 +101,7 @@ fn is_the_same(state: State, first: Weighing, again: Weighing, scale: Tolerance)
     and scale <= state.tolerance(first.scale)
 }
 
-// **Repeats.** `recording.record` claims this of each repeat that it stores. It's stored as it was
-// sent, and no piece is left off its line.
+// **Repeats.** Each is stored as it was sent, and no piece is left off its line.
 pub spec fn keeps_the_rules(
   again: Weighing,
   before: State,
@@ -105,10 +111,10 @@ pub spec fn keeps_the_rules(
 ) -> Bool {
   first = before.weighings.row(id) else return false
   again.replaces == id
-    and again.reading == reading_again(first, ticket, figures)
     and again.entry.products.size >= first.entry.products.size
     and hides_no_loss(first, again, before)
     and sends_out_the_same(first, figures)
+    and again.reading == reading_again(first, ticket, figures)
 }
 
 // If a loss was flagged, no other metal comes in to share it, no solder is dropped from it, and no
