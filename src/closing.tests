@@ -1,8 +1,8 @@
 // The owner closes a job that holds nothing, and may open it again.
-import ./workshop { after_sawing, listed, report, send, workshop_after }
+import ./workshop { after_cut, listed, report, send, workshop_after }
 
 test "a job is closed once it holds nothing, and moves from JOBS to CLOSED" {
-  var state = after_sawing(["DELIVER 4 P 750 ring=5.998"])
+  var state = after_cut(:ring_and_offcut, ["DELIVER 4 P 750 ring=5.998"])
   expect send(edit state, "CLOSE P") == "ERR not_empty"
   expect send(edit state, "RETURN 5 P 750 offcut=3.8") == "OK 5"
   totals = "P issued=7.500000 pieces=7.348500 scrap=0.112500 loss=0.039000 held=0.000000 delivered=4.498500 returned=2.850000"
@@ -33,7 +33,7 @@ test "a `?` piece keeps a job open, and so does one with no gold" {
 }
 
 test "a closed job's flag leaves REPEATS and stays in FLAGS, and can be lifted once it's open" {
-  var state = after_sawing(["DELIVER 4 P 750 ring=5.5", "RETURN 5 P 750 offcut=3.8"])
+  var state = after_cut(:ring_and_offcut, ["DELIVER 4 P 750 ring=5.5", "RETURN 5 P 750 offcut=3.8"])
   kept = ["BENCHES", "OPERATIONS"].map(query => report(state, query))
   expect send(edit state, "CLOSE P") == "OK"
   expect listed(state, "REPEATS") == [] and listed(state, "FLAGS") == [4]
@@ -55,7 +55,7 @@ test "a closed job's flag leaves REPEATS and stays in FLAGS, and can be lifted o
 }
 
 test "a piece that can't be found is written off, so that its job can be closed" {
-  var state = after_sawing(["DELIVER 4 P 750 ring=6"])
+  var state = after_cut(:ring_and_offcut, ["DELIVER 4 P 750 ring=6"])
   expect send(edit state, "CHECK 5 P 750 from=offcut") == "OK 5 repeat"
   expect listed(state, "REPEATS") == [5]
   expect send(edit state, "CLOSE P") == "OK"
@@ -76,7 +76,7 @@ test "a piece that can't be found is written off, so that its job can be closed"
 }
 
 test "a closed job refuses every new line and void, and answers the old lines as before" {
-  var state = after_sawing([
+  var state = after_cut(:ring_and_offcut, [
     "CHECK 4 P 750 ring=6",
     "VOID 4",
     "DELIVER 5 P 750 ring=5",

@@ -1,5 +1,4 @@
-import server/saved_state
-import ./workshop { listed, report, send, workshop_after }
+import ./workshop { books, keeps_the_stored_rules, listed, report, send, workshop_after }
 
 test "what's issued is counted as pure gold" {
   var state = workshop_after([])
@@ -58,10 +57,6 @@ test "a rejected request is told why" {
   expect send(edit state, "ISSUE 2 J1 750 wire=1", scale: "new") == "ERR unknown_scale"
 }
 
-fn books(state: State) -> List<Text> {
-  ["BALANCE J1", "FLAGS", "GAPS", "OPERATIONS", "BENCHES"].flat_map(query => report(state, query))
-}
-
 test "a void undoes all that a weighing did, but stays in the history" {
   var state = workshop_after([
     "ISSUE 1 J1 750 bar=10",
@@ -69,12 +64,12 @@ test "a void undoes all that a weighing did, but stays in the history" {
     "OUT 3 J1 anna saw 750 bar=9.99",
     "IN 4 J1 anna saw 750 bar=9.99",
   ])
-  before = books(state)
+  before = books(state, "J1")
   weight = each("5", "4")
   expect send(edit state, "OUT 5 J1 anna saw 750 a=5 b={weight} from=bar scrap=0.1 solder=0.12@585")
     .starts_with("OK 5")
   expect send(edit state, "VOID 5") == "OK"
-  expect books(state) == before
+  expect books(state, "J1") == before
   expect report(state, "HISTORY J1")[4].ends_with("| voided")
   expect send(edit state, "VOID 5") == "ERR voided"
 }
@@ -152,9 +147,7 @@ test "any lines keep the stored rules, can be sent twice, and can be voided" (
     before = copy state
     text = line.text(ticket, state.weighing_count)
     reply = send(edit state, text)
-    var tx = saved_state.fake_tx("", Moment.epoch())
-    saved_state.run_rules(before, state, edit tx)
-    expect tx.broken_rule is none
+    expect keeps_the_stored_rules(before, state)
 
     for (_, weighing) in state.weighings.all().to_list() {
       if weighing.counts() {
@@ -177,7 +170,7 @@ test "any lines keep the stored rules, can be sent twice, and can be voided" (
 
     if not reply.starts_with("OK ") { continue }
     var draft = copy state
-    expect send(edit draft, text) == reply and books(draft) == books(state)
+    expect send(edit draft, text) == reply and books(draft, "J1") == books(state, "J1")
     expect send(edit draft, "VOID {state.weighing_count}") == "OK"
     if line.word is not :repeat {
       expect report(draft, "BALANCE J1") == report(before, "BALANCE J1")

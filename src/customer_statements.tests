@@ -1,6 +1,6 @@
 // The report that the owner gives to a job's customer.
 import ./state { State }
-import ./workshop { after_sawing, report, send, workshop_after }
+import ./workshop { after_cut, report, send, workshop_after }
 
 fn statement_of(state: State, job_and_alloy: Str) -> Text {
   lines = report(state, "STATEMENT {job_and_alloy}")
@@ -12,7 +12,7 @@ const just_sawn =
   "P alloy=750 issued=10.00 held=9.80 delivered=0.00 returned=0.00 scrap=0.15 loss=0.05"
 
 test "a statement gives a job's totals in grams of any alloy" {
-  var state = after_sawing([])
+  var state = after_cut(:ring_and_offcut)
   expect send(edit state, "STATEMENT P 750") == "OK 1\n{just_sawn}"
   expect statement_of(state, "P 0750") == just_sawn
   expect statement_of(state, "P 1000")
@@ -24,7 +24,7 @@ test "a statement gives a job's totals in grams of any alloy" {
 }
 
 test "a flagged loss is simply part of the loss, until it's repeated or voided" {
-  var state = after_sawing([])
+  var state = after_cut(:ring_and_offcut)
   expect send(edit state, "DELIVER 4 P 750 ring=5.5") == "OK 4 repeat"
   expect statement_of(state, "P 750")
     == "P alloy=750 issued=10.00 held=3.80 delivered=5.50 returned=0.00 scrap=0.15 loss=0.55"
@@ -36,14 +36,16 @@ test "a flagged loss is simply part of the loss, until it's repeated or voided" 
 }
 
 test "half a hundredth goes away from zero" {
-  expect statement_of(after_sawing(["ISSUE 4 Q 750 wire=2.005"]), "Q 750")
+  expect statement_of(after_cut(:ring_and_offcut, ["ISSUE 4 Q 750 wire=2.005"]), "Q 750")
     == "Q alloy=750 issued=2.01 held=2.01 delivered=0.00 returned=0.00 scrap=0.00 loss=0.00"
-  expect statement_of(after_sawing(["ISSUE 4 Q 750 wire=2", "CHECK 5 Q 750 wire=2.005"]), "Q 750")
-    == "Q alloy=750 issued=2.00 held=2.01 delivered=0.00 returned=0.00 scrap=0.00 loss=-0.01"
+  expect statement_of(
+    after_cut(:ring_and_offcut, ["ISSUE 4 Q 750 wire=2", "CHECK 5 Q 750 wire=2.005"]),
+    "Q 750",
+  ) == "Q alloy=750 issued=2.00 held=2.01 delivered=0.00 returned=0.00 scrap=0.00 loss=-0.01"
 }
 
 test "a gain is a negative loss, and zero has no sign" {
-  var state = after_sawing(["ISSUE 4 R 750 wire=2", "CHECK 5 R 750 wire=2.001"])
+  var state = after_cut(:ring_and_offcut, ["ISSUE 4 R 750 wire=2", "CHECK 5 R 750 wire=2.001"])
   expect statement_of(state, "R 750")
     == "R alloy=750 issued=2.00 held=2.00 delivered=0.00 returned=0.00 scrap=0.00 loss=0.00"
   expect send(edit state, "CHECK 6 R 750 wire=2.04") == "OK 6 repeat"
@@ -52,7 +54,7 @@ test "a gain is a negative loss, and zero has no sign" {
 }
 
 test "other alloys and a `?` piece count by their gold, and what's voided doesn't" {
-  var state = after_sawing([
+  var state = after_cut(:ring_and_offcut, [
     "ISSUE 4 Q 585 wire=20",
     "ISSUE 5 Q 750 bar=10",
     "OUT 6 Q dino saw 585 link=5 tail=? from=wire",
@@ -82,11 +84,13 @@ test "solder counts as issued, as in README.md's example" {
 
 test "a statement adds up where the nearest hundredths wouldn't" {
   // Those would be 9.99 and 0.02.
-  expect statement_of(after_sawing(["ISSUE 4 Q 750 bar=10", "CHECK 5 Q 750 bar=9.985"]), "Q 750")
-    == "Q alloy=750 issued=10.00 held=9.99 delivered=0.00 returned=0.00 scrap=0.00 loss=0.01"
+  expect statement_of(
+    after_cut(:ring_and_offcut, ["ISSUE 4 Q 750 bar=10", "CHECK 5 Q 750 bar=9.985"]),
+    "Q 750",
+  ) == "Q alloy=750 issued=10.00 held=9.99 delivered=0.00 returned=0.00 scrap=0.00 loss=0.01"
 
   // Nothing was lost here, so the loss can't make up the hundredth.
-  state = after_sawing([
+  state = after_cut(:ring_and_offcut, [
     "ISSUE 4 Q 750 bar=10",
     "CHECK 5 Q 750 ring=6.003 offcut=3.804 scrap=0.193 from=bar",
     "DELIVER 6 Q 750 ring=6.003",
@@ -96,7 +100,7 @@ test "a statement adds up where the nearest hundredths wouldn't" {
 }
 
 test "a request for a statement that's rejected is told why" {
-  var state = after_sawing([])
+  var state = after_cut(:ring_and_offcut)
   for (line, rejection) in [
     ("STATEMENT P 0", "bad_number"),
     ("STATEMENT P 1001", "bad_number"),

@@ -1,9 +1,9 @@
 // Pieces leave a job when they're delivered or returned.
 import ./state { State }
-import ./workshop { after_sawing, listed, reopened_by, report, send, workshop_after }
+import ./workshop { after_cut, listed, reopened_by, report, send, workshop_after }
 
 test "what's delivered or returned is weighed, and leaves with its gold" {
-  var state = after_sawing([])
+  var state = after_cut(:ring_and_offcut)
   for _ in 0..2 {
     expect send(edit state, "DELIVER 4 P 750 ring=5.998") == "OK 4"
   }
@@ -25,7 +25,7 @@ test "what's delivered or returned is weighed, and leaves with its gold" {
 }
 
 test "only pieces that the job holds can leave, each with its weight and nothing else" {
-  var state = after_sawing([])
+  var state = after_cut(:ring_and_offcut)
   word = each("DELIVER", "RETURN")
   for (rest, rejection) in [
     ("P", "bad_arguments"),
@@ -47,7 +47,7 @@ test "only pieces that the job holds can leave, each with its weight and nothing
 }
 
 test "a piece that's delivered from a bench has missed a weighing" {
-  var state = after_sawing(["IN 4 P anna file 750 ring=6"])
+  var state = after_cut(:ring_and_offcut, ["IN 4 P anna file 750 ring=6"])
   expect send(edit state, "DELIVER 5 P 750 ring=5.9") == "OK 5"
   expect listed(state, "GAPS") == [5]
   expect report(state, "GAPS")[0].ends_with(
@@ -58,7 +58,8 @@ test "a piece that's delivered from a bench has missed a weighing" {
 }
 
 test "a void brings the pieces back as they were" {
-  var state = after_sawing(["IN 4 P anna file 750 ring=6", "CHECK 5 P 750 pin=1 offcut=?"])
+  var state =
+    after_cut(:ring_and_offcut, ["IN 4 P anna file 750 ring=6", "CHECK 5 P 750 pin=1 offcut=?"])
   before = report(state, "BALANCE P")
   line = "{each("DELIVER", "RETURN")} 6 P 750 ring={each("5.9", "5", "7")} offcut=2.8"
   expect send(edit state, line).starts_with("OK 6")
@@ -69,7 +70,7 @@ test "a void brings the pieces back as they were" {
 }
 
 test "a piece that has left frees its name" {
-  var state = after_sawing(["DELIVER 4 P 750 ring=6"])
+  var state = after_cut(:ring_and_offcut, ["DELIVER 4 P 750 ring=6"])
   expect send(edit state, "ISSUE 5 P 585 ring=2") == "OK 5"
   expect send(edit state, "VOID 4") == "ERR piece_exists"
 }
@@ -85,7 +86,7 @@ test "a piece that has left frees its place, and needs one to come back" {
 }
 
 test "what a delivery missed turns up by its number, and what has left stays gone" {
-  var state = after_sawing(["DELIVER 4 P 750 ring=5.5"])
+  var state = after_cut(:ring_and_offcut, ["DELIVER 4 P 750 ring=5.5"])
   expect send(edit state, "CHECK 5 P 750 clasp=0.5 from=ring") == "ERR unknown_piece"
   expect send(edit state, "CHECK 5 P 750 clasp=0.5 from=#4") == "OK 5"
   expect listed(state, "FLAGS") == [] and listed(state, "GAPS") == [4, 5]
@@ -104,7 +105,7 @@ test "a job's totals are as before while no gold has left it" {
 }
 
 test "a flagged delivery leaves too, and can be repeated with the same pieces" {
-  var state = after_sawing([])
+  var state = after_cut(:ring_and_offcut)
   expect send(edit state, "DELIVER 4 P 750 ring=5.5") == "OK 4 repeat"
   expect listed(state, "REPEATS") == [4]
   expect report(state, "JOBS") == [
@@ -131,7 +132,7 @@ test "a flagged delivery leaves too, and can be repeated with the same pieces" {
 }
 
 test "the repeat of a return that gained has the same pieces too, and is made only once" {
-  var state = after_sawing(["ISSUE 4 P 750 wire=1"])
+  var state = after_cut(:ring_and_offcut, ["ISSUE 4 P 750 wire=1"])
   expect send(edit state, "RETURN 5 P 750 ring=7 offcut=3.8") == "OK 5 repeat"
   for figures in ["ring=6", "ring=6 wire=1", "ring=6 offcut=3.8 wire=1"] {
     expect send(edit state, "REPEAT 6 5 750 {figures}") == "ERR not_the_same"
@@ -144,7 +145,7 @@ test "the repeat of a return that gained has the same pieces too, and is made on
 }
 
 test "a delivery can't be repeated while one of its names is in use again" {
-  var state = after_sawing(["DELIVER 4 P 750 ring=5.5", "ISSUE 5 P 750 ring=6"])
+  var state = after_cut(:ring_and_offcut, ["DELIVER 4 P 750 ring=5.5", "ISSUE 5 P 750 ring=6"])
   expect send(edit state, "REPEAT 6 4 750 ring=6") == "ERR piece_exists"
   expect send(edit state, "DELIVER 6 P 750 ring=6") == "OK 6"
   expect send(edit state, "REPEAT 7 4 750 ring=6") == "OK 7"

@@ -1,13 +1,8 @@
 // The owner's list of the weighings that show a missed one.
-import ./workshop { listed, report, send, workshop_after }
+import ./workshop { after_cut, listed, report, send, workshop_after }
 
 test "a late part and the weighing that it reopens are listed, until it's voided" {
-  var state = workshop_after([
-    "ISSUE 1 P 750 bar=10",
-    "IN 2 P dino saw 750 bar=10",
-    "OUT 3 P dino saw 750 bar=6",
-    "IN 4 P anna file 750 bar=6",
-  ])
+  var state = after_cut(:only_bar, ["IN 4 P anna file 750 bar=6"])
   expect listed(state, "GAPS") == []
   expect send(edit state, "IN 5 P bruno file 750 head=3.95 from=#3") == "OK 5"
   history = report(state, "HISTORY P")

@@ -1,8 +1,7 @@
 // Parts that missed their weighing turn up in any way, and the books are compared with those of a
 // workshop where things went more simply.
-import ./state { State }
 import ./units
-import ./workshop { listed, reopened_by, report, send, workshop_after }
+import ./workshop { after_cut, books, listed, reopened_by, report, send, workshop_after }
 
 type PieceName = bar | rod | head | clasp
 type Point = entering | leaving | check
@@ -15,19 +14,6 @@ fn Point.line(self, ticket: Str, figures: Str) -> Text {
   }
 }
 
-// Dino has cut two pieces, and 4 g of their parts weren't weighed out.
-fn after_a_cut() -> State {
-  workshop_after([
-    "ISSUE 1 P 750 bar=10 rod=10",
-    "IN 2 P dino saw 750 bar=10 rod=10",
-    "OUT 3 P dino saw 750 shank=8 wire=8 from=bar,rod",
-  ])
-}
-
-fn books(state: State) -> List<Text> {
-  ["BALANCE P", "BENCHES"].flat_map(query => report(state, query))
-}
-
 test "a late part can be voided or repeated, whatever has been issued since" (
   point: Point,
   part: PieceName,
@@ -38,7 +24,7 @@ test "a late part can be voided or repeated, whatever has been issued since" (
   beside = if is_beside_shank { " shank=8" } else { "" }
   right = "{part.name}=3.95{beside} from={from}"
 
-  var state = after_a_cut(), never_sent = copy state, sent_right = copy state
+  var state = after_cut(:only_shank_and_wire), never_sent = copy state, sent_right = copy state
   expect send(edit state, point.line("4", "{part.name}=3{beside} from={from}")) == "OK 4 repeat"
   expect send(edit sent_right, point.line("4", right)) == "OK 4"
   for name in Set.of(issued.filter(name => name != part).map(name => name.name)) {
@@ -50,10 +36,15 @@ test "a late part can be voided or repeated, whatever has been issued since" (
 
   var voided = copy state
   expect send(edit voided, "VOID 4") == "OK"
-  expect books(voided) == books(never_sent) and listed(voided, "REPEATS") == [3]
+  expect books(voided, "P") == books(never_sent, "P") and listed(voided, "REPEATS") == [3]
 
   expect send(edit state, "REPEAT 5 4 750 {right}").starts_with("OK")
-  expect books(state) == books(sent_right) and listed(state, "FLAGS") == []
+  expect listed(state, "FLAGS") == []
+
+  // The other reports show the weighings' numbers, which differ.
+  for query in ["BALANCE P", "OPERATIONS", "BENCHES"] {
+    expect report(state, query) == report(sent_right, query)
+  }
 }
 
 type Origin = bar | rod | both | the_cut | the_latest_line
@@ -65,7 +56,7 @@ test "every part that was missed is accepted, whichever piece it's from and howe
 ) {
   parts = [first] + others.first_items(7)
   weight = 3_900 / parts.size
-  var state = after_a_cut(), figures = "", from = Set<Text>(), latest = 3
+  var state = after_cut(:only_shank_and_wire), figures = "", from = Set<Text>(), latest = 3
   for n, part in parts {
     figures.add("p{n}={units.weight_text(weight)} ")
     if part.origin is :bar | :both { from.add("bar") }
@@ -76,9 +67,9 @@ test "every part that was missed is accepted, whichever piece it's from and howe
 
     figures.add("from={from.keys().join(",")}")
     if part.is_voided_first {
-      before = books(state)
+      before = books(state, "P")
       expect send(edit state, part.point.line("v{n}", figures)).starts_with("OK")
-      expect send(edit state, "VOID {state.weighing_count}") == "OK" and books(state) == before
+      expect send(edit state, "VOID {state.weighing_count}") == "OK" and books(state, "P") == before
     }
 
     expect send(edit state, part.point.line("t{n}", figures)).starts_with("OK")
@@ -106,7 +97,7 @@ test "every number and old name on a stretch leads to its end, unless that's sti
   cut_has_unweighed: Bool,
   steps: List<Progress>,
 ) {
-  var state = after_a_cut()
+  var state = after_cut(:only_shank_and_wire)
   if cut_has_unweighed {
     expect send(edit state, "REPEAT 4 3 750 shank=8 wire=8 rest4=?") == "OK 4"
   }

@@ -1,16 +1,8 @@
 // Late parts that give the number of the weighing that missed them.
-import ./state { State }
-import ./workshop { listed, report, send, workshop_after }
-
-// Dino has cut the bar in two. Only one part was weighed out, and it kept the name.
-fn after_the_cut(lines: [Str] = []) -> State {
-  workshop_after(
-    ["ISSUE 1 P 750 bar=10", "IN 2 P dino saw 750 bar=10", "OUT 3 P dino saw 750 bar=6"] + lines
-  )
-}
+import ./workshop { after_cut, listed, report, send }
 
 test "a late part clears its bench by number, and leaves the part that kept the name alone" {
-  var state = after_the_cut(["IN 4 P anna file 750 bar=6"])
+  var state = after_cut(:only_bar, ["IN 4 P anna file 750 bar=6"])
   for number in ["#3", "#3", "#03"] {
     expect send(edit state, "IN 5 P bruno file 750 head=3.95 from={number}") == "OK 5"
   }
@@ -34,7 +26,7 @@ test "a late part clears its bench by number, and leaves the part that kept the 
 }
 
 test "a number has to be that of a weighing which missed as much as has turned up" {
-  var state = after_the_cut()
+  var state = after_cut(:only_bar)
   for (figures, rejection) in [
     ("head=3.95 from=#1", "unknown_piece"),
     ("head=3.95 from=#2", "unknown_piece"),
@@ -59,12 +51,12 @@ test "a number has to be that of a weighing which missed as much as has turned u
 
 test "the number of a weighing that's another job's, voided or replaced is unknown" {
   (before, job) = each(("ISSUE 4 Q 750 rod=1", "Q"), ("VOID 3", "P"), ("REPEAT 4 3 750 bar=6", "P"))
-  var state = after_the_cut([before])
+  var state = after_cut(:only_bar, [before])
   expect send(edit state, "CHECK 5 {job} 750 head=3.95 from=#3") == "ERR unknown_piece"
 }
 
 test "a reopened weighing's number leads on to the one that ends its stretch now" {
-  var state = after_the_cut()
+  var state = after_cut(:only_bar)
   expect send(edit state, "CHECK 4 P 750 head=2 from=#3") == "OK 4 repeat"
   expect send(edit state, "CHECK 5 P 750 pin=1.95 from={each("#3", "#4", "#3,#4", "#4,#3")}")
     == "OK 5"
@@ -74,7 +66,7 @@ test "a reopened weighing's number leads on to the one that ends its stretch now
 }
 
 test "a confirmed loss can turn up by the number of its repeat, and a `?` then holds the rest" {
-  var state = after_the_cut(["REPEAT 4 3 750 bar=6"])
+  var state = after_cut(:only_bar, ["REPEAT 4 3 750 bar=6"])
   expect send(edit state, "CHECK 5 P 750 crumb=0.01 x=? from=#3") == "ERR unknown_piece"
   expect send(edit state, "CHECK 5 P 750 crumb=0.01 x=? from=#4") == "OK 5"
   expect listed(state, "FLAGS") == []
@@ -82,7 +74,7 @@ test "a confirmed loss can turn up by the number of its repeat, and a `?` then h
 }
 
 test "a number and the name that was kept can be joined, and are shown as they were sent" {
-  var state = after_the_cut()
+  var state = after_cut(:only_bar)
   from = each("#3,bar", "bar,#3")
   expect send(edit state, "CHECK 4 P 750 ring=9.95 from={from}") == "OK 4"
   expect report(state, "HISTORY P 3")[0].contains(" ring=9.950 from={from} | explained ")
@@ -90,7 +82,7 @@ test "a number and the name that was kept can be joined, and are shown as they w
 }
 
 test "a late part that gave a number can be repeated, but can't be added to the repeat of a loss" {
-  var state = after_the_cut(["CHECK 4 P 750 bar=5"])
+  var state = after_cut(:only_bar, ["CHECK 4 P 750 bar=5"])
   expect send(edit state, "REPEAT 5 4 750 bar=5 head=3.95 from=#3") == "ERR not_the_same"
 
   expect send(edit state, "CHECK 5 P 750 head=3.59 from=#3") == "OK 5 repeat"
@@ -102,19 +94,14 @@ test "a late part that gave a number can be repeated, but can't be added to the 
 }
 
 test "the repeat of a gain can add the late part that explains it" {
-  var state = after_the_cut(["CHECK 4 P 750 bar=6 head=3.95"])
+  var state = after_cut(:only_bar, ["CHECK 4 P 750 bar=6 head=3.95"])
   expect send(edit state, "REPEAT 5 4 750 bar=6 head=3.95 from=#3") == "OK 5"
   expect listed(state, "FLAGS") == []
   expect report(state, "BENCHES") == ["dino visits=0 flagged=0 loss=0.000000"]
 }
 
 test "a number or an old name leads on past a `?`, once that piece has been weighed" {
-  var state = workshop_after([
-    "ISSUE 1 P 750 bar=10",
-    "IN 2 P dino saw 750 bar=10",
-    "OUT 3 P dino saw 750 shank=6 from=bar",
-    "CHECK 4 P 750 head=2 tail=? from=#3",
-  ])
+  var state = after_cut(:only_shank, ["CHECK 4 P 750 head=2 tail=? from=#3"])
   pin = "P 750 pin=0.95 from={each("#3", "bar", "#4", "#3,#5")}"
   expect send(edit state, "CHECK 5 {pin}") == "ERR unknown_piece"
   expect send(edit state, "CHECK 5 P 750 tail=1") == "OK 5 repeat"

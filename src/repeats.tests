@@ -1,15 +1,10 @@
 // A repeat has to weigh the same metal as the weighing that it replaces.
 import ./state { State }
 import ./units { Share, weight_text }
-import ./workshop { listed, report, send, workshop_after }
+import ./workshop { after_cut, listed, report, send, workshop_after }
 
 test "a loss isn't cleared by repeating it beside a heavy piece, or on a coarser scale" {
-  var state = workshop_after([
-    "ISSUE 1 P 750 bar=10",
-    "IN 2 P dino saw 750 bar=10",
-    "OUT 3 P dino saw 750 bar=6",
-    "ISSUE 4 P 750 ingot=500",
-  ])
+  var state = after_cut(:only_bar, ["ISSUE 4 P 750 ingot=500"])
   expect send(edit state, "REPEAT 5 3 750 bar=6 ingot=500") == "ERR not_the_same"
   expect send(edit state, "REPEAT 5 3 750 bar=6", scale: "coarse") == "ERR not_the_same"
   expect listed(state, "REPEATS") == [3]

@@ -1,7 +1,7 @@
 // These tests break each rule in `State.rules` on purpose, which the commands never do.
 import ./metal
 import ./readings { Figures, Weighed }
-import ./workshop { report, send, workshop_after }
+import ./workshop { keeps_the_stored_rules, report, send, workshop_after }
 
 // Returns whether the rules allow this edit, after a visit and a gap that each lost 0.1 g.
 fn is_allowed(make_edit: fn(edit State) fails Rejection) -> Bool {
@@ -11,10 +11,9 @@ fn is_allowed(make_edit: fn(edit State) fails Rejection) -> Bool {
     "OUT 3 J1 anna file 750 bar=9.9",
     "OUT 4 J1 bruno file 750 bar=9.8",
   ])
-  var after = copy before, tx = saved_state.fake_tx("", Moment.epoch())
+  var after = copy before
   make_edit(edit after)
-  saved_state.run_rules(before, after, edit tx)
-  tx.broken_rule is none
+  keeps_the_stored_rules(before, after)
 }
 
 test "a job's gold can't change without a weighing" {

@@ -1,12 +1,11 @@
 // The owner's reports of the gold that's still in work.
-import server/saved_state
 import ./state { State }
-import ./workshop { after_sawing, field, listed, report, send, workshop_after }
+import ./workshop { after_cut, field, keeps_the_stored_rules, listed, report, send, workshop_after }
 
 const time = Moment.epoch()
 
 fn two_jobs_in_work() -> State {
-  after_sawing([
+  after_cut(:ring_and_offcut, [
     "ISSUE 4 Q 585 wire=20",
     "IN 5 P anna file 750 ring=6",
     "OUT 6 Q dino saw 585 link=5 tail=? from=wire",
@@ -33,7 +32,7 @@ test "each held piece is listed under its latest weighing, oldest first" {
 }
 
 test "a repeat takes over its pieces in HELD, and a reopened weighing keeps its own" {
-  state = after_sawing([
+  state = after_cut(:ring_and_offcut, [
     "IN 4 P anna file 750 ring=5",
     "REPEAT 5 4 750 ring=5 band=?",
     "CHECK 6 P 750 chip=0.04 from=#3",
@@ -182,9 +181,7 @@ test "whatever is sent, the reports agree and a closed job stays as it is" (move
     before = copy state
     line = move.text(ticket, state.weighing_count)
     _ = send(edit state, line)
-    var tx = saved_state.fake_tx("", Moment.epoch())
-    saved_state.run_rules(before, state, edit tx)
-    expect tx.broken_rule is none
+    expect keeps_the_stored_rules(before, state)
 
     expect_stock_to_add_up(state)
     for job in ["p", "q"] {

@@ -1,4 +1,5 @@
 // Helpers that handle requests as talk.stet does, but without a disk or a connection.
+import server/saved_state
 import ./commands
 import ./protocol
 import ./recording
@@ -34,6 +35,13 @@ pub fn listed(state: State, line: Str) -> List<Int> {
   report(state, line).map(row => row.cut(' ').0.to_int() else panic("a row begins with a number"))
 }
 
+// Returns a job's balance, and the reports of flags, gaps, operations and benches.
+pub fn books(state: State, job: Str) -> List<Text> {
+  ["BALANCE {job}", "FLAGS", "REPEATS", "GAPS", "OPERATIONS", "BENCHES"].flat_map(
+    query => report(state, query)
+  )
+}
+
 // Returns the number after `key=` in a report's line, without its point.
 pub fn field(line: Str, key: Str) -> Int {
   word =
@@ -56,14 +64,27 @@ pub fn workshop_after(lines: [Str]) -> State {
   state
 }
 
-// Dino has sawn job P's bar into a ring and an offcut, in weighings 1 to 3. The lines follow that.
-pub fn after_sawing(lines: [Str]) -> State {
-  sawing: [Str] = [
-    "ISSUE 1 P 750 bar=10",
-    "IN 2 P dino saw 750 bar=10",
-    "OUT 3 P dino saw 750 ring=6 offcut=3.8 scrap=0.15 from=bar",
+// What Dino weighs in and out when he saws up job P's metal. In all but the first of these cuts,
+// 4 g are left off the scale with no `?`, so they're flagged as his loss.
+pub table Cut         | weighed_in: Str | weighed_out: Str {
+  ring_and_offcut     | "bar=10"        | "ring=6 offcut=3.8 scrap=0.15 from=bar"
+  only_shank          | "bar=10"        | "shank=6 from=bar"
+  only_bar            | "bar=10"        | "bar=6"
+  only_shank_and_wire | "bar=10 rod=10" | "shank=8 wire=8 from=bar,rod"
+}
+
+pub fn Cut.lines(self) -> List<Text> {
+  [
+    "ISSUE 1 P 750 {@weighed_in}",
+    "IN 2 P dino saw 750 {@weighed_in}",
+    "OUT 3 P dino saw 750 {@weighed_out}",
   ]
-  workshop_after(sawing + lines)
+}
+
+// Returns a workshop in which the cut is weighings 1 to 3, and the lines have followed it.
+pub fn after_cut(cut: Cut, lines: [Str] = []) -> State {
+  cutting = cut.lines()
+  workshop_after(cutting.map(line => line[..]) + lines)
 }
 
 // The weighing that a crumb from job P would reopen, or none if `from` would be unknown.
@@ -73,4 +94,11 @@ pub fn reopened_by(state: State, from: Str) -> Int? {
   if reply == "ERR unknown_piece" { return none }
   expect reply.starts_with("OK ")
   field(report(draft, "HISTORY P {state.weighing_count}")[0], "reopens")
+}
+
+// Whether `State.rules` would let this change be saved.
+pub fn keeps_the_stored_rules(before: State, after: State) -> Bool {
+  var tx = saved_state.fake_tx("", Moment.epoch())
+  saved_state.run_rules(before, after, edit tx)
+  tx.broken_rule is none
 }
