@@ -31,7 +31,7 @@ fn run_listener(address: net.Address, tokens: config.Tokens) {
   if not has_listened { tasks.quit(1) }
 }
 
-fn main() {
+pub fn main() {
   system.private_file_modes()  // so that this machine's other users can't read the books
   options = cli.read<Options>("gold-bench")
   tokens = clients.read_tokens()

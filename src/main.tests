@@ -1,40 +1,22 @@
 // These tests run the real main on a simulated network, disk and clock.
 import tasks
-import server/scenarios { checkpoint, power_loss, send_sigterm, start, wait, write_bytes }
+import server/scenarios { checkpoint, send_sigterm, wait, write_bytes }
+import ./running_server {
+  Blank, hello, listed, Pause, reconnect, restart_after_power_loss, send, sign_in, with_server,
+}
+import ./workshop { Cut }
 
 with scenarios
-
-const names: List<Text> = ["owner", "safe", "shop"]
-
-fn token_of(name: Str) -> Text { "the-secret-token-of-{name}" }
-
-fn with_server(scenario: fn()) {
-  tokens = names.map(name => "{name}:{token_of(name)}").join(",")
-  scenarios.run(main, settings: ["TOKENS={tokens}", "--listen", "127.0.0.1:8090"], () => {
-    for name in names { sign_in(name, name) }
-    scenario()
-  })
-}
-
-fn sign_in(connection: Str, name: Str) { expect send(connection, "HELLO {token_of(name)}") == "OK" }
-
-// Sends a request on the named connection, which stays open. Returns the reply, which is empty if
-// there wasn't one.
-fn send(connection: Str, request: Str) -> Text {
-  write_bytes(connection, "{request}\n", 10s).bytes().utf8_lossy().trim_end()
-}
 
 test "confirmed weighings survive a power failure" {
   with_server(() => {
     expect send("owner", "SCALE safe 0.002") == "OK"
     expect send("safe", "ISSUE 1 J1 750 bar=10") == "OK 1"
 
-    power_loss()
-    start([])
-    sign_in("owner again", "owner")
-    expect send("owner again", "JOBS")
+    restart_after_power_loss()
+    expect send("owner", "JOBS")
       == "OK 1\nJ1 issued=7.500000 pieces=7.500000 scrap=0.000000 loss=0.000000"
-    expect send("owner again", "BALANCE J2") == "ERR unknown_job"
+    expect send("owner", "BALANCE J2") == "ERR unknown_job"
   })
 }
 
@@ -44,13 +26,12 @@ test "whatever fails, a confirmed weighing is kept, and one that's sent again is
     expect send("owner", "SCALE safe 0.002") == "OK"
     reply = simulate(() => send("safe", "ISSUE 1 J1 750 bar=10"))
 
-    sign_in("owner again", "owner")
-    sign_in("safe again", "safe")
+    reconnect()
     once = "OK 1\nJ1 issued=7.500000 pieces=7.500000 scrap=0.000000 loss=0.000000"
-    jobs = send("owner again", "JOBS")
+    jobs = send("owner", "JOBS")
     expect jobs == once or (jobs == "OK 0" and reply != "OK 1")
-    expect send("safe again", "ISSUE 1 J1 750 bar=10") == "OK 1"
-    expect send("owner again", "JOBS") == once
+    expect send("safe", "ISSUE 1 J1 750 bar=10") == "OK 1"
+    expect send("owner", "JOBS") == once
   })
 }
 
@@ -127,7 +108,7 @@ test "a blank line is passed over" {
 test "blank lines before HELLO are passed over too" {
   with_server(() => {
     expect send("owner", "SCALE shop 0.002") == "OK"
-    expect send("new", "\r\n\nHELLO {token_of("shop")}") == "OK"
+    expect send("new", "\r\n\n{hello("shop")}") == "OK"
     expect send("new", "ISSUE 1 P 750 bar=10") == "OK 1"
 
     reply = write_bytes("stranger", "\r\n{each("HELLO a-guess-at-the-token", "STOCK")}\n", 1s)
@@ -135,25 +116,19 @@ test "blank lines before HELLO are passed over too" {
   })
 }
 
-table Blank | text: Str {
-  silence   | ""
-  lf        | "\n"
-  crlf      | "\r\n"
-  spaces    | " \t\r\n\n"
-}
+// These can't add up to a greeting that's too long.
+type ShortBlank = Blank where it is not :flood
 
 // A pause is a multiple of seven seconds, so that none ends just as a time limit does.
-type Pause = Int where 1 <= it <= 9
-
 test "a client has a minute to begin signing in, and 30 seconds from its first blank line" (
-  blanks: List<(Blank, Pause)>,
+  blanks: List<(ShortBlank, Pause)>,
 ) {
   with_server(() => {
     var waited = 0s, began: Duration? = none
     for (blank, pause) in blanks {
       if began is none and blank is not :silence { began = waited }
       deadline = began.map(time => time + 30s) else 60s
-      reply = write_bytes("new", blank.text, 7s * pause)
+      reply = write_bytes("new", blank.text(), 7s * pause)
       waited += 7s * pause
       expect reply.bytes() == "" and reply.is_closed() == (waited > deadline)
       if reply.is_closed() { return }
@@ -167,7 +142,7 @@ test "a scale may send blank lines before HELLO, and any number once it has sign
   with_server(() => {
     expect send("owner", "SCALE shop 0.002") == "OK"
     expect write_bytes("new", "\r\n", 20s).bytes() == ""
-    expect send("new", "{"\r\n".repeat(100)}HELLO {token_of("shop")}") == "OK"
+    expect send("new", "{"\r\n".repeat(100)}{hello("shop")}") == "OK"
     expect send("new", "{"\r\n".repeat(5_000)}ISSUE 1 P 750 bar=10") == "OK 1"
 
     for _ in 0..40 { expect not write_bytes("new", "\r\n", 2s).is_closed() }
@@ -188,7 +163,7 @@ test "a stranger who keeps sending blank lines gets no reply, and is closed afte
 test "blank lines before HELLO count towards its 4,096 bytes" {
   with_server(() => {
     size = each(4_096, 4_097)
-    greeting = "HELLO {token_of("shop")}".pad_start(size, '\n')
+    greeting = hello("shop").pad_start(size, '\n')
     cut = each(1, 4_060, 4_090, 4_096)
     expect write_bytes("new", greeting[..cut], 1s).bytes() == ""
     reply = write_bytes("new", "{greeting[cut..]}{each("\n", "\r\n")}", 1s)
@@ -199,7 +174,7 @@ test "blank lines before HELLO count towards its 4,096 bytes" {
 
 test "a request may follow HELLO at once" {
   with_server(() => {
-    expect send("new", "\r\nHELLO {token_of("owner")}\r\n\r\nJOBS") == "OK\nOK 0"
+    expect send("new", "\r\n{hello("owner")}\r\n\r\nJOBS") == "OK\nOK 0"
   })
 }
 
@@ -232,7 +207,7 @@ test "a command with too few or too many arguments leaves the connection open" {
 
 test "a line that isn't a command closes the connection, and the lines after it aren't run" {
   with_server(() => {
-    line = each("CIAO", "stock", "STOCKS", "HELLO {token_of("owner")}")
+    line = each("CIAO", "stock", "STOCKS", hello("owner"))
     reply = write_bytes(each("owner", "shop"), "{line}\nSCALE safe 0.002\n", 1s)
     expect reply.bytes() == "ERR unknown_command\n"
     expect reply.is_closed()
@@ -309,8 +284,7 @@ fn miss_a_part() {
     expect send("owner", request) == "OK"
   }
 
-  expect send("shop", "ISSUE 1 P 750 bar=10\nIN 2 P dino saw 750 bar=10") == "OK 1\nOK 2"
-  expect send("shop", "OUT 3 P dino saw 750 shank=6 from=bar") == "OK 3 repeat"
+  expect send("shop", Cut.only_shank.lines().join("\n")) == "OK 1\nOK 2\nOK 3 repeat"
 }
 
 const late_part = "CHECK 4 P 750 head=3.95 from=bar"
@@ -323,20 +297,19 @@ const books_with_late_part = """
   OK 0
   """
 
-fn read_books(connection: Str) -> Text { send(connection, "JOBS\nBENCHES\nFLAGS") }
+fn read_books() -> Text { send("owner", "JOBS\nBENCHES\nFLAGS") }
 
 test "whatever fails, a late part is recorded and clears its bench, or does neither" {
   with_server(() => {
     miss_a_part()
-    before = read_books("owner")
+    before = read_books()
     reply = simulate(() => send("safe", late_part))
 
-    sign_in("owner again", "owner")
-    sign_in("safe again", "safe")
-    after = read_books("owner again")
+    reconnect()
+    after = read_books()
     expect after == books_with_late_part or (after == before and reply != "OK 4")
-    expect send("safe again", late_part) == "OK 4"
-    expect read_books("owner again") == books_with_late_part
+    expect send("safe", late_part) == "OK 4"
+    expect read_books() == books_with_late_part
   })
 }
 
@@ -348,7 +321,7 @@ test "when two scales report a late part at once, it's taken out of the loss onc
       () => tasks.map(["safe", "shop"], name => send(name, "CHECK 4 P 750 {name}=3.95 from=bar")),
     )
     expect replies.sorted() == ["ERR unknown_piece", "OK 4"]
-    expect read_books("owner") == books_with_late_part
+    expect read_books() == books_with_late_part
   })
 }
 
@@ -356,15 +329,8 @@ test "when two scales report a late part at once, it's taken out of the loss onc
 fn finish_a_job() {
   for request in ["SCALE shop 0.002", "OPERATION saw 1"] { expect send("owner", request) == "OK" }
 
-  for n, line in [
-    "ISSUE 1 P 750 bar=10",
-    "IN 2 P dino saw 750 bar=10",
-    "OUT 3 P dino saw 750 ring=6 offcut=3.8 scrap=0.15 from=bar",
-    "DELIVER 4 P 750 ring=5.998",
-    "RETURN 5 P 750 offcut=3.8",
-  ] {
-    expect send("shop", line) == "OK {n + 1}"
-  }
+  expect send("shop", Cut.ring_and_offcut.lines().join("\n")) == "OK 1\nOK 2\nOK 3"
+  expect send("shop", "DELIVER 4 P 750 ring=5.998\nRETURN 5 P 750 offcut=3.8") == "OK 4\nOK 5"
 }
 
 test "a job stays closed after a restart, until the owner opens it" {
@@ -372,26 +338,23 @@ test "a job stays closed after a restart, until the owner opens it" {
     finish_a_job()
     expect send("owner", "CLOSE P") == "OK"
 
-    power_loss()
-    start([])
-    sign_in("owner again", "owner")
-    sign_in("shop again", "shop")
-    expect send("owner again", "STOCK")
+    restart_after_power_loss()
+    expect send("owner", "STOCK")
       == "OK 1\nopen=0 closed=1 issued=7.500000 held=0.000000 delivered=4.498500 returned=2.850000 scrap=0.112500 loss=0.039000"
     for line in ["ISSUE 6 P 750 bar=1", "CHECK 6 P 750 chip=0.04 from=#3"] {
-      expect send("shop again", line) == "ERR closed"
+      expect send("shop", line) == "ERR closed"
     }
 
-    expect send("owner again", "VOID 5") == "ERR closed"
-    expect send("shop again", "RETURN 5 P 750 offcut=3.8") == "OK 5"
-    expect send("owner again", "CLOSE Z") == "ERR unknown_job"
-    expect send("owner again", "OPEN P\nVOID 5") == "OK\nOK"
-    history = send("owner again", "HISTORY P 2")
+    expect send("owner", "VOID 5") == "ERR closed"
+    expect send("shop", "RETURN 5 P 750 offcut=3.8") == "OK 5"
+    expect send("owner", "CLOSE Z") == "ERR unknown_job"
+    expect send("owner", "OPEN P\nVOID 5") == "OK\nOK"
+    history = send("owner", "HISTORY P 2")
     time = history.lines()[1].words().list()[1]
-    expect send("owner again", "HELD") == "OK 1\n3 {time} P idle gold=2.850000 | offcut=3.800"
-    expect send("owner again", "VOID 3") == "ERR moved_on"
-    expect send("owner again", "VOID 4") == "OK"
-    expect send("owner again", "BALANCE P").lines() == [
+    expect send("owner", "HELD") == "OK 1\n3 {time} P idle gold=2.850000 | offcut=3.800"
+    expect send("owner", "VOID 3") == "ERR moved_on"
+    expect send("owner", "VOID 4") == "OK"
+    expect send("owner", "BALANCE P").lines() == [
       "OK 3",
       "P issued=7.500000 pieces=7.350000 scrap=0.112500 loss=0.037500",
       "offcut alloy=750 weight=3.800 gold=2.850000",
@@ -405,16 +368,13 @@ test "the owner reads a closed job's statement after a restart, and the books st
     finish_a_job()
     expect send("owner", "CLOSE P") == "OK"
 
-    power_loss()
-    start([])
-    sign_in("owner again", "owner")
-    sign_in("shop again", "shop")
+    restart_after_power_loss()
     books = "BALANCE P\nHISTORY P\nSTOCK"
-    before = send("owner again", books)
-    expect send("owner again", "STATEMENT P 750")
+    before = send("owner", books)
+    expect send("owner", "STATEMENT P 750")
       == "OK 1\nP alloy=750 issued=10.00 held=0.00 delivered=6.00 returned=3.80 scrap=0.15 loss=0.05"
-    expect send("shop again", "STATEMENT P 750") == "ERR not_allowed"
-    expect send("owner again", books) == before
+    expect send("shop", "STATEMENT P 750") == "ERR not_allowed"
+    expect send("owner", books) == before
   })
 }
 
@@ -423,22 +383,21 @@ test "when a job is closed just as metal is issued to it, only one of the two ha
     finish_a_job()
     requests: [(Str, Str)] = [("owner", "CLOSE P"), ("shop", "ISSUE 6 P 750 bar=1")]
     replies = simulate(only: [], () => tasks.map(requests, ((name, line)) => send(name, line)))
-    is_closed = listed("owner", "CLOSED") == ["P"]
+    is_closed = listed("CLOSED") == ["P"]
     expect replies == if is_closed { ["OK", "ERR closed"] } else { ["ERR not_empty", "OK 6"] }
   })
 }
 
-fn take_stock(connection: Str) -> Text { send(connection, "JOBS\nCLOSED\nHELD\nSTOCK") }
+fn take_stock() -> Text { send("owner", "JOBS\nCLOSED\nHELD\nSTOCK") }
 
 test "whatever fails, a delivery moves the job, HELD and STOCK together, and only once" {
   with_server(() => {
     expect send("owner", "SCALE safe 0.002") == "OK"
     expect send("safe", "ISSUE 1 P 750 ring=10") == "OK 1"
-    before = take_stock("owner")
+    before = take_stock()
     reply = simulate(() => send("safe", "DELIVER 2 P 750 ring=10"))
 
-    sign_in("owner again", "owner")
-    sign_in("safe again", "safe")
+    reconnect()
     delivered = """
       OK 1
       P issued=7.500000 pieces=7.500000 scrap=0.000000 loss=0.000000 held=0.000000 delivered=7.500000 returned=0.000000
@@ -447,15 +406,11 @@ test "whatever fails, a delivery moves the job, HELD and STOCK together, and onl
       OK 1
       open=1 closed=0 issued=7.500000 held=0.000000 delivered=7.500000 returned=0.000000 scrap=0.000000 loss=0.000000
       """
-    after = take_stock("owner again")
+    after = take_stock()
     expect after == delivered or (after == before and reply != "OK 2")
-    expect send("safe again", "DELIVER 2 P 750 ring=10") == "OK 2"
-    expect take_stock("owner again") == delivered
+    expect send("safe", "DELIVER 2 P 750 ring=10") == "OK 2"
+    expect take_stock() == delivered
   })
-}
-
-fn listed(connection: Str, query: Str) -> List<Text> {
-  send(connection, query).lines()[1..].map(line => "{line.cut(' ').0}")
 }
 
 test "a confirmed loss that a crumb has lifted stays in GAPS, as does work that wasn't weighed in" {
@@ -476,13 +431,11 @@ test "a confirmed loss that a crumb has lifted stays in GAPS, as does work that 
       expect send("shop", line) == reply
     }
 
-    expect send("owner", "FLAGS") == "OK 0" and listed("owner", "GAPS") == ["4", "5", "7"]
+    expect send("owner", "FLAGS") == "OK 0" and listed("GAPS") == ["4", "5", "7"]
 
-    power_loss()
-    start([])
-    sign_in("owner again", "owner")
-    expect listed("owner again", "GAPS") == ["4", "5", "7"]
-    expect listed("owner again", "GAPS 5") == ["7"]
+    restart_after_power_loss()
+    expect listed("GAPS") == ["4", "5", "7"]
+    expect listed("GAPS 5") == ["7"]
   })
 }
 
@@ -492,12 +445,9 @@ test "after a restart, a speck of dust doesn't explain the loss of a ring that's
     expect send("shop", "ISSUE 1 P 750 coil=500 ring=10") == "OK 1"
     expect send("shop", "OUT 2 P dino file 750 coil=499.99 dust=?") == "OK 2"
 
-    power_loss()
-    start([])
-    sign_in("owner again", "owner")
-    sign_in("shop again", "shop")
-    expect send("shop again", "CHECK 3 P 750 ring=1 dust=0.01") == "OK 3 repeat"
-    expect send("owner again", "FLAGS").ends_with(
+    restart_after_power_loss()
+    expect send("shop", "CHECK 3 P 750 ring=1 dust=0.01") == "OK 3 repeat"
+    expect send("owner", "FLAGS").ends_with(
       "| loss stretch=gap since=1 difference=9.000 tolerance=0.010 allowance=0.010 loss=6.750000 | to_repeat"
     )
   })

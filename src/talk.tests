@@ -1,6 +1,7 @@
 // These tests fill a listener that has the real one's options, but only two places.
 import server/saved_state_disk
 import server/scenarios { close, wait, write_bytes }
+import ./running_server { Blank, hello, Pause, send, tokens_setting }
 
 with scenarios
 
@@ -22,51 +23,35 @@ fn main() {
 
 // The owner has the first place, and has to keep it.
 fn with_one_place_left(scene: fn()) {
-  settings: [Str] = ["TOKENS=owner:the-token-of-the-owner,shop:the-token-of-the-shop"]
-  scenarios.run(main, settings: settings, () => {
-    expect send("owner", "\r\nHELLO the-token-of-the-owner\n") == "OK\n"
+  scenarios.run(main, settings: [tokens_setting()], () => {
+    expect send("owner", "\r\n{hello("owner")}", 1s) == "OK"
     scene()
-    expect send("owner", "JOBS\n") == "OK 0\n"
+    expect send("owner", "JOBS", 1s) == "OK 0"
   })
-}
-
-fn send(connection: Str, text: Str) -> Text {
-  write_bytes(connection, text, 1s).bytes().utf8_lossy()
 }
 
 // A scale connects, tries to sign in, and leaves again.
 fn try_newcomer() -> Text {
-  reply = send("newcomer", "HELLO the-token-of-the-shop\n")
+  reply = send("newcomer", hello("shop"), 1s)
   close("newcomer")
   reply
 }
-
-table Blank | text: Str | count: Size {
-  silence   | ""        | 0
-  lf        | "\n"      | 1
-  crlf      | "\r\n"    | 1
-  spaces    | " \t\r\n" | 1
-  unended   | " "       | 1
-  flood     | "\n"      | 2_048
-}
-
-type Pause = Int where 1 <= it <= 12
 
 // A client sends something and pauses for some seconds. Then a newcomer may try for its place.
 data Turn { blank: Blank, pause: Pause, has_newcomer: Bool }
 
 // Returns all that a stranger and the newcomers see, until the stranger has lost its place.
 fn play_stranger(turns: [Turn], text_of: fn(Int, Text) -> Text) -> List<Text> {
-  var seen: List<Text> = [send("stranger", "")]
+  var seen: List<Text> = [write_bytes("stranger", "", 1s).bytes().utf8_lossy()]
   for n, turn in turns {
-    text = text_of(n, turn.blank.text.repeat(turn.blank.count))
+    text = text_of(n, turn.blank.text())
     reply = write_bytes("stranger", text, 1010ms * turn.pause)
     seen.push("{reply.bytes().utf8_lossy()} closed={reply.is_closed()}")
     if reply.is_closed() { break }
     if not turn.has_newcomer { continue }
     answer = try_newcomer()
     seen.push(answer)
-    if answer == "OK\n" { break }
+    if answer == "OK" { break }
   }
 
   close("stranger")
@@ -92,24 +77,23 @@ test "blank lines keep a stranger's place just as long as part of a line does" (
 test "a stranger who sends blank lines gives way to a scale after five seconds" {
   with_one_place_left(() => {
     blank = each("\n", "\r\n", " \t\r\n")
-    for _ in 0..3 { expect send("stranger", blank) == "" }
-    expect try_newcomer() == "ERR busy\n"
-    for _ in 0..3 { expect send("stranger", blank) == "" }
-    expect send("stranger", each("", "HEL")) == ""
-    expect try_newcomer() == "OK\n"
+    for _ in 0..3 { expect write_bytes("stranger", blank, 1s).bytes() == "" }
+    expect try_newcomer() == "ERR busy"
+    for _ in 0..3 { expect write_bytes("stranger", blank, 1s).bytes() == "" }
+    expect write_bytes("stranger", each("", "HEL"), 1s).bytes() == ""
+    expect try_newcomer() == "OK"
   })
 }
 
 test "a client that has signed in never gives way to a newcomer" (first: Blank, turns: List<Turn>) {
   with_one_place_left(() => {
-    greeting = "{first.text.repeat(first.count)}HELLO the-token-of-the-shop\n"
-    expect send("scale", greeting) == "OK\n"
+    expect send("scale", "{first.text()}{hello("shop")}", 1s) == "OK"
     for turn in turns {
       // Each line is ended after the pause, within the time that a line has.
-      reply = write_bytes("scale", turn.blank.text.repeat(turn.blank.count), 1s * turn.pause)
+      reply = write_bytes("scale", turn.blank.text(), 1s * turn.pause)
       expect not reply.is_closed()
-      if turn.has_newcomer { expect try_newcomer() == "ERR busy\n" }
-      expect send("scale", "\nJOBS\n") == "ERR not_allowed\n"
+      if turn.has_newcomer { expect try_newcomer() == "ERR busy" }
+      expect send("scale", "\nJOBS", 1s) == "ERR not_allowed"
     }
   })
 }
