@@ -4,35 +4,26 @@
 set -e
 trap '' PIPE
 
-export TOKENS=owner:the-token-of-the-owner,shop:the-token-of-the-shop
-
-# Sends $2 on the connection $1, and exits with an error unless the reply has the lines after those.
-expect_reply() {
-  printf '%s\n' "$2" >&"$1"
-  for line in "${@:3}"; do
-    read -r -t 10 reply <&"$1" || reply='no reply'
-    [ "$reply" = "$line" ] || { echo "$2 gave $reply"; exit 1; }
-  done
-}
+source "$(dirname "$0")/helpers.sh"
+reply_seconds=10
 
 # Runs a server at the port $1. Each stranger sends $2 as it connects, and then $3 once a second.
 try_crowd() {
   trap 'kill $(jobs -p) 2> /dev/null || true' EXIT
-  (ulimit -n 256; exec "$PROGRAM" --listen "127.0.0.1:$1" --data "data$1") &
-  server=/dev/tcp/127.0.0.1/$1
-  for _ in $(seq 300); do
-    (exec 3<> "$server") 2> /dev/null && break
-    sleep 0.1
-  done
+  PORT=$1
+  mkdir "$PORT"
+  cd "$PORT"
+  start_server 256
 
-  exec {owner}<> "$server"
-  expect_reply "$owner" $'\r\nHELLO the-token-of-the-owner' OK
-  expect_reply "$owner" 'SCALE shop 0.002' OK
+  sign_in owner $'\r\n'
+  expect_reply 'SCALE shop 0.002' OK
+  exec {owner}<&3
 
   # A stranger's write fails once it has been turned away.
   strangers=()
   for _ in $(seq 200); do
-    exec {stranger}<> "$server"
+    connect
+    exec {stranger}<&3
     printf "$2" 2> /dev/null >&"$stranger" || true
     strangers+=("$stranger")
   done
@@ -44,12 +35,13 @@ try_crowd() {
 
   sleep 8
   for blank in '' $'\r\n'; do
-    exec {scale}<> "$server"
-    expect_reply "$scale" "${blank}HELLO the-token-of-the-shop" OK
-    expect_reply "$scale" 'ISSUE 1 P 750 bar=10' 'OK 1'
+    sign_in shop "$blank"
+    expect_reply 'ISSUE 1 P 750 bar=10' 'OK 1'
+    exec {scale}<&3  # It keeps its place, so the next scale needs another.
   done
 
-  expect_reply "$owner" JOBS 'OK 1' 'P issued=7.500000 pieces=7.500000 scrap=0.000000 loss=0.000000'
+  exec 3<&"$owner"
+  expect_reply JOBS 'OK 1' 'P issued=7.500000 pieces=7.500000 scrap=0.000000 loss=0.000000'
 }
 
 crowds=()
