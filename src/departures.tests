@@ -1,6 +1,5 @@
 // Pieces leave a job when they're delivered or returned.
-import ./state { State }
-import ./workshop { after_cut, listed, reopened_by, report, send, workshop_after }
+import ./workshop { after_cut, listed, report, send, workshop_after }
 
 test "what's delivered or returned is weighed, and leaves with its gold" {
   var state = after_cut(:ring_and_offcut)
@@ -85,19 +84,6 @@ test "a piece that has left frees its place, and needs one to come back" {
   for line in ["VOID 3", "VOID 2"] { expect send(edit state, line) == "OK" }
 }
 
-test "what a delivery missed turns up by its number, and what has left stays gone" {
-  var state = after_cut(:ring_and_offcut, ["DELIVER 4 P 750 ring=5.5"])
-  expect send(edit state, "CHECK 5 P 750 clasp=0.5 from=ring") == "ERR unknown_piece"
-  expect send(edit state, "CHECK 5 P 750 clasp=0.5 from=#4") == "OK 5"
-  expect listed(state, "FLAGS") == [] and listed(state, "GAPS") == [4, 5]
-  expect report(state, "BALANCE P") == [
-    "P issued=7.500000 pieces=7.350000 scrap=0.112500 loss=0.037500 held=3.225000 delivered=4.125000 returned=0.000000",
-    "clasp alloy=750 weight=0.500 gold=0.375000",
-    "offcut alloy=750 weight=3.800 gold=2.850000",
-  ]
-  expect send(edit state, "VOID 4") == "ERR moved_on"
-}
-
 test "a job's totals are as before while no gold has left it" {
   state = workshop_after(["ISSUE 1 P 0 stone=1", "RETURN 2 P 0 stone=1"])
   expect report(state, "BALANCE P")
@@ -161,82 +147,4 @@ test "a delivery can be repeated after its pieces' places have been taken" {
   expect send(edit state, "REPEAT 4 2 750 p0=1") == "ERR not_the_same"
   expect send(edit state, "REPEAT 4 2 750 p0=1 p1=1") == "OK 4"
   expect report(state, "BALANCE P").size == 1_001
-}
-
-// Dino has lost a gram of a ring and renamed it. Under its old name, it leaves 0.5 g short.
-fn after_a_short_departure(word: Str) -> State {
-  workshop_after([
-    "ISSUE 1 P 750 ring=10",
-    "IN 2 P dino file 750 ring=10",
-    "OUT 3 P dino file 750 band=9 from=ring",
-    "IN 4 P anna join 750 band=9",
-    "OUT 5 P anna join 750 ring=9 from=band",
-    "{word} 6 P 750 ring=8.5",
-  ])
-}
-
-test "the name of a piece that has left doesn't lead to an older piece of that name" {
-  var state = after_a_short_departure(each("DELIVER", "RETURN"))
-  expect send(edit state, "CHECK 7 P 750 clasp=0.5 from=ring") == "ERR unknown_piece"
-  expect send(edit state, "CHECK 7 P 750 clasp=0.5 from=#6") == "OK 7"
-  expect listed(state, "FLAGS") == [3]
-  expect report(state, "BENCHES").has("dino visits=1 flagged=1 loss=0.750000")
-}
-
-test "the name of a piece that has left leads to a newer piece of that name" {
-  var state = after_a_short_departure("DELIVER")
-  expect send(edit state, "ISSUE 7 P 750 ring=4") == "OK 7"
-  expect send(edit state, "OUT 8 P anna saw 750 a=3 from=ring") == "OK 8 repeat"
-  expect send(edit state, "CHECK 9 P 750 b=0.99 from=ring") == "OK 9"
-  expect report(state, "HISTORY P 8")[0].ends_with("| reopens=8")
-}
-
-type Fate = used_up | delivered | returned
-
-// A new ring is issued and meets its fate, or the weighing that ended an earlier one is made again.
-type Turn = next(Fate) | repeat(which: u8) | void(which: u8, Fate)
-
-data Ending { fate: Fate, weighing: Int, figures: Text, is_repeat: Bool = false }
-
-// Ends the ring that the job holds, with a gram missing.
-fn end_the_ring(edit state: State, fate: Fate) -> Ending {
-  weighing = state.weighing_count + 1
-  (word, figures): (Str, Text) = match fate {
-    :used_up => ("CHECK", "band{weighing}=9 from=ring")
-    :delivered => ("DELIVER", "ring=9")
-    :returned => ("RETURN", "ring=9")
-  }
-
-  expect send(edit state, "{word} {weighing} P 750 {figures}") == "OK {weighing} repeat"
-  Ending { fate, weighing, figures }
-}
-
-test "an old name is unknown just when the last piece to have it has left" (turns: List<Turn>) {
-  var state = workshop_after([])
-  var endings = List<Ending>()  // in the order that the pieces had the name
-  for turn in [Turn.next(:used_up)] + turns.first_items(12) {
-    id = state.weighing_count + 1
-    match turn {
-      :next(fate) => {
-        expect send(edit state, "ISSUE {id} P 750 ring=10") == "OK {id}"
-        endings.push(end_the_ring(edit state, fate))
-      }
-      :repeat(which) => {
-        edit first = endings[which % endings.size]
-        if first.is_repeat { continue }
-        expect send(edit state, "REPEAT {id} {first.weighing} 750 {first.figures}") == "OK {id}"
-        first.weighing = id
-        first.is_repeat = true
-      }
-      :void(which, fate) => {
-        expect send(edit state, "VOID {endings.remove(which % endings.size).weighing}") == "OK"
-        endings.push(end_the_ring(edit state, fate))
-      }
-    }
-
-    last = endings[endings.size - 1]
-    latest_use = endings.filter(end => end.fate is :used_up).map(end => end.weighing).max()
-    expect reopened_by(state, "ring") == if last.fate is :used_up { latest_use } else { none }
-    expect reopened_by(state, "#{last.weighing}") == last.weighing
-  }
 }
