@@ -1,4 +1,4 @@
-// Pieces leave a job when they're delivered or returned.
+// Pieces leave a job when they're delivered or returned. Their repeats are in repeats.tests.
 import ./workshop { after_cut, listed, report, send, workshop_after }
 
 test "what's delivered or returned is weighed, and leaves with its gold" {
@@ -88,63 +88,4 @@ test "a job's totals are as before while no gold has left it" {
   state = workshop_after(["ISSUE 1 P 0 stone=1", "RETURN 2 P 0 stone=1"])
   expect report(state, "BALANCE P")
     == ["P issued=0.000000 pieces=0.000000 scrap=0.000000 loss=0.000000"]
-}
-
-test "a flagged delivery leaves too, and can be repeated with the same pieces" {
-  var state = after_cut(:ring_and_offcut)
-  expect send(edit state, "DELIVER 4 P 750 ring=5.5") == "OK 4 repeat"
-  expect listed(state, "REPEATS") == [4]
-  expect report(state, "JOBS") == [
-    "P issued=7.500000 pieces=6.975000 scrap=0.112500 loss=0.412500 held=2.850000 delivered=4.125000 returned=0.000000 flags=1 flagged_loss=0.375000",
-  ]
-  for (figures, rejection) in [
-    ("ring=5.5 offcut=3.8", "not_the_same"),
-    ("offcut=3.8", "not_the_same"),
-    ("ring=5.5 chip=0.5", "unknown_piece"),
-    ("ring=5.5 scrap=0.5", "bad_arguments"),
-    ("ring=6 solder=0.1", "bad_arguments"),
-    ("ring=5.5 chip=?", "bad_arguments"),
-    ("ring=6 from=ring", "bad_arguments"),
-  ] {
-    expect send(edit state, "REPEAT 5 4 750 {figures}") == "ERR {rejection}"
-  }
-
-  expect send(edit state, "REPEAT 5 4 750 ring=6", scale: "coarse") == "ERR not_the_same"
-  for _ in 0..2 { expect send(edit state, "REPEAT 5 4 750 ring=6") == "OK 5" }
-
-  expect listed(state, "FLAGS") == [] and listed(state, "REPEATS") == []
-  expect report(state, "JOBS")[0].ends_with(" held=2.850000 delivered=4.500000 returned=0.000000")
-  expect report(state, "HISTORY P 4")[0].contains(" DELIVER 5 P 750 ring=6.000 | explained ")
-}
-
-test "the repeat of a return that gained has the same pieces too, and is made only once" {
-  var state = after_cut(:ring_and_offcut, ["ISSUE 4 P 750 wire=1"])
-  expect send(edit state, "RETURN 5 P 750 ring=7 offcut=3.8") == "OK 5 repeat"
-  for figures in ["ring=6", "ring=6 wire=1", "ring=6 offcut=3.8 wire=1"] {
-    expect send(edit state, "REPEAT 6 5 750 {figures}") == "ERR not_the_same"
-  }
-
-  expect send(edit state, "REPEAT 6 5 750 offcut=3.8 ring=7", scale: "coarse") == "OK 6"
-  expect listed(state, "FLAGS") == [6] and listed(state, "REPEATS") == []
-  expect report(state, "JOBS")[0].contains(" held=0.750000 delivered=0.000000 returned=8.100000 ")
-  expect send(edit state, "REPEAT 7 {each(5, 6)} 750 ring=6 offcut=3.8") == "ERR not_to_repeat"
-}
-
-test "a delivery can't be repeated while one of its names is in use again" {
-  var state = after_cut(:ring_and_offcut, ["DELIVER 4 P 750 ring=5.5", "ISSUE 5 P 750 ring=6"])
-  expect send(edit state, "REPEAT 6 4 750 ring=6") == "ERR piece_exists"
-  expect send(edit state, "DELIVER 6 P 750 ring=6") == "OK 6"
-  expect send(edit state, "REPEAT 7 4 750 ring=6") == "OK 7"
-}
-
-test "a delivery can be repeated after its pieces' places have been taken" {
-  pieces = List.filled_by(1_000, n => "p{n}=1").join(" ")
-  var state = workshop_after([
-    "ISSUE 1 P 750 {pieces}",
-    "DELIVER 2 P 750 p0=0.5 p1=1",
-    "ISSUE 3 P 750 a=1 b=1",
-  ])
-  expect send(edit state, "REPEAT 4 2 750 p0=1") == "ERR not_the_same"
-  expect send(edit state, "REPEAT 4 2 750 p0=1 p1=1") == "OK 4"
-  expect report(state, "BALANCE P").size == 1_001
 }
