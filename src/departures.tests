@@ -84,7 +84,7 @@ test "a piece that has left frees its place, and needs one to come back" {
   for line in ["VOID 3", "VOID 2"] { expect send(edit state, line) == "OK" }
 }
 
-test "a job's totals are as before while no gold has left it" {
+test "a job's totals have no `held` if the pieces that have left had no gold" {
   state = workshop_after(["ISSUE 1 P 0 stone=1", "RETURN 2 P 0 stone=1"])
   expect report(state, "BALANCE P")
     == ["P issued=0.000000 pieces=0.000000 scrap=0.000000 loss=0.000000"]

@@ -1,3 +1,4 @@
+// Following gold through cuts, joins, scrap and solder.
 import ./state { State }
 import ./workshop { report, send, workshop_after }
 

@@ -1,3 +1,4 @@
+// Learning each operation's usual loss.
 import ./state { State }
 import ./workshop { report, send, workshop_after }
 

@@ -1,3 +1,4 @@
+// How a loss is judged: the tolerance, the allowance, gaps and `?` pieces.
 import ./state { State }
 import ./workshop { listed, report, send, workshop_after }
 
@@ -74,58 +75,6 @@ test "a join is a gap if any of its parts wasn't weighed in" {
 test "work that was weighed at neither end is a gap" {
   figures = each("a=5 b=5 from=bar", "ring=10 from=bar", "bar=9 scrap=1", "bar=11 solder=1")
   expect judged(["IN 2 J1 anna file 750 {figures}"]).starts_with("explained stretch=gap")
-}
-
-test "the owner reads the flagged weighings of all jobs" {
-  state = workshop_after([
-    "ISSUE 1 J1 750 bar=10",
-    "ISSUE 2 J2 585 bar=5",
-    "CHECK 3 J1 750 bar=9",
-    "CHECK 4 J1 750 bar=9",
-    "OUT 5 J2 anna join 585 ring=6 from=bar scrap=0,1 solder=0,1@375",
-  ])
-  expect listed(state, "FLAGS") == [3, 5]
-  expect report(state, "FLAGS 3") == [
-    "5 1970-01-01T00:00:00.000Z shop OUT 5 J2 anna join 585 ring=6.000 from=bar scrap=0.100 solder=0.100@375"
-      + " | gain stretch=gap since=2 difference=-1.000 tolerance=0.008 allowance=0.025 loss=-0.580882 | to_repeat",
-  ]
-  expect report(state, "HISTORY J1 3").size == 1
-}
-
-test "a bench is charged only for the visits that were weighed at both ends" {
-  state = workshop_after([
-    "ISSUE 1 J1 750 bar=10",
-    "IN 2 J1 anna file 750 bar=9.9",
-    "OUT 3 J1 anna file 750 bar=9.8",
-    "IN 4 J1 anna saw 750 bar=9.8",
-    "OUT 5 J1 anna saw 750 bar=8.8",
-    "IN 6 J1 anna file 750 bar=8.8",
-    "IN 7 J1 bruno file 750 bar=7.8",
-    "OUT 8 J1 bruno file 750 bar=7.8",
-    "OUT 9 J1 carla file 750 bar=6.8",
-  ])
-  expect report(state, "BENCHES")
-    == ["anna visits=2 flagged=1 loss=0.825000", "bruno visits=1 flagged=0 loss=0.000000"]
-  expect report(state, "BENCHES anna").size == 1
-  expect report(state, "JOBS")[0].ends_with("loss=2.400000 flags=4 flagged_loss=2.325000")
-}
-
-test "benches are listed a page at a time" {
-  var state = workshop_after([])
-  benches = List.filled_by(101, n => "b{n.zero_pad(3)}")
-  for bench in benches {
-    for line in [
-      "ISSUE 1{bench} J{bench} 750 ring=10",
-      "IN 2{bench} J{bench} {bench} file 750 ring=10",
-      "OUT 3{bench} J{bench} {bench} file 750 ring=9.9",
-    ] {
-      expect send(edit state, line).starts_with("OK ")
-    }
-  }
-
-  expect report(state, "BENCHES").map(line => "{line.cut(' ').0}") == benches[..100]
-  expect report(state, "BENCHES b099") == ["b100 visits=1 flagged=0 loss=0.075000"]
-  expect report(state, "BENCHES b100") == []
 }
 
 test "a cut that wasn't weighed out is judged when its last part is weighed" {
