@@ -1,6 +1,7 @@
 // Helpers that run the real main on a simulated network, disk and clock.
 import server/scenarios { close, power_loss, start, write_bytes }
 import ./main
+import ./workshop { Cut }
 
 // Each of these has a token, and `with_server` gives each a connection of that name.
 const clients: List<Text> = ["owner", "safe", "shop"]
@@ -62,3 +63,31 @@ pub fn Blank.text(self) -> Text { @part.repeat(@count) }
 
 // How many steps a client waits for. Each test chooses the length of a step.
 pub type Pause = Int where 1 <= it <= 12
+
+// Dino has weighed out only the shank, so 4 g are pinned on him.
+pub fn miss_a_part() {
+  for request in ["SCALE safe 0.002", "SCALE shop 0.002", "OPERATION saw 1"] {
+    expect send("owner", request) == "OK"
+  }
+
+  expect send("shop", Cut.only_shank.lines().join("\n")) == "OK 1\nOK 2\nOK 3 repeat"
+}
+
+// What `read_books` gives once 3.95 g of them have turned up.
+pub const books_with_late_part = """
+  OK 1
+  P issued=7.500000 pieces=7.462500 scrap=0.000000 loss=0.037500
+  OK 1
+  dino visits=0 flagged=0 loss=0.000000
+  OK 0
+  """
+
+pub fn read_books() -> Text { send("owner", "JOBS\nBENCHES\nFLAGS") }
+
+// Job P has delivered its ring and returned its offcut, in weighings 4 and 5.
+pub fn finish_a_job() {
+  for request in ["SCALE shop 0.002", "OPERATION saw 1"] { expect send("owner", request) == "OK" }
+
+  expect send("shop", Cut.ring_and_offcut.lines().join("\n")) == "OK 1\nOK 2\nOK 3"
+  expect send("shop", "DELIVER 4 P 750 ring=5.998\nRETURN 5 P 750 offcut=3.8") == "OK 4\nOK 5"
+}
